@@ -1,0 +1,89 @@
+// The scales of the three settings. A setting's value is a mark on its scale. Mark 0 gives the
+// darkest picture, and each mark after it adds exactly a third of a stop. The numbers that a camera
+// prints are only labels, and nothing is ever worked out from them.
+import ./stops
+
+pub table Setting | title: Str | noun: Str  | last_mark: Mark {
+  shutter         | "Shutter"  | "shutter"  | 72
+  aperture        | "Aperture" | "aperture" | 30
+  iso             | "ISO"      | "ISO"      | 33
+}
+
+// The shutter's scale is the longest.
+pub type Mark = Int where 0 <= it <= 72
+
+const one_second_mark = 45
+const f_1_mark = 30
+const iso_100_mark = 3
+
+const shutter_labels = split_labels("""
+  1/32000, 1/25000, 1/20000, 1/16000, 1/13000, 1/10000, 1/8000, 1/6400, 1/5000,
+  1/4000, 1/3200, 1/2500, 1/2000, 1/1600, 1/1250, 1/1000, 1/800, 1/640,
+  1/500, 1/400, 1/320, 1/250, 1/200, 1/160, 1/125, 1/100, 1/80,
+  1/60, 1/50, 1/40, 1/30, 1/25, 1/20, 1/15, 1/13, 1/10,
+  1/8, 1/6, 1/5, 1/4, 0.3 s, 0.4 s, 0.5 s, 0.6 s, 0.8 s,
+  1 s, 1.3 s, 1.6 s, 2 s, 2.5 s, 3.2 s, 4 s, 5 s, 6 s,
+  8 s, 10 s, 13 s, 15 s, 20 s, 25 s, 30 s, 40 s, 50 s,
+  1 min, 1.3 min, 1.6 min, 2 min, 2.5 min, 3.2 min, 4 min, 5 min, 6 min, 8 min
+  """)
+
+const aperture_labels = split_labels("""
+  32, 29, 25, 22, 20, 18, 16, 14, 13, 11, 10, 9, 8, 7.1, 6.3,
+  5.6, 5, 4.5, 4, 3.5, 3.2, 2.8, 2.5, 2.2, 2, 1.8, 1.6, 1.4, 1.2, 1.1, 1
+  """)
+
+const iso_labels = split_labels("""
+  50, 64, 80, 100, 125, 160, 200, 250, 320, 400, 500, 640, 800, 1000, 1250, 1600, 2000, 2500,
+  3200, 4000, 5000, 6400, 8000, 10000, 12800, 16000, 20000, 25600, 32000, 40000,
+  51200, 64000, 80000, 102400
+  """)
+
+fn split_labels(text: Str) -> List<Text> { text.split(',').list().map(label => "{label.trim()}") }
+
+// What a camera prints for this mark.
+pub fn Setting.label(self, mark: Mark) -> Text {
+  require mark <= @last_mark
+
+  match self {
+    :shutter => shutter_labels[mark]
+    :aperture => "f/{aperture_labels[mark]}"
+    :iso => iso_labels[mark]
+  }
+}
+
+// The mark that has this label. It's for labels that are written in the source.
+pub fn Setting.mark(self, label: Str) -> Mark {
+  for mark in 0..=@last_mark {
+    if @label(mark) == label { return mark }
+  }
+
+  panic("that label isn't on the scale")
+}
+
+pub fn seconds(shutter: Mark) -> F64 { stops.factor(shutter - one_second_mark) }
+
+// Light goes by the opening's area, so the f-number takes two stops to double.
+pub fn f_number(aperture: Mark) -> F64 { stops.factor(f_1_mark - aperture).sqrt() }
+
+pub fn sensitivity(iso: Mark) -> F64 { 100.0 * stops.factor(iso - iso_100_mark) }
+
+// One value for each of the three settings.
+pub data PerSetting<T> { shutter: T, aperture: T, iso: T }
+
+pub fn PerSetting.at(self, setting: Setting) -> edit T {
+  match setting {
+    :shutter => @shutter
+    :aperture => @aperture
+    :iso => @iso
+  }
+}
+
+pub type Exposure = PerSetting<Mark>
+
+pub fn exposure(shutter: Str, aperture: Str, iso: Str) -> Exposure {
+  Exposure {
+    shutter: Setting.shutter.mark(shutter),
+    aperture: Setting.aperture.mark(aperture),
+    iso: Setting.iso.mark(iso),
+  }
+}
