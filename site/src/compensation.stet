@@ -1,0 +1,61 @@
+// Moves settings until they give a wanted amount of light, or come as near to it as they can.
+import ./scales { Exposure, Mark, PerSetting }
+
+// The marks that a setting may take, with both ends included.
+pub data Span { darkest: Mark, brightest: Mark } where darkest <= brightest
+
+pub fn Span.only(mark: Mark) -> Span { Span { darkest: mark, brightest: mark } }
+
+pub fn Span.has(self, mark: Int) -> Bool { @darkest <= mark <= @brightest }
+
+pub fn Span.nearest(self, mark: Int) -> Mark { mark.clamp(@darkest, @brightest) }
+
+pub type Spans = PerSetting<Span>
+
+pub fn fits(marks: Exposure, spans: Spans) -> Bool {
+  spans.shutter.has(marks.shutter)
+    and spans.aperture.has(marks.aperture)
+    and spans.iso.has(marks.iso)
+}
+
+// A mark is worth a third of a stop on any scale, so two exposures match when their sums do.
+pub fn brightness(marks: Exposure) -> Int { marks.shutter + marks.aperture + marks.iso }
+
+// Starts at `from`, and closes the gap to `target` with the shutter, then the aperture and then the
+// ISO. That comes last because grain is the one cost that buys nothing. To keep a setting still,
+// give it room for only one mark.
+pub fn compensate(from: Exposure, room: Spans, target: i16) -> Exposure {
+  proved require fits(from, room)
+  claim fits(result, room)
+
+  // Nothing else that fits comes any closer.
+  claim every other: Exposure {
+    if fits(other, room) {
+      (brightness(result) - target).abs() <= (brightness(other) - target).abs()
+    }
+  }
+
+  // No move is wasted, so two settings never work against each other.
+  claim distance(from, result) == (brightness(result) - brightness(from)).abs()
+
+  // A setting moves only once those before it have run out of room.
+  claim if result.aperture > from.aperture or result.iso > from.iso {
+    result.shutter == room.shutter.brightest
+  }
+
+  claim if result.aperture < from.aperture or result.iso < from.iso {
+    result.shutter == room.shutter.darkest
+  }
+
+  claim if result.iso > from.iso { result.aperture == room.aperture.brightest }
+  claim if result.iso < from.iso { result.aperture == room.aperture.darkest }
+
+  shutter = room.shutter.nearest(Int(target) - from.aperture - from.iso)
+  aperture = room.aperture.nearest(Int(target) - shutter - from.iso)
+  iso = room.iso.nearest(Int(target) - shutter - aperture)
+  Exposure { shutter, aperture, iso }
+}
+
+spec fn distance(a: Exposure, b: Exposure) -> Int {
+  (a.shutter - b.shutter).abs() + (a.aperture - b.aperture).abs() + (a.iso - b.iso).abs()
+}
