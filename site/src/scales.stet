@@ -70,6 +70,10 @@ pub fn sensitivity(iso: Mark) -> F64 { 100.0 * stops.factor(iso - iso_100_mark) 
 // One value for each of the three settings.
 pub data PerSetting<T> { shutter: T, aperture: T, iso: T }
 
+pub fn per_setting<T>(value_for: fn(Setting) -> T) -> PerSetting<T> {
+  PerSetting { shutter: value_for(:shutter), aperture: value_for(:aperture), iso: value_for(:iso) }
+}
+
 pub fn PerSetting.at(self, setting: Setting) -> edit T {
   match setting {
     :shutter => @shutter

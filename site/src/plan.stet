@@ -1,0 +1,177 @@
+// An exposure that's being worked out: where it started, what the photographer has done since, and
+// where that leaves each setting. Every change goes through `Plan.apply`.
+import ./compensation { Span, Spans, brightness, compensate, fits }
+import ./scales { Exposure, Mark, PerSetting, Setting }
+
+// The thirds that a dark filter takes away. The darkest that are sold take about 16 stops.
+pub type Filter = Int where 0 <= it <= 48
+
+// The thirds by which the scene has brightened since it was metered.
+pub type LightChange = Int where -24 <= it <= 24
+
+pub type Change =
+  | turn(Setting, Mark)
+  | lock(Setting)
+  | free(Setting)
+  | filter(Filter)
+  | light(LightChange)
+  | meter(Setting, Mark)
+  | equip(Spans)
+  | reset
+
+pub type Plan {
+  // The one exposure that's known to be correct. It may be beyond this equipment's limits.
+  pub readonly start: Exposure,
+  pub readonly limits: Spans,
+  pub readonly locks: PerSetting<Bool> = PerSetting { shutter: false, aperture: false, iso: false },
+  pub readonly filter: Filter = 0,
+  pub readonly light: LightChange = 0,
+
+  // The setting that she has just turned, which mustn't spring back to make up for itself.
+  pub readonly held: Setting? = none,
+
+  // The settings before any compensation. That's worked out afresh from these each time, so a
+  // control that's moved and moved back leaves everything as it was.
+  chosen: Exposure,
+}
+  claim is_on_scales(@start) and are_on_scales(@limits)
+  claim every setting: Setting {
+    if @locks.at(setting) { @limits.at(setting).has(@chosen.at(setting)) }
+  }
+
+fn is_on_scales(marks: Exposure) -> Bool {
+  Setting.all.all(setting => marks.at(setting) <= setting.last_mark)
+}
+
+fn are_on_scales(limits: Spans) -> Bool {
+  Setting.all.all(setting => limits.at(setting).brightest <= setting.last_mark)
+}
+
+pub fn Plan.new(start: Exposure, limits: Spans) -> Plan {
+  require is_on_scales(start) and are_on_scales(limits)
+  claim if fits(start, limits) { result.settings() == start and result.miss() == 0 }
+
+  Plan { start, limits, chosen: start }
+}
+
+pub fn Plan.is_free(self, setting: Setting) -> Bool { not @locks.at(setting) and @held != setting }
+
+// Where the three settings stand now.
+pub fn Plan.settings(self) -> Exposure {
+  claim fits(result, @limits)
+
+  from = scales.per_setting(setting => @limits.at(setting).nearest(@chosen.at(setting)))
+  room = scales.per_setting(setting => {
+    if @is_free(setting) { @limits.at(setting) } else { Span.only(from.at(setting)) }
+  })
+
+  compensate(from, room, i16(brightness(@start) + @filter - @light))
+}
+
+// The thirds of light that this setting has added since the start.
+pub fn Plan.gain(self, setting: Setting) -> Int { @settings().at(setting) - @start.at(setting) }
+
+// How many thirds over the picture will be. It's negative if the picture will be under.
+pub fn Plan.miss(self) -> Int {
+  claim result == @gain(:shutter) + @gain(:aperture) + @gain(:iso) + @light - @filter
+
+  // The picture is only ever off once every free setting has reached its limit.
+  claim every setting: Setting {
+    if @is_free(setting) and result > 0 { @settings().at(setting) == @limits.at(setting).darkest }
+  }
+
+  claim every setting: Setting {
+    if @is_free(setting) and result < 0 { @settings().at(setting) == @limits.at(setting).brightest }
+  }
+
+  brightness(@settings()) - brightness(@start) + @light - @filter
+}
+
+// A setting that's locked at a mark which these limits can't reach.
+pub fn Plan.lock_outside(self, limits: Spans) -> Setting? {
+  now = @settings()
+  Setting.all.first_where(
+    setting => @locks.at(setting) and not limits.at(setting).has(now.at(setting))
+  )
+}
+
+// A change that would move a locked setting, or leave a scale, does nothing.
+pub fn Plan.apply(edit self, change: Change) {
+  // A locked setting never moves until it's freed, and only `lock` and `free` change a lock.
+  claim every setting: Setting {
+    if old @locks.at(setting) and change != :free(setting) {
+      @settings().at(setting) == old @settings().at(setting)
+    }
+  }
+
+  claim every setting: Setting {
+    @locks.at(setting)
+      == (change == :lock(setting) or (old @locks.at(setting) and change != :free(setting)))
+  }
+
+  // A setting that isn't locked goes where it's turned, as far as the equipment allows.
+  claim if change is :turn(setting, mark) and not @locks.at(setting) {
+    @settings().at(setting) == @limits.at(setting).nearest(mark)
+  }
+
+  // Closing a lock never disturbs the picture.
+  claim if change is :lock(_) { @settings() == old @settings() }
+
+  match change {
+    :turn(setting, mark) => @turn(setting, mark)
+    :lock(setting) => @set_lock(setting, true)
+    :free(setting) => @set_lock(setting, false)
+    :filter(thirds) => {
+      @let_go()
+      @filter = thirds
+    }
+    :light(thirds) => {
+      @let_go()
+      @light = thirds
+    }
+    :meter(setting, mark) => if mark <= setting.last_mark {
+      @start.at(setting) = mark
+      @return_to_start()
+    }
+    :equip(limits) => if are_on_scales(limits) and @lock_outside(limits) is none {
+      @limits = limits
+    }
+    :reset => {
+      (@filter, @light) = (0, 0)
+      @return_to_start()
+    }
+  }
+}
+
+// The plan as it would be after a change.
+pub fn Plan.after(self, change: Change) -> Plan {
+  var changed = self
+  changed.apply(change)
+  changed
+}
+
+fn Plan.turn(edit self, setting: Setting, mark: Mark) {
+  if @locks.at(setting) { return }
+  if @held != setting { @chosen = @settings() }
+  @chosen.at(setting) = @limits.at(setting).nearest(mark)
+  @held = setting
+}
+
+fn Plan.set_lock(edit self, setting: Setting, is_locked: Bool) {
+  @chosen = @settings()
+  @locks.at(setting) = is_locked
+  if @held == setting { @held = none }
+}
+
+fn Plan.let_go(edit self) {
+  if @held is not none { @chosen = @settings() }
+  @held = none
+}
+
+fn Plan.return_to_start(edit self) {
+  @chosen = scales.per_setting(setting => {
+    if @locks.at(setting) { @chosen.at(setting) } else { @start.at(setting) }
+  })
+
+  @held = none
+}

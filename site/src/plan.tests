@@ -1,0 +1,79 @@
+import ./kits { Kit }
+
+fn daylight(changes: [Change]) -> Plan {
+  var plan = Plan(scales.exposure("1/60", "f/8", "100"), Kit.zoom.limits())
+  for change in changes { plan.apply(change) }
+  plan
+}
+
+fn turn(setting: Setting, label: Str) -> Change { :turn(setting, setting.mark(label)) }
+
+// The three settings as a camera prints them, and then the miss in thirds.
+fn outcome(changes: [Change]) -> Text {
+  plan = daylight(changes)
+  labels = Setting.all.map(setting => setting.label(plan.settings().at(setting)))
+  "{labels.join(" ")}, {plan.miss()}"
+}
+
+test "a faster shutter opens the aperture, and then raises the ISO" {
+  expect outcome([turn(:shutter, "1/250")]) == "1/250 f/4 100, 0"
+  expect outcome([turn(:shutter, "1/1600")]) == "1/1600 f/2.8 320, 0"
+}
+
+// The printed numbers would give 1024 / 60, which is 17 seconds.
+test "a ten-stop filter is thirty marks of the shutter" {
+  expect outcome([:filter(30)]) == "15 s f/8 100, 0"
+}
+
+test "a miss is what's left once the free settings reach their limits" {
+  expect outcome([:lock(:aperture), :lock(:iso), :filter(37)]) == "30 s f/8 100, -4"
+  expect outcome([turn(:shutter, "1 s")]) == "1 s f/22 100, 9"
+  expect outcome([:lock(:shutter), :lock(:aperture), :lock(:iso), :light(2)]) == "1/60 f/8 100, 2"
+}
+
+test "a locked setting ignores a turn, a new start and a reset" {
+  expect outcome([:lock(:iso), turn(:iso, "800")]) == "1/60 f/8 100, 0"
+  expect outcome([:lock(:iso), :meter(:iso, Setting.iso.mark("400"))]) == "1/15 f/8 100, 0"
+  expect outcome([turn(:shutter, "1/250"), :lock(:shutter), :filter(9), :reset])
+    == "1/250 f/4 100, 0"
+}
+
+test "a setting that was turned compensates again for the next change" {
+  turned: List<Change> = [:lock(:aperture), :lock(:iso), turn(:shutter, "1/30")]
+  expect outcome([turn(:shutter, "1/6"), turn(:aperture, "f/22")]) == "1/8 f/22 100, 0"
+  expect outcome(turned) == "1/30 f/8 100, 3"
+  expect outcome(turned + [Change.filter(9)]) == "1/8 f/8 100, 0"
+  expect outcome(turned + [Change.free(:shutter)]) == "1/60 f/8 100, 0"
+}
+
+test "other equipment moves the free settings, and is refused if it can't reach a lock" {
+  (fast, slow_lens) = (turn(:shutter, "1/500"), Change.equip(Kit.kit_lens.limits()))
+  expect outcome([fast, slow_lens]) == "1/500 f/5.6 400, 0"
+  expect outcome([fast, :lock(:aperture), slow_lens]) == "1/500 f/2.8 100, 0"
+  expect outcome([:equip(Kit.film.limits())]) == "1/250 f/8 400, 0"
+}
+
+test "a setting that's turned and turned back leaves all three as they were" (
+  changes: List<Change>,
+  setting: Setting,
+  mark: Mark,
+) {
+  var plan = daylight(changes)
+
+  // Turning one setting lets go of the last, which then makes up for any miss that it had caused.
+  if plan.miss() != 0 and plan.held is some(held) and held != setting { plan.apply(:free(held)) }
+
+  back = plan.after(:turn(setting, mark)).after(:turn(setting, plan.settings().at(setting)))
+  expect back.settings() == plan.settings()
+}
+
+fn light_gathered(marks: Exposure) -> F64 {
+  scales.seconds(marks.shutter) * scales.sensitivity(marks.iso)
+    / scales.f_number(marks.aperture).powi(2)
+}
+
+test "the count of thirds agrees with the physics" (changes: List<Change>) {
+  plan = daylight(changes)
+  by_settings = (light_gathered(plan.settings()) / light_gathered(plan.start)).log2()
+  expect (by_settings * 3.0).is_near(F64(plan.miss() + plan.filter - plan.light), 0.000001)
+}
