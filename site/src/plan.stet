@@ -3,11 +3,14 @@
 import ./compensation { Span, Spans, brightness, compensate, fits }
 import ./scales { Exposure, Mark, PerSetting, Setting }
 
-// The thirds that a dark filter takes away. The darkest that are sold take about 16 stops.
-pub type Filter = Int where 0 <= it <= 48
+pub const max_filter = 48
+pub const max_light_change = 24
+
+// The thirds that a dark filter takes away.
+pub type Filter = Int where 0 <= it <= max_filter
 
 // The thirds by which the scene has brightened since it was metered.
-pub type LightChange = Int where -24 <= it <= 24
+pub type LightChange = Int where -max_light_change <= it <= max_light_change
 
 pub type Change =
   | turn(Setting, Mark)

@@ -1,0 +1,16 @@
+.dial { padding-block: 0.45rem 0.2rem; border-top: 1px solid #27292e }
+.heading { display: flex; align-items: center; gap: 0.55rem; min-height: 1.8rem; white-space: nowrap }
+h3 { min-width: 4rem; margin: 0; font-size: 0.9rem; font-weight: 500 }
+.reading { font-size: 1.4rem; line-height: 1 }
+.gain { color: var(--tone); font-weight: 600 }
+.role { margin-left: auto; overflow: hidden; color: var(--muted-foreground); text-overflow: ellipsis }
+button[aria-pressed="true"] { background: #e9eaee; color: #111 }
+
+.outside {
+  display: grid;
+  grid-template-columns: repeat(auto-fit, minmax(14rem, 1fr));
+  column-gap: 1.5rem;
+  margin-bottom: -0.4rem;
+}
+
+.outside .reading { font-size: 1rem }

@@ -1,0 +1,135 @@
+// The three settings, and the two things outside the camera that they have to make up for.
+import icons { Icon }
+import ./compensation { Span }
+import ./plan { Filter, LightChange }
+import ./ruler { Ruler, Scale }
+import ./scales { Mark, Setting }
+import ./state
+import ./stops
+
+pub view Dials() {
+  <section class="panel">
+    <header>
+      <h2>"Trade"</h2>
+      <p>"Free settings compensate from the top down."</p>
+    </header>
+    for setting in Setting.all { <SettingDial setting={setting}/> }
+    <div class="outside">
+      <FilterDial/>
+      <LightDial/>
+    </div>
+  </section>
+}
+
+view SettingDial(setting: Setting) {
+  live mark = state.settings.at(setting)
+  live gain = state.plan.gain(setting)
+  live is_locked = state.plan.locks.at(setting)
+
+  <div class="dial" id={setting.name} class.more={@gain > 0} class.less={@gain < 0}>
+    <div class="heading">
+      <h3>{setting.title}</h3>
+      <strong class="reading">{setting.label(@mark)}</strong>
+      if @gain != 0 { <span class="gain">{stops.signed(@gain)}</span> }
+      <small class="role">{role(setting)}</small>
+      <button
+        class="small"
+        aria-label="Lock {setting.noun}"
+        aria-pressed={@is_locked}
+        on.click={state.apply(if @is_locked { :free(setting) } else { :lock(setting) })}
+      >
+        <Icon name={if @is_locked { icons.lock } else { icons.lock_open }}/>
+        "Lock"
+      </button>
+    </div>
+    <Ruler
+      scale={scale_of(setting)}
+      reach={state.plan.limits.at(setting)}
+      start={state.plan.start.at(setting)}
+      mark={@mark}
+      is_locked={@is_locked}
+      on.move={state.apply(:turn(setting, value))}
+    />
+  </div>
+}
+
+fn role(setting: Setting) -> Str {
+  if state.plan.is_free(setting) { return "Free" }
+  if state.plan.locks.at(setting) { "Locked" } else { "Set by you" }
+}
+
+fn scale_of(setting: Setting) -> Scale {
+  (printed_every, down, up) = match setting {
+    :shutter => (9, "Faster shutter", "Slower shutter")
+    :aperture => (3, "Narrower aperture", "Wider aperture")
+    :iso => (3, "Lower ISO", "Higher ISO")
+  }
+
+  labels = List.filled_by(setting.last_mark + 1, mark => setting.label(mark))
+  Scale { name: setting.title, labels, printed_every, down, up }
+}
+
+const filter_scale = Scale {
+  name: "Dark filter, in stops",
+  labels: List.filled_by(plan.max_filter + 1, thirds => stops.number(thirds)),
+  printed_every: 12,
+  down: "Lighter filter",
+  up: "Darker filter",
+}
+
+view FilterDial() {
+  live thirds = state.plan.filter
+
+  <div class="dial less" id="filter">
+    <div class="heading">
+      <h3>"Dark filter"</h3>
+      <strong class="reading">
+        if @thirds == 0 { "None" } else { {stops.amount(@thirds)} }
+      </strong>
+    </div>
+    <Ruler
+      scale={filter_scale}
+      reach={Span { darkest: 0, brightest: plan.max_filter }}
+      start={0}
+      mark={@thirds}
+      on.move={state.apply(:filter(value))}
+    />
+  </div>
+}
+
+// The light as it was metered is in the middle of its scale.
+const metered_mark = plan.max_light_change
+
+const light_scale = Scale {
+  name: "Change of light, in stops",
+  labels: List.filled_by(2 * metered_mark + 1, mark => stops.signed(mark - metered_mark)),
+  printed_every: 12,
+  down: "Dimmer light",
+  up: "Brighter light",
+}
+
+view LightDial() {
+  live thirds = state.plan.light
+
+  <div class="dial" id="light" class.more={@thirds > 0} class.less={@thirds < 0}>
+    <div class="heading">
+      <h3>"Scene light"</h3>
+      <strong class="reading">
+        if @thirds == 0 {
+          "As metered"
+        } else if @thirds > 0 {
+          "{stops.amount(@thirds)} brighter"
+        } else {
+          "{stops.amount(@thirds)} dimmer"
+        }
+      </strong>
+    </div>
+    <Ruler
+      scale={light_scale}
+      reach={Span { darkest: 0, brightest: 2 * metered_mark }}
+      start={metered_mark}
+      mark={metered_mark + @thirds}
+      on.move={state.apply(:light(value - metered_mark))}
+    />
+  </div>
+}

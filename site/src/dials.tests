@@ -1,0 +1,58 @@
+import test_tabs { css, open_tab }
+import ./helpers { attribute_of, readings, set_filter, text_of, turn }
+
+with test_tabs
+
+test "turning one setting moves the free ones" {
+  tab = open_tab("/")
+  expect readings(tab) == ["1/60", "f/8", "100"]
+  turn(tab, :shutter, "1/1600")
+  expect readings(tab) == ["1/1600", "f/2.8", "320"]
+  expect text_of(tab, ".gain") == "−4⅔ | +3 | +1⅔"
+  expect text_of(tab, ".role") == "Set by you | Free | Free"
+  expect tab.attribute("Aperture", "aria-valuetext") == "f/2.8"
+}
+
+test "a locked setting can't be turned, and is passed over until it's freed" {
+  tab = open_tab("/")
+  tab.click("Lock shutter")
+  expect ["Shutter", "Faster shutter", "Slower shutter"].all(name => tab.is_disabled(name))
+  expect text_of(tab, ".role") == "Locked | Free | Free"
+  set_filter(tab, 6)
+  expect readings(tab) == ["1/60", "f/4", "100"]
+  tab.click("Lock shutter")
+  set_filter(tab, 9)
+  expect readings(tab) == ["1/30", "f/4", "100"]
+}
+
+test "the arrows move by a third, and stop at the limits" {
+  tab = open_tab("/")
+  expect tab.is_disabled("Lower ISO") and tab.is_disabled("Lighter filter")
+  tab.click("Higher ISO")
+  expect readings(tab) == ["1/80", "f/8", "125"]
+  tab.click("Darker filter")
+  tab.click("Dimmer light")
+  tab.click("Dimmer light")
+  expect text_of(tab, ".reading") == "1/40 | f/8 | 125 | ⅓ stop | ⅔ stop dimmer"
+}
+
+// 1/500 and 1/60 are 18 and 27 marks along a scale of 72.
+test "a ruler's bar runs from the start to the needle" {
+  tab = open_tab("/")
+  turn(tab, :shutter, "1/500")
+  expect attribute_of(tab, "#shutter .needle", "style") == "left: 25%;"
+  expect attribute_of(tab, "#shutter .moved", "style") == "left: 25%; width: 12.5%;"
+}
+
+test "a drag lands on the mark under the pointer, and stops at the equipment's limit" {
+  tab = open_tab("/")
+  track = css("#shutter .track")
+  width = tab.bounding_box(track).width
+  tab.point_at(track, width * 0.375, 15.0)
+  tab.pointer_down()
+  tab.point_at(track, 0.0, 15.0)
+  expect readings(tab) == ["1/8000", "f/2.8", "1600"]
+  tab.point_at(track, width * 0.25, 15.0)
+  tab.pointer_up()
+  expect readings(tab) == ["1/500", "f/2.8", "100"]
+}

@@ -1,0 +1,19 @@
+import test_tabs { BrowserTab, css }
+import ./scales { Setting }
+
+pub fn turn(tab: BrowserTab, setting: Setting, label: Str) {
+  tab.type(setting.title, "{setting.mark(label)}")
+}
+
+pub fn set_filter(tab: BrowserTab, thirds: Int) { tab.type("Dark filter, in stops", "{thirds}") }
+
+// The shutter, the aperture and the ISO, as their dials show them.
+pub fn readings(tab: BrowserTab) -> List<Text> {
+  tab.texts(css("#shutter .reading, #aperture .reading, #iso .reading"))
+}
+
+pub fn text_of(tab: BrowserTab, selector: Str) -> Text { tab.texts(css(selector)).join(" | ") }
+
+pub fn attribute_of(tab: BrowserTab, selector: Str, name: Str) -> Text {
+  tab.attribute(css(selector), name) else panic("the attribute is missing")
+}
