@@ -7,7 +7,7 @@
   --font-size: 15px;
   --radius: 8px;
   --panel: #1a1b1e;
-  --line: #34363c;
+  --line: #2a2c31;
   --more: #f2b134;
   --less: #6cb6ff;
   --sharp: #5fd6a2;
@@ -30,7 +30,7 @@ h2 {
 
 .panel {
   padding: 0.8rem 1rem;
-  border: 1px solid #27292e;
+  border: 1px solid var(--line);
   border-radius: 12px;
   background: var(--panel);
 }

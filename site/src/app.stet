@@ -1,6 +1,7 @@
 import site
 import widgets/tooltips
 import ./dials { Dials }
+import ./meter { Advice, Meter }
 
 const config = site.Config { base: "./" }
 
@@ -10,8 +11,14 @@ view Page() {
       <h1>"Stops, Blur and Focus"</h1>
     </header>
     <main>
+      <div class="results">
+        <section class="viewfinder" aria-label="The picture">
+          <Meter/>
+        </section>
+      </div>
       <div class="controls">
         <Dials/>
+        <Advice/>
       </div>
     </main>
     <tooltips.Tooltips/>

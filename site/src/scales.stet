@@ -3,10 +3,10 @@
 // prints are only labels, and nothing is ever worked out from them.
 import ./stops
 
-pub table Setting | title: Str | noun: Str  | last_mark: Mark {
-  shutter         | "Shutter"  | "shutter"  | 72
-  aperture        | "Aperture" | "aperture" | 30
-  iso             | "ISO"      | "ISO"      | 33
+pub table Setting | title: Str | noun: Str  | darkest: Str | brightest: Str | last_mark: Mark {
+  shutter         | "Shutter"  | "shutter"  | "fastest"    | "slowest"      | 72
+  aperture        | "Aperture" | "aperture" | "narrowest"  | "widest"       | 30
+  iso             | "ISO"      | "ISO"      | "lowest"     | "highest"      | 33
 }
 
 // The shutter's scale is the longest.
@@ -90,4 +90,9 @@ pub fn exposure(shutter: Str, aperture: Str, iso: Str) -> Exposure {
     aperture: Setting.aperture.mark(aperture),
     iso: Setting.iso.mark(iso),
   }
+}
+
+pub fn describe(marks: Exposure) -> Text {
+  labels = per_setting(setting => setting.label(marks.at(setting)))
+  "{labels.shutter} · {labels.aperture} · ISO {labels.iso}"
 }

@@ -1,0 +1,28 @@
+.meter {
+  display: grid;
+  grid-template-columns: 1fr auto 1fr;
+  align-items: center;
+  gap: 0.75rem;
+  padding: 0.55rem 1rem;
+  background: #000;
+  color: var(--sharp);
+  white-space: nowrap;
+}
+
+.meter.off, .advice strong { color: var(--miss) }
+.summary { color: #fff }
+.verdict { text-align: right }
+.bars { display: flex; align-items: center; gap: 4px }
+.bars i { width: 3px; height: 7px; border-radius: 1px; background: #44474e }
+.bars .whole { height: 14px }
+.bars .lit { background: currentColor }
+
+.advice { border-color: #7a3f34; background: #281916 }
+.advice p { margin: 0; font-size: 0.9rem }
+.advice .row { --gap: 0.4rem }
+.advice .row:has(button) { margin-top: 0.5rem }
+
+@container (width < 560px) {
+  .meter { grid-template-columns: 1fr auto; font-size: 0.9rem }
+  .bars { display: none }
+}

@@ -1,0 +1,49 @@
+import test_tabs { BrowserTab, css, open_tab }
+import ./helpers { readings, set_filter, text_of, turn }
+
+with test_tabs
+
+// The thirds that are lit on the meter, whose tenth bar is zero.
+fn lit_thirds(tab: BrowserTab) -> List<Int> {
+  List
+    .filled_by(19, bar => bar - 9)
+    .filter(third => tab.count(css(".lit:nth-child({third + 10})")) == 1)
+}
+
+test "a correct exposure needs no advice" {
+  tab = open_tab("/")
+  turn(tab, :shutter, "1/1000")
+  expect text_of(tab, ".summary, .verdict") == "1/1000 · f/2.8 · ISO 200 | Correct exposure"
+  expect lit_thirds(tab) == [0] and tab.count(css(".advice")) == 0
+}
+
+test "a filter that's too dark says how far under, why, and what would help" {
+  tab = open_tab("/")
+  tab.click("Lock aperture")
+  tab.click("Lock ISO")
+  set_filter(tab, 37)
+  expect text_of(tab, ".verdict") == "1⅓ stops under"
+  expect lit_thirds(tab) == [-4, -3, -2, -1, 0]
+  expect text_of(tab, ".advice p")
+    == "The picture will be 1⅓ stops under. The shutter is at its slowest, 30 s. "
+      + "The aperture is locked at f/8. The ISO is locked at 100."
+  expect text_of(tab, ".advice button")
+    == "Use 11 stops of filter | Unlock the aperture | Unlock the ISO"
+  tab.click("Unlock the ISO")
+  expect readings(tab) == ["30 s", "f/8", "250"]
+  expect text_of(tab, ".verdict") == "Correct exposure"
+}
+
+test "a shutter that's too slow is offered a filter, but no unlock that wouldn't help" {
+  tab = open_tab("/")
+  tab.click("Lock ISO")
+  turn(tab, :shutter, "2 s")
+  expect text_of(tab, ".advice p")
+    == "The picture will be 4 stops over. You set the shutter to 2 s. "
+      + "The aperture is at its narrowest, f/22. The ISO is locked at 100."
+  expect lit_thirds(tab) == [0, 1, 2, 3, 4, 5, 6, 7, 8, 9]
+  expect text_of(tab, ".advice button") == "Use 4 stops of filter | Let the shutter compensate"
+  tab.click("Use 4 stops of filter")
+  expect readings(tab) == ["2 s", "f/22", "100"]
+  expect text_of(tab, ".verdict") == "Correct exposure"
+}
