@@ -1,6 +1,7 @@
 import site
 import widgets/tooltips
 import ./dials { Dials }
+import ./ledger_table { LedgerTable }
 import ./meter { Advice, Meter }
 
 const config = site.Config { base: "./" }
@@ -19,6 +20,7 @@ view Page() {
       <div class="controls">
         <Dials/>
         <Advice/>
+        <LedgerTable/>
       </div>
     </main>
     <tooltips.Tooltips/>

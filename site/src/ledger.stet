@@ -1,0 +1,52 @@
+// The account of every third of a stop that's been gained or lost since the start.
+import fields
+import ./plan { Plan }
+import ./scales { Setting }
+import ./stops
+
+pub data Entry { source: Text, detail: Text, thirds: Int }
+pub Entry is fields.Fields
+
+pub fn entries(plan: Plan) -> List<Entry> {
+  claim result.sum(entry => entry.thirds) == plan.miss()
+
+  [
+    setting_entry(plan, :shutter),
+    setting_entry(plan, :aperture),
+    setting_entry(plan, :iso),
+    Entry { source: "Dark filter", detail: filter_name(plan.filter), thirds: -plan.filter },
+    Entry { source: "Scene light", detail: light_name(plan.light), thirds: plan.light },
+  ]
+}
+
+fn setting_entry(plan: Plan, setting: Setting) -> Entry {
+  from = setting.label(plan.start.at(setting))
+  to = setting.label(plan.settings().at(setting))
+  detail = if from == to { to } else { "{from} → {to}" }
+  Entry { source: setting.title, detail, thirds: plan.gain(setting) }
+}
+
+// Filters are sold by optical density, and each tenth of that is a third of a stop.
+fn filter_name(thirds: Int) -> Text {
+  if thirds == 0 { "none" } else { "ND {thirds / 10}.{thirds % 10}" }
+}
+
+fn light_name(thirds: Int) -> Str {
+  if thirds > 0 { "brighter" } else if thirds < 0 { "dimmer" } else { "as metered" }
+}
+
+// What a count does to the light, as in "× 8" or "÷ 1.6".
+pub fn effect(thirds: Int) -> Text {
+  if thirds == 0 { return "" }
+  factor = stops.factor(thirds.abs())
+  has_decimal = factor < 10.0 and thirds % stops.thirds_per_stop != 0
+  number = if has_decimal {
+    factor.to_fixed(1)
+  } else {
+    factor.round().to_int_clamped().with_commas()
+  }
+
+  "{if thirds > 0 { "×" } else { "÷" }} {number}"
+}
+
+expect [0, 1, -3, 14, -30].map(effect) == ["", "× 1.3", "÷ 2", "× 25", "÷ 1,024"]

@@ -1,0 +1,23 @@
+.ledger { container-type: inline-size; padding-block: 0.5rem 0.7rem }
+.ledger :global(div:has(> table)) { border: 0; border-radius: 0; background: none }
+.ledger :global(:is(tr, th, td)) { height: auto; background: none }
+.ledger :global(:is(th, td)) { padding: 0.24rem 0.4rem; font-size: 0.87rem }
+.ledger :global(:is(th, td):first-child) { padding-left: 0 }
+.ledger :global(:is(th, td):last-child) { width: 10%; padding-right: 0 }
+.ledger :global(th:first-child) { width: 17%; font-size: 0.75rem; font-weight: 600; letter-spacing: 0.09em; text-transform: uppercase }
+.ledger :global(th:nth-child(3)) { width: 36%; text-align: center }
+.ledger :global(th:nth-child(4)) { width: 13% }
+.ledger :global(tbody tr:last-child td) { color: var(--sharp); font-weight: 600 }
+.ledger.off :global(tbody tr:last-child td) { color: var(--miss) }
+
+p { margin: 0.3rem 0 0; color: var(--muted-foreground); font-size: 0.8rem }
+.effect { color: var(--muted-foreground); font-weight: 400 }
+.count { color: var(--tone, var(--muted-foreground)) }
+
+.bar { display: flex; width: 50%; height: 0.8rem; margin-left: 50%; box-shadow: -1px 0 #6b707a }
+.bar.less { flex-direction: row-reverse; margin-left: -1px; box-shadow: 1px 0 #6b707a }
+.bar i { border-inline: 1px solid var(--panel); background: var(--tone) }
+
+@container (width < 480px) {
+  .ledger :global(:is(th, td):nth-child(3)), p { display: none }
+}
