@@ -50,6 +50,8 @@ h2 {
   font-size: 0.8rem;
 }
 
+button[aria-pressed="true"] { background: #e9eaee; color: #111 }
+
 /* Amber always means more light, and blue less. */
 .more { --tone: var(--more) }
 .less { --tone: var(--less) }

@@ -1,8 +1,10 @@
 import site
+import widgets/toasts
 import widgets/tooltips
 import ./dials { Dials }
 import ./ledger_table { LedgerTable }
 import ./meter { Advice, Meter }
+import ./setup { Equipment, Start }
 
 const config = site.Config { base: "./" }
 
@@ -18,11 +20,14 @@ view Page() {
         </section>
       </div>
       <div class="controls">
+        <Start/>
         <Dials/>
         <Advice/>
         <LedgerTable/>
+        <Equipment/>
       </div>
     </main>
+    <toasts.ToastList/>
     <tooltips.Tooltips/>
   </div>
 }

@@ -4,7 +4,6 @@ h3 { min-width: 4rem; margin: 0; font-size: 0.9rem; font-weight: 500 }
 .reading { font-size: 1.4rem; line-height: 1 }
 .gain { color: var(--tone); font-weight: 600 }
 .role { margin-left: auto; overflow: hidden; color: var(--muted-foreground); text-overflow: ellipsis }
-button[aria-pressed="true"] { background: #e9eaee; color: #111 }
 
 .outside {
   display: grid;

@@ -51,6 +51,11 @@ pub fn Setting.label(self, mark: Mark) -> Text {
   }
 }
 
+// The label for where nothing else says which setting it belongs to.
+pub fn Setting.full_label(self, mark: Mark) -> Text {
+  if self is :iso { "ISO {@label(mark)}" } else { @label(mark) }
+}
+
 // The mark that has this label. It's for labels that are written in the source.
 pub fn Setting.mark(self, label: Str) -> Mark {
   for mark in 0..=@last_mark {
@@ -93,6 +98,5 @@ pub fn exposure(shutter: Str, aperture: Str, iso: Str) -> Exposure {
 }
 
 pub fn describe(marks: Exposure) -> Text {
-  labels = per_setting(setting => setting.label(marks.at(setting)))
-  "{labels.shutter} · {labels.aperture} · ISO {labels.iso}"
+  Setting.all.map(setting => setting.full_label(marks.at(setting))).join(" · ")
 }

@@ -1,0 +1,46 @@
+import test_tabs { css, open_tab }
+import ./helpers { readings, set_filter, text_of, turn }
+
+with test_tabs
+
+test "a new start moves the free settings to it, and keeps the filter and the locks" {
+  tab = open_tab("/")
+  set_filter(tab, 9)
+  tab.type("Starting shutter", "1/250")
+  tab.type("Starting aperture", "f/11")
+  expect readings(tab) == ["1/30", "f/11", "100"]
+  tab.click("Lock ISO")
+  tab.type("Starting ISO", "ISO 400")
+  expect readings(tab) == ["1/8", "f/11", "100"]
+}
+
+test "a start that the equipment can't reach is matched another way" {
+  tab = open_tab("/")
+  tab.type("Starting aperture", "f/1.4")
+  expect readings(tab) == ["1/15", "f/2.8", "100"]
+  expect text_of(tab, ".verdict") == "Correct exposure"
+}
+
+test "the equipment's limits decide how far under the picture is" {
+  tab = open_tab("/")
+  turn(tab, :shutter, "1/1000")
+  tab.click("Kit lens")
+  expect readings(tab) == ["1/1000", "f/5.6", "800"]
+  expect text_of(tab, ".kits [aria-pressed=true]") == "Kit lens"
+  tab.type("ISO, highest", "ISO 500")
+  expect text_of(tab, ".verdict") == "⅔ stop under"
+  expect tab.count(css(".kits [aria-pressed=true]")) == 0
+  tab.type("Shutter, fastest", "1/800")
+  expect text_of(tab, ".summary, .verdict") == "1/800 · f/5.6 · ISO 500 | ⅓ stop under"
+}
+
+test "no equipment can be chosen that would move a locked setting" {
+  tab = open_tab("/")
+  turn(tab, :aperture, "f/2.8")
+  tab.click("Lock aperture")
+  tab.click("Kit lens")
+  expect tab.is_visible("Kit lens can't reach f/2.8. Unlock the aperture first.")
+  expect readings(tab) == ["1/500", "f/2.8", "100"]
+  expect tab.texts(css("[aria-label='Aperture, widest'] option")).first() == "f/2.8"
+  expect tab.texts(css("[aria-label='Aperture, narrowest'] option")).last() == "f/2.8"
+}
