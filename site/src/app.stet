@@ -4,6 +4,7 @@ import widgets/tooltips
 import ./dials { Dials }
 import ./ledger_table { LedgerTable }
 import ./meter { Advice, Meter }
+import ./picture { Picture }
 import ./setup { Equipment, Start }
 
 const config = site.Config { base: "./" }
@@ -16,6 +17,7 @@ view Page() {
     <main>
       <div class="results">
         <section class="viewfinder" aria-label="The picture">
+          <Picture/>
           <Meter/>
         </section>
       </div>

@@ -17,3 +17,7 @@ pub fn text_of(tab: BrowserTab, selector: Str) -> Text { tab.texts(css(selector)
 pub fn attribute_of(tab: BrowserTab, selector: Str, name: Str) -> Text {
   tab.attribute(css(selector), name) else panic("the attribute is missing")
 }
+
+pub fn number_of(tab: BrowserTab, selector: Str, name: Str) -> F64 {
+  attribute_of(tab, selector, name).replace("%", "").to_float() else panic("that isn't a number")
+}

@@ -1,0 +1,48 @@
+import test_tabs { BrowserTab, open_tab }
+import ./helpers { number_of, set_filter, turn }
+
+with test_tabs
+
+// The sixteen copies span fifteen sixteenths of the streak, from the first's middle to the last's.
+fn drawn_streak(tab: BrowserTab) -> F64 {
+  shifts = List.filled_by(8, i => number_of(tab, "#streak feOffset:nth-of-type({i + 1})", "dx"))
+  shifts.sum(shift => shift.abs()) * 16.0 / 15.0
+}
+
+// At 5 m/s, she runs 78.1 mm in 1/64 s. A 135 mm lens at 14 m magnifies that by 135 / 13865, and a
+// millimeter of the sensor is 25 pixels.
+test "the runner streaks by her calculated blur" {
+  tab = open_tab("/")
+  expect drawn_streak(tab).is_near(19.02, 0.01)
+  turn(tab, :shutter, "1/1000")
+  expect drawn_streak(tab).is_near(1.19, 0.01)
+  expect number_of(tab, ".streaked", "opacity") == 1.0
+}
+
+// In 4 s the streak would be 4,868 pixels long.
+test "a streak that's far longer than the frame fades" {
+  tab = open_tab("/")
+  set_filter(tab, 24)
+  expect drawn_streak(tab) == 1350.0
+  expect number_of(tab, ".streaked", "opacity").is_near(0.277, 0.001)
+}
+
+// At f/8 the fence's disc is 135² / (8 × 13865) × 10 / 24 = 0.0685 mm, and the flowers' is 0.0548
+// mm.
+test "the scenery blurs by its distance and the aperture" {
+  tab = open_tab("/")
+  expect number_of(tab, "#defocus-24000 > *", "stdDeviation").is_near(0.428, 0.001)
+  expect number_of(tab, "#defocus-10500 > *", "stdDeviation").is_near(0.342, 0.001)
+  turn(tab, :aperture, "f/4")
+  expect number_of(tab, "#defocus-24000 > *", "stdDeviation").is_near(0.856, 0.001)
+}
+
+test "the picture's brightness follows the miss, and its grain follows the ISO" {
+  tab = open_tab("/")
+  turn(tab, :iso, "1600")
+  expect number_of(tab, "feFuncG", "slope") == 1.0
+  expect number_of(tab, "#exposure feComposite", "k2").is_near(0.18, 0.001)
+  for name in ["Lock shutter", "Lock aperture", "Lock ISO"] { tab.click(name) }
+  set_filter(tab, 6)
+  for channel in ["R", "G", "B"] { expect number_of(tab, "feFunc{channel}", "slope") == 0.25 }
+}
