@@ -6,6 +6,7 @@ import ./ledger_table { LedgerTable }
 import ./meter { Advice, Meter }
 import ./picture { Picture }
 import ./setup { Equipment, Start }
+import ./side_view { SideView }
 
 const config = site.Config { base: "./" }
 
@@ -20,6 +21,7 @@ view Page() {
           <Picture/>
           <Meter/>
         </section>
+        <SideView/>
       </div>
       <div class="controls">
         <Start/>

@@ -95,7 +95,7 @@ view Flowers() {
   }
 }
 
-view Runner() {
+pub view Runner() {
   <ellipse cx="-4" rx="46" ry="3" fill="#5a2416" opacity="0.4"/>
   <g fill="none">
     // The far arm and leg are in shade.
