@@ -7,6 +7,7 @@ import ./meter { Advice, Meter }
 import ./picture { Picture }
 import ./setup { Equipment, Start }
 import ./side_view { SideView }
+import ./subject { LensAndSubject, MotionReport }
 
 const config = site.Config { base: "./" }
 
@@ -20,8 +21,10 @@ view Page() {
         <section class="viewfinder" aria-label="The picture">
           <Picture/>
           <Meter/>
+          <MotionReport/>
         </section>
         <SideView/>
+        <LensAndSubject/>
       </div>
       <div class="controls">
         <Start/>

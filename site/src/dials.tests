@@ -1,5 +1,5 @@
 import test_tabs { css, open_tab }
-import ./helpers { attribute_of, readings, set_filter, text_of, turn }
+import ./helpers { readings, set_filter, style_of, text_of, turn }
 
 with test_tabs
 
@@ -40,8 +40,8 @@ test "the arrows move by a third, and stop at the limits" {
 test "a ruler's bar runs from the start to the needle" {
   tab = open_tab("/")
   turn(tab, :shutter, "1/500")
-  expect attribute_of(tab, "#shutter .needle", "style") == "left: 25%;"
-  expect attribute_of(tab, "#shutter .moved", "style") == "left: 25%; width: 12.5%;"
+  expect style_of(tab, "#shutter .needle") == "left: 25%;"
+  expect style_of(tab, "#shutter .moved") == "left: 25%; width: 12.5%;"
 }
 
 test "a drag lands on the mark under the pointer, and stops at the equipment's limit" {

@@ -21,3 +21,9 @@ pub fn attribute_of(tab: BrowserTab, selector: Str, name: Str) -> Text {
 pub fn number_of(tab: BrowserTab, selector: Str, name: Str) -> F64 {
   attribute_of(tab, selector, name).replace("%", "").to_float() else panic("that isn't a number")
 }
+
+// An element's own styles. They're sorted, since their order depends on which changed last.
+pub fn style_of(tab: BrowserTab, selector: Str) -> Text {
+  rules = attribute_of(tab, selector, "style").split(';').list().map(rule => "{rule.trim()};")
+  rules.filter(rule => rule != ";").sorted().join(" ")
+}

@@ -1,5 +1,5 @@
 import test_tabs { css, open_tab }
-import ./helpers { attribute_of, set_filter, text_of, turn }
+import ./helpers { set_filter, style_of, text_of, turn }
 
 with test_tabs
 
@@ -30,6 +30,6 @@ test "a bar has a block for each stop, and a short one for what's left" {
   set_filter(tab, 20)
   expect tab.count(css("tr:nth-child(1) .bar.more i")) == 7
   expect tab.count(css("tr:nth-child(4) .bar.less i")) == 7
-  expect attribute_of(tab, ".bar.less i:first-child", "style") == "width: 15%;"
-  expect attribute_of(tab, ".bar.less i:last-child", "style") == "width: 10%;"
+  expect style_of(tab, ".bar.less i:first-child") == "width: 15%;"
+  expect style_of(tab, ".bar.less i:last-child") == "width: 10%;"
 }

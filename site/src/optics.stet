@@ -11,6 +11,7 @@ pub table Sensor | title: Str          | width_mm: F64 | sharp_mm: F64 {
 
 pub type FocalLength = Int where 12 <= it <= 200
 pub type Decimeters = Int where 15 <= it <= 300
+pub type Speed = Int where 0 <= it <= 100
 
 // A lens on a camera, focused on the subject.
 pub data Camera { sensor: Sensor, focal_mm: FocalLength, focus_dm: Decimeters }
@@ -50,7 +51,7 @@ pub fn Camera.defocus_mm(self, f_number: F64, distance: F64) -> F64 {
 }
 
 // The meters that a subject covers while the shutter is open.
-pub fn travel(km_per_hour: Int, seconds: F64) -> F64 { F64(km_per_hour) / 3.6 * seconds }
+pub fn travel(km_per_hour: Speed, seconds: F64) -> F64 { F64(km_per_hour) / 3.6 * seconds }
 
 // The length of the streak that's left by a subject that moves this far across the frame.
 pub fn Camera.streak_mm(self, travel: F64) -> F64 { travel * @mm_per_meter(@focus()) }

@@ -1,11 +1,11 @@
 // Where things fall in the picture, and how blurred they are there, in the picture's own pixels.
-import ./optics { Camera, Motion, Zone }
-import ./scales { Exposure }
+import ./optics { Camera, Motion, Speed, Zone }
+import ./scales { Exposure, Mark, Setting }
 
 pub const width = 900.0
 pub const height = 600.0
 
-pub data Shot { camera: Camera, settings: Exposure, km_per_hour: Int }
+pub data Shot { camera: Camera, settings: Exposure, km_per_hour: Speed }
 
 pub fn Shot.f_number(self) -> F64 { scales.f_number(@settings.aperture) }
 
@@ -16,6 +16,15 @@ pub fn Shot.travel(self) -> F64 {
 }
 
 pub fn Shot.motion(self) -> Motion { @camera.motion(@travel()) }
+
+// The slowest shutter that freezes the subject, if any on the scale does.
+pub fn Shot.freezing_shutter(self) -> Mark? {
+  for mark in reverse 0..=Setting.shutter.last_mark {
+    if @camera.motion(optics.travel(@km_per_hour, scales.seconds(mark))) is :frozen { return mark }
+  }
+
+  none
+}
 
 fn Shot.pixels(self, mm: F64) -> F64 { mm * width / @camera.sensor.width_mm }
 

@@ -1,5 +1,5 @@
 import test_tabs { open_tab }
-import ./helpers { attribute_of, text_of, turn }
+import ./helpers { style_of, text_of, turn }
 
 with test_tabs
 
@@ -8,7 +8,7 @@ test "the side view shows the zone, and where things stand in it" {
   tab = open_tab("/")
   expect text_of(tab, ".depth") == "Sharp from 11.8 m to 17.1 m, a depth of 5.29 m"
   expect tab.is_visible("Focus beyond 76.1 m to keep infinity sharp.")
-  expect attribute_of(tab, ".now", "style") == "left: 41.7%; right: 40.1%;"
+  expect style_of(tab, ".now") == "left: 41.7%; right: 40.1%;"
   expect text_of(tab, ".milestone") == "5 m | 10 m | 15 m | 20 m | 30 m | ∞"
   expect text_of(tab, ".thing[style='left: 36%;']") == "Daisies is out of focus"
   expect text_of(tab, ".thing[style='left: 50%;']") == "Runner is in focus"
@@ -20,7 +20,7 @@ test "a narrower aperture deepens the zone, and the start's stays dashed" {
   tab = open_tab("/")
   turn(tab, :aperture, "f/22")
   expect text_of(tab, ".depth") == "Sharp from 9.23 m to 29.0 m, a depth of 19.7 m"
-  expect attribute_of(tab, ".now", "style") == "left: 30.3%; right: 19%;"
-  expect attribute_of(tab, ".before", "style") == "left: 41.7%; right: 40.1%;"
+  expect style_of(tab, ".now") == "left: 30.3%; right: 19%;"
+  expect style_of(tab, ".before") == "left: 41.7%; right: 40.1%;"
   expect text_of(tab, ".thing") == "Daisies is in focus | Runner is in focus | Fence is in focus"
 }

@@ -13,3 +13,7 @@ pub live settings = @plan.settings()
 pub live shot = Shot { camera: @camera, settings: @settings, km_per_hour: @km_per_hour }
 
 pub fn apply(change: Change) { @plan.apply(change) }
+
+pub fn set_camera(camera: Camera) { @camera = camera }
+
+pub fn set_speed(km_per_hour: optics.Speed) { @km_per_hour = km_per_hour }

@@ -1,0 +1,84 @@
+// The subject's blur in words, and the things besides exposure that it depends on.
+import ./lengths { length }
+import ./optics { Camera, Sensor }
+import ./scales { Setting }
+import ./shot { Shot }
+import ./state
+
+pub view MotionReport() {
+  live motion = state.shot.motion()
+
+  <p class="motion">
+    <strong class.frozen={@motion is :frozen}>"{@motion.title}. "</strong>
+    {explain_motion(state.shot)}
+  </p>
+}
+
+fn explain_motion(shot: Shot) -> Text {
+  if shot.km_per_hour == 0 { return "The subject is still, so any shutter will do." }
+  moves = "The subject moves {length(shot.travel())} during the exposure"
+  mark = shot.freezing_shutter() else return "{moves}, and no shutter can freeze it."
+  "{moves}, and freezes at {Setting.shutter.label(mark)}."
+}
+
+pub view LensAndSubject() {
+  live camera = state.shot.camera
+  live speed = state.shot.km_per_hour
+
+  <section class="panel">
+    <header>
+      <h2>"Lens and subject"</h2><p>"These change the blur, but not the exposure."</p>
+    </header>
+    <div class="fields">
+      <Slider
+        name="Distance"
+        text={length(@camera.focus())}
+        least={15}
+        most={300}
+        number={@camera.focus_dm}
+        on.slide={state.set_camera(Camera { ..@camera, focus_dm: value })}
+      />
+      <Slider
+        name="Speed"
+        text="{@speed} km/h"
+        least={0}
+        most={100}
+        number={@speed}
+        on.slide={state.set_speed(value)}
+      />
+      <Slider
+        name="Focal length"
+        text="{@camera.focal_mm} mm"
+        least={12}
+        most={200}
+        number={@camera.focal_mm}
+        on.slide={state.set_camera(Camera { ..@camera, focal_mm: value })}
+      />
+      <select
+        aria-label="Sensor"
+        value={@camera.sensor}
+        on.change={state.set_camera(Camera { ..@camera, sensor: value })}
+      >
+        for sensor in Sensor.all {
+          <option value={sensor.name}>"{sensor.title} sensor"</option>
+        }
+      </select>
+    </div>
+  </section>
+}
+
+view Slider(name: Str, text: Str, least: Int, most: Int, number: Int, on.slide: Int) {
+  <div class="slider">
+    <span>{name}</span>
+    <b>{text}</b>
+    <input
+      type="range"
+      aria-label={name}
+      aria-valuetext={text}
+      min={least}
+      max={most}
+      value={number}
+      on.input={on.slide(value)}
+    />
+  </div>
+}

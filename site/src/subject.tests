@@ -1,0 +1,38 @@
+import test_tabs { open_tab }
+import ./helpers { readings, style_of, text_of, turn }
+
+with test_tabs
+
+// 0.03 mm on the sensor is 3.08 mm at the runner, or 1/1623 s of her run. 1/1600 is truly 1/1625.
+test "the shutter that's said to freeze the runner is the slowest that does" {
+  tab = open_tab("/")
+  expect text_of(tab, ".motion")
+    == "Blurred. The subject moves 7.8 cm during the exposure, and freezes at 1/1600."
+  turn(tab, :shutter, "1/1600")
+  expect text_of(tab, ".motion strong") == "Frozen."
+  tab.click("Slower shutter")
+  expect text_of(tab, ".motion strong") == "Slightly soft."
+}
+
+test "a still subject needs no shutter, and a near, fast one is beyond any" {
+  tab = open_tab("/")
+  tab.type("Speed", "0")
+  expect text_of(tab, ".motion") == "Frozen. The subject is still, so any shutter will do."
+  tab.type("Speed", "100")
+  tab.type("Distance", "15")
+  expect text_of(tab, ".motion")
+    == "Streaked. The subject moves 43 cm during the exposure, and no shutter can freeze it."
+}
+
+// At 24 mm and f/8, H is 2,424 mm on full frame, and 4,824 mm on Micro Four Thirds.
+test "the lens, the distance and the sensor change the zone, and leave the exposure alone" {
+  tab = open_tab("/")
+  tab.type("Focal length", "24")
+  tab.type("Distance", "30")
+  expect text_of(tab, ".slider b") == "3.00 m | 18 km/h | 24 mm"
+  expect text_of(tab, ".depth") == "Sharp from 1.34 m to infinity"
+  expect style_of(tab, ".now") == "left: 16.6%; right: 0%;"
+  tab.type("Sensor", "Micro Four Thirds sensor")
+  expect text_of(tab, ".depth") == "Sharp from 1.85 m to 7.89 m, a depth of 6.04 m"
+  expect readings(tab) == ["1/60", "f/8", "100"]
+}
