@@ -1,14 +1,12 @@
 // The photograph that the settings would take.
 import ./advice
-import ./art/park { Park }
+import ./art/drawings { Drawing }
 import ./scales
 import ./shot { height, width }
 import ./state
 import ./stops
 
 pub view Picture() {
-  live focus = state.shot.camera.focus()
-
   <svg
     class="picture"
     viewBox="0 0 {width} {height}"
@@ -17,7 +15,7 @@ pub view Picture() {
   >
     <ExposureFilter/>
     <g id="scene" filter="url(#exposure)" stroke-linecap="round" stroke-linejoin="round">
-      <Park shot={state.shot} foreground={@focus * 0.75} background={@focus + 10.0}/>
+      <Drawing scene={state.scene} shot={state.shot}/>
     </g>
   </svg>
 }

@@ -1,5 +1,5 @@
-import test_tabs { BrowserTab, open_tab }
-import ./helpers { number_of, set_filter, turn }
+import test_tabs { BrowserTab, open_tab, role }
+import ./helpers { attribute_of, number_of, set_filter, turn }
 
 with test_tabs
 
@@ -45,4 +45,13 @@ test "the picture's brightness follows the miss, and its grain follows the ISO" 
   for name in ["Lock shutter", "Lock aperture", "Lock ISO"] { tab.click(name) }
   set_filter(tab, 6)
   for channel in ["R", "G", "B"] { expect number_of(tab, "feFunc{channel}", "slope") == 0.25 }
+}
+
+// Water at 18 km/h falls 500 cm in a second.
+test "each drop of the waterfall is as long as its travel" {
+  tab = open_tab("/")
+  tab.click(role(:tab, "Waterfall"))
+  tab.type("Speed", "18")
+  turn(tab, :shutter, "1/30")
+  expect attribute_of(tab, ".water :first-child", "stroke-dasharray").starts_with("15.625 ")
 }

@@ -1,6 +1,6 @@
 // The scene from the side, with the zone of sharp focus.
 import icons { Icon }
-import ./art/park { Runner }
+import ./art/drawings { Subject, background_icon, foreground_icon }
 import ./lengths { length }
 import ./optics { Zone }
 import ./scales { Setting }
@@ -34,6 +34,7 @@ fn describe(zone: Zone) -> Text {
 }
 
 pub view SideView() {
+  live scene = state.scene
   live focus = state.camera.focus()
   live zone = state.shot.sharp_zone()
   live start_aperture = state.plan.start.aperture
@@ -47,11 +48,17 @@ pub view SideView() {
       <Band zone={@zone} class="now"/>
       <Band zone={state.camera.sharp_zone(scales.f_number(@start_aperture))} class="before"/>
       <Tripod/>
-      <Thing name="Daisies" distance={@focus * 0.75}><Icon name={icons.flower_2}/></Thing>
-      <Thing name="Runner" distance={@focus}>
-        <svg class="subject" viewBox="-100 -190 200 190" aria-hidden="true"><Runner/></svg>
+      <Thing name={@scene.foreground} distance={@scene.foreground_distance(state.camera)}>
+        <Icon name={foreground_icon(@scene)}/>
       </Thing>
-      <Thing name="Fence" distance={@focus + 10.0}><Icon name={icons.fence}/></Thing>
+      <Thing name={@scene.title} distance={@focus}>
+        <svg class="subject" viewBox="-100 -190 200 190" aria-hidden="true">
+          <Subject scene={@scene}/>
+        </svg>
+      </Thing>
+      <Thing name={@scene.background} distance={@scene.background_distance(state.camera)}>
+        <Icon name={background_icon(@scene)}/>
+      </Thing>
       for meters in milestones(@focus) {
         <span class="milestone" style.left="{percent(F64(meters), @focus)}%">"{meters} m"</span>
       }
@@ -87,7 +94,7 @@ view Thing(name: Str, distance: F64, children: view()) {
     <span>
       {name}
       <span class="sr-only">
-        if @is_sharp { " is in focus" } else { " is out of focus" }
+        if @is_sharp { " in focus" } else { " out of focus" }
       </span>
     </span>
     <div class="figure">children()</div>

@@ -10,9 +10,9 @@ test "the side view shows the zone, and where things stand in it" {
   expect tab.is_visible("Focus beyond 76.1 m to keep infinity sharp.")
   expect style_of(tab, ".now") == "left: 41.7%; right: 40.1%;"
   expect text_of(tab, ".milestone") == "5 m | 10 m | 15 m | 20 m | 30 m | ∞"
-  expect text_of(tab, ".thing[style='left: 36%;']") == "Daisies is out of focus"
-  expect text_of(tab, ".thing[style='left: 50%;']") == "Runner is in focus"
-  expect text_of(tab, ".thing[style='left: 74.6%;']") == "Fence is out of focus"
+  expect text_of(tab, ".thing[style='left: 36%;']") == "Daisies out of focus"
+  expect text_of(tab, ".thing[style='left: 50%;']") == "Runner in focus"
+  expect text_of(tab, ".thing[style='left: 74.6%;']") == "Fence out of focus"
 }
 
 // f/22 is truly f/22.63, so H is 26,983 mm.
@@ -22,5 +22,5 @@ test "a narrower aperture deepens the zone, and the start's stays dashed" {
   expect text_of(tab, ".depth") == "Sharp from 9.23 m to 29.0 m, a depth of 19.7 m"
   expect style_of(tab, ".now") == "left: 30.3%; right: 19%;"
   expect style_of(tab, ".before") == "left: 41.7%; right: 40.1%;"
-  expect text_of(tab, ".thing") == "Daisies is in focus | Runner is in focus | Fence is in focus"
+  expect text_of(tab, ".thing") == "Daisies in focus | Runner in focus | Fence in focus"
 }

@@ -1,19 +1,23 @@
 // All that the page knows, and the only ways to change it.
-import ./kits { Kit }
-import ./optics { Camera }
-import ./plan { Change, Plan }
-import ./scales
-import ./shot { Shot }
+import ./optics { Camera, Speed }
+import ./plan { Change }
+import ./scenes { Notebook, Scene, Shoot }
 
-pub var plan = Plan(scales.exposure("1/60", "f/8", "100"), Kit.zoom.limits())
-pub var camera = Camera { sensor: :full_frame, focal_mm: 135, focus_dm: 140 }
-pub var km_per_hour = 18
+var notebook = Notebook {}
 
+pub live scene = @notebook.scene
+pub live shoot = @notebook.shoot()
+pub live plan = @shoot.plan
+pub live camera = @shoot.camera
 pub live settings = @plan.settings()
-pub live shot = Shot { camera: @camera, settings: @settings, km_per_hour: @km_per_hour }
+pub live shot = @shoot.shot()
 
-pub fn apply(change: Change) { @plan.apply(change) }
+pub fn show(scene: Scene) { @notebook.scene = scene }
 
-pub fn set_camera(camera: Camera) { @camera = camera }
+pub fn apply(change: Change) { keep(Shoot { ..@shoot, plan: @plan.after(change) }) }
 
-pub fn set_speed(km_per_hour: optics.Speed) { @km_per_hour = km_per_hour }
+pub fn set_camera(camera: Camera) { keep(Shoot { ..@shoot, camera }) }
+
+pub fn set_speed(km_per_hour: Speed) { keep(Shoot { ..@shoot, km_per_hour }) }
+
+fn keep(changed: Shoot) { @notebook.shoots[@scene] = changed }

@@ -1,0 +1,33 @@
+// Which drawings go with which scene.
+import icons
+import ../scenes { Scene }
+import ../shot { Shot }
+import ./falls { Falls, SmallFall }
+import ./park { Park, Runner }
+
+pub view Drawing(scene: Scene, shot: Shot) {
+  live near = scene.foreground_distance(shot.camera)
+  live far = scene.background_distance(shot.camera)
+
+  match scene {
+    :runner => <Park shot={shot} foreground={@near} background={@far}/>
+    :waterfall => <Falls shot={shot} foreground={@near} background={@far}/>
+  }
+}
+
+pub view Subject(scene: Scene) {
+  match scene {
+    :runner => <Runner/>
+    :waterfall => <SmallFall/>
+  }
+}
+
+pub table foreground_icon(scene: Scene) -> icons.Drawing {
+  :runner    => icons.flower_2
+  :waterfall => icons.sprout
+}
+
+pub table background_icon(scene: Scene) -> icons.Drawing {
+  :runner    => icons.fence
+  :waterfall => icons.tree_pine
+}

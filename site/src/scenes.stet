@@ -1,0 +1,39 @@
+// The things to photograph, and the work that's been done on each.
+import ./kits { Kit }
+import ./optics { Camera, Speed }
+import ./plan { Plan }
+import ./scales { exposure }
+import ./shot { Shot }
+
+pub table Scene | title: Str | foreground: Str | background: Str | foreground_share: F64
+    | meters_behind: F64 {
+  runner    | "Runner"    | "Daisies" | "Fence" | 0.75 | 10.0
+  waterfall | "Waterfall" | "Ferns"   | "Pines" | 0.5  | 14.0
+}
+
+// The foreground stays part of the way to the subject, so the camera can never pass it.
+pub fn Scene.foreground_distance(self, camera: Camera) -> F64 { camera.focus() * @foreground_share }
+
+pub fn Scene.background_distance(self, camera: Camera) -> F64 { camera.focus() + @meters_behind }
+
+// All that the photographer can change about one scene.
+pub data Shoot { plan: Plan, camera: Camera, km_per_hour: Speed }
+
+pub fn Shoot.new(scene: Scene) -> Shoot {
+  (start, focal_mm, focus_dm, km_per_hour) = match scene {
+    :runner => (exposure("1/60", "f/8", "100"), 135, 140, 18)
+    :waterfall => (exposure("1/250", "f/4", "100"), 50, 90, 14)
+  }
+
+  camera = Camera { sensor: :full_frame, focal_mm, focus_dm }
+  Shoot { plan: Plan(start, Kit.zoom.limits()), camera, km_per_hour }
+}
+
+pub fn Shoot.shot(self) -> Shot {
+  Shot { camera: @camera, settings: @plan.settings(), km_per_hour: @km_per_hour }
+}
+
+// Each scene has a shoot of its own, so looking at another one disturbs no lock.
+pub data Notebook { scene: Scene = :runner, shoots: Map<Scene, Shoot> = Map() }
+
+pub fn Notebook.shoot(self) -> Shoot { @shoots.get(@scene) else Shoot(@scene) }
