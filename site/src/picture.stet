@@ -23,7 +23,7 @@ pub view Picture() {
 // Multiplies the scene's light by the miss, and then adds grain. The grain is only an impression.
 view ExposureFilter() {
   live gain = stops.factor(state.plan.miss())
-  live grain = 0.045 * (scales.sensitivity(state.settings.iso) / 100.0).sqrt()
+  live grain = 0.025 * (scales.sensitivity(state.settings.iso) / 100.0).sqrt()
 
   <filter
     id="exposure"

@@ -41,7 +41,7 @@ test "the picture's brightness follows the miss, and its grain follows the ISO" 
   tab = open_tab("/")
   turn(tab, :iso, "1600")
   expect number_of(tab, "feFuncG", "slope") == 1.0
-  expect number_of(tab, "#exposure feComposite", "k2").is_near(0.18, 0.001)
+  expect number_of(tab, "#exposure feComposite", "k2").is_near(0.1, 0.001)
   for name in ["Lock shutter", "Lock aperture", "Lock ISO"] { tab.click(name) }
   set_filter(tab, 6)
   for channel in ["R", "G", "B"] { expect number_of(tab, "feFunc{channel}", "slope") == 0.25 }
@@ -54,4 +54,12 @@ test "each drop of the waterfall is as long as its travel" {
   tab.type("Speed", "18")
   turn(tab, :shutter, "1/30")
   expect attribute_of(tab, ".water :first-child", "stroke-dasharray").starts_with("15.625 ")
+}
+
+// At 25 km/h, the cyclist covers 21.7 cm in 1/32 s.
+test "the cyclist's lamps leave trails as long as her travel" {
+  tab = open_tab("/")
+  tab.click(role(:tab, "Cyclist"))
+  trail = number_of(tab, ".trail:last-child", "x2") - number_of(tab, ".trail:last-child", "x1")
+  expect trail.is_near(21.7, 0.01)
 }

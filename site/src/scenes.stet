@@ -9,6 +9,7 @@ pub table Scene | title: Str | foreground: Str | background: Str | foreground_sh
     | meters_behind: F64 {
   runner    | "Runner"    | "Daisies" | "Fence" | 0.75 | 10.0
   waterfall | "Waterfall" | "Ferns"   | "Pines" | 0.5  | 14.0
+  cyclist   | "Cyclist"   | "Cones"   | "Lamps" | 0.7  | 18.0
 }
 
 // The foreground stays part of the way to the subject, so the camera can never pass it.
@@ -23,6 +24,7 @@ pub fn Shoot.new(scene: Scene) -> Shoot {
   (start, focal_mm, focus_dm, km_per_hour) = match scene {
     :runner => (exposure("1/60", "f/8", "100"), 135, 140, 18)
     :waterfall => (exposure("1/250", "f/4", "100"), 50, 90, 14)
+    :cyclist => (exposure("1/30", "f/2.8", "800"), 135, 130, 25)
   }
 
   camera = Camera { sensor: :full_frame, focal_mm, focus_dm }

@@ -4,6 +4,7 @@ import ../scenes { Scene }
 import ../shot { Shot }
 import ./falls { Falls, SmallFall }
 import ./park { Park, Runner }
+import ./street { Cyclist, Street }
 
 pub view Drawing(scene: Scene, shot: Shot) {
   live near = scene.foreground_distance(shot.camera)
@@ -12,6 +13,7 @@ pub view Drawing(scene: Scene, shot: Shot) {
   match scene {
     :runner => <Park shot={shot} foreground={@near} background={@far}/>
     :waterfall => <Falls shot={shot} foreground={@near} background={@far}/>
+    :cyclist => <Street shot={shot} foreground={@near} background={@far}/>
   }
 }
 
@@ -19,15 +21,18 @@ pub view Subject(scene: Scene) {
   match scene {
     :runner => <Runner/>
     :waterfall => <SmallFall/>
+    :cyclist => <Cyclist/>
   }
 }
 
 pub table foreground_icon(scene: Scene) -> icons.Drawing {
   :runner    => icons.flower_2
   :waterfall => icons.sprout
+  :cyclist   => icons.traffic_cone
 }
 
 pub table background_icon(scene: Scene) -> icons.Drawing {
   :runner    => icons.fence
   :waterfall => icons.tree_pine
+  :cyclist   => icons.lightbulb
 }
