@@ -1,8 +1,10 @@
+import icons { Icon }
 import site
 import widgets/tabs
 import widgets/toasts
 import widgets/tooltips
 import ./dials { Dials }
+import ./goals
 import ./ledger_table { LedgerTable }
 import ./meter { Advice, Meter }
 import ./picture { Picture }
@@ -35,6 +37,7 @@ view Page() {
 }
 
 view Bench() {
+  <Brief/>
   <div class="results">
     <section class="viewfinder" aria-label="The picture">
       <Picture/>
@@ -50,5 +53,23 @@ view Bench() {
     <Advice/>
     <LedgerTable/>
     <Equipment/>
+  </div>
+}
+
+view Brief() {
+  <div class="brief">
+    <p>{goals.brief(state.scene)}</p>
+    <ul aria-label="Goals">
+      for goal in goals.goals_for(state.scene) {
+        is_met = goal.is_met(state.scene, state.shoot)
+        <li class.met={is_met}>
+          <Icon name={if is_met { icons.circle_check } else { icons.circle_dashed }}/>
+          <b>{goal.title}</b>
+          <span class="sr-only">
+            if is_met { "done" } else { "not yet" }
+          </span>
+        </li>
+      }
+    </ul>
   </div>
 }

@@ -15,3 +15,35 @@ test "each scene keeps its own settings and locks" {
   tab.click(role(:tab, "Runner"))
   expect readings(tab) == ["1/500", "f/2.8", "100"] and tab.is_disabled("Shutter")
 }
+
+test "the runner's brief can be met by doing what it says" {
+  tab = open_tab("/")
+  expect text_of(tab, ".met b") == "Well exposed"
+  turn(tab, :shutter, "1/1600")
+  expect text_of(tab, ".met b") == "Frozen | Well exposed"
+}
+
+// The ferns are at 4.5 m. The zone begins at 4.84 m for f/8, 4.58 m for f/9 and 4.32 m for f/10.
+test "the waterfall's brief can be met by doing what it says" {
+  tab = open_tab("/")
+  tab.click(role(:tab, "Waterfall"))
+  turn(tab, :aperture, "f/9")
+  expect text_of(tab, ".met b") == "Well exposed"
+  tab.click("Narrower aperture")
+  tab.click("Lock aperture")
+  set_filter(tab, 15)
+  expect text_of(tab, ".met b") == "Sharp foreground | Well exposed"
+  tab.click("Darker filter")
+  expect readings(tab) == ["1 s", "f/10", "100"]
+  expect text_of(tab, ".met b") == "Sharp foreground | 1 s or longer | Well exposed"
+}
+
+test "the cyclist's brief can be met with a fast prime, but not with the zoom" {
+  tab = open_tab("/")
+  tab.click(role(:tab, "Cyclist"))
+  turn(tab, :shutter, "1/2500")
+  expect text_of(tab, ".met b, .verdict") == "Frozen | 3⅓ stops under"
+  tab.click("Fast prime")
+  expect readings(tab) == ["1/2500", "f/1.4", "16000"]
+  expect text_of(tab, ".met b") == "Frozen | Well exposed"
+}
