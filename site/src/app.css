@@ -1,6 +1,7 @@
 .page { max-width: 86rem; margin-inline: auto; padding: 0 1.25rem 2rem; background: none }
 .masthead { display: flex; flex-wrap: wrap; align-items: center; gap: 0.4rem 2rem; padding-block: 0.7rem }
 h1 { margin: 0; font-size: 1.3rem; letter-spacing: -0.01em }
+.toolbar { display: flex; margin-left: auto }
 .bench { display: grid; margin: 0; padding: 0; grid-template-columns: repeat(2, minmax(0, 1fr)); align-items: start; gap: 0.75rem }
 .results, .controls { display: grid; grid-template-columns: minmax(0, 1fr); gap: 0.75rem }
 

@@ -1,5 +1,6 @@
 import icons { Icon }
 import site
+import widgets/shortcuts { Command }
 import widgets/tabs
 import widgets/toasts
 import widgets/tooltips
@@ -16,8 +17,25 @@ import ./subject { LensAndSubject, MotionReport }
 
 const config = site.Config { base: "./" }
 
+type Shortcut = undo | redo
+
+const commands = [
+  Command { id: Shortcut.undo, label: "Undo", keys: "mod+z" },
+  Command { id: Shortcut.redo, label: "Redo", keys: "mod+shift+z" },
+]
+
 view Page() {
-  <div class="page dark">
+  var listener = shortcuts.Listener()
+
+  fn hear(key: KeyEvent) {
+    shortcut = @listener.press(key, commands) else return
+    match shortcut {
+      :undo => state.step_back()
+      :redo => state.step_forward()
+    }
+  }
+
+  <div class="page dark" on.keydown={hear(event)}>
     <header class="masthead">
       <h1>"Stops, Blur and Focus"</h1>
       <tabs.Tabs
@@ -29,10 +47,41 @@ view Page() {
       >
         view label(scene) { {scene.title} }
       </tabs.Tabs>
+      <Toolbar/>
     </header>
     <main><tabs.Panel id="scenes" class="bench"><Bench/></tabs.Panel></main>
     <toasts.ToastList/>
     <tooltips.Tooltips/>
+  </div>
+}
+
+view Toolbar() {
+  <div class="toolbar">
+    <button
+      class="ghost icon"
+      aria-label="Undo"
+      data-tip="Undo"
+      disabled={not state.can_undo}
+      on.click={state.step_back()}
+    >
+      <Icon name={icons.undo_2}/>
+    </button>
+    <button
+      class="ghost icon"
+      aria-label="Redo"
+      data-tip="Redo"
+      disabled={not state.can_redo}
+      on.click={state.step_forward()}
+    >
+      <Icon name={icons.redo_2}/>
+    </button>
+    <button
+      class="ghost"
+      data-tip="Unlocks everything, and puts this scene back as it began"
+      on.click={state.reset_scene()}
+    >
+      "Reset scene"
+    </button>
   </div>
 }
 

@@ -12,6 +12,13 @@ pub view Dials() {
     <header>
       <h2>"Trade"</h2>
       <p>"Free settings compensate from the top down."</p>
+      <button
+        class="link"
+        data-tip="Clears the filter and the light, and keeps the locks"
+        on.click={state.apply(:reset)}
+      >
+        "Back to the start"
+      </button>
     </header>
     for setting in Setting.all { <SettingDial setting={setting}/> }
     <div class="outside">

@@ -1,6 +1,6 @@
 // The subject's blur in words, and the things besides exposure that it depends on.
 import ./lengths { length }
-import ./optics { Camera, Sensor }
+import ./optics { Sensor }
 import ./scales { Setting }
 import ./shot { Shot }
 import ./state
@@ -36,7 +36,7 @@ pub view LensAndSubject() {
         least={15}
         most={300}
         number={@camera.focus_dm}
-        on.slide={state.set_camera(Camera { ..@camera, focus_dm: value })}
+        on.slide={state.set_distance(value)}
       />
       <Slider
         name="Speed"
@@ -52,13 +52,9 @@ pub view LensAndSubject() {
         least={12}
         most={200}
         number={@camera.focal_mm}
-        on.slide={state.set_camera(Camera { ..@camera, focal_mm: value })}
+        on.slide={state.set_focal_length(value)}
       />
-      <select
-        aria-label="Sensor"
-        value={@camera.sensor}
-        on.change={state.set_camera(Camera { ..@camera, sensor: value })}
-      >
+      <select aria-label="Sensor" value={@camera.sensor} on.change={state.set_sensor(value)}>
         for sensor in Sensor.all {
           <option value={sensor.name}>"{sensor.title} sensor"</option>
         }

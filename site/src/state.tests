@@ -1,0 +1,48 @@
+import test_tabs { open_tab, role }
+import ./helpers { readings, set_filter, text_of, turn }
+
+with test_tabs
+
+test "a run of moves on one slider is undone and redone as one step" {
+  tab = open_tab("/")
+  expect tab.is_disabled("Undo") and tab.is_disabled("Redo")
+  turn(tab, :shutter, "1/125")
+  turn(tab, :shutter, "1/250")
+  turn(tab, :iso, "200")
+  tab.press("ctrl+z")
+  expect readings(tab) == ["1/250", "f/4", "100"]
+  tab.click("Undo")
+  expect readings(tab) == ["1/60", "f/8", "100"] and tab.is_disabled("Undo")
+  tab.press("ctrl+shift+z")
+  tab.click("Redo")
+  expect readings(tab) == ["1/500", "f/4", "200"] and tab.is_disabled("Redo")
+}
+
+test "a move after an undo, or in another scene, is a step of its own" {
+  tab = open_tab("/")
+  set_filter(tab, 3)
+  tab.click("Undo")
+  set_filter(tab, 6)
+  expect tab.is_disabled("Redo") and not tab.is_disabled("Undo")
+  tab.click(role(:tab, "Waterfall"))
+  expect tab.is_disabled("Undo")
+  set_filter(tab, 9)
+  tab.click("Undo")
+  expect readings(tab) == ["1/250", "f/4", "100"]
+}
+
+test "going back to the start keeps the locks, and resetting the scene frees them" {
+  tab = open_tab("/")
+  turn(tab, :shutter, "1/250")
+  tab.click("Lock shutter")
+  set_filter(tab, 9)
+  tab.type("Speed", "40")
+  tab.click("Back to the start")
+  expect text_of(tab, ".reading") == "1/250 | f/4 | 100 | None | As metered"
+  tab.click("Reset scene")
+  tab.click("Reset scene")
+  expect readings(tab) == ["1/60", "f/8", "100"]
+  expect not tab.is_disabled("Shutter") and tab.value("Speed") == "18"
+  tab.click("Undo")
+  expect readings(tab) == ["1/250", "f/4", "100"] and tab.is_disabled("Shutter")
+}
