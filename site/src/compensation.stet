@@ -1,8 +1,11 @@
 // Moves settings until they give a wanted amount of light, or come as near to it as they can.
+import json { Json }
 import ./scales { Exposure, Mark, PerSetting }
 
 // The marks that a setting may take, with both ends included.
 pub data Span { darkest: Mark, brightest: Mark } where darkest <= brightest
+
+pub Span is Json
 
 pub fn Span.only(mark: Mark) -> Span { Span { darkest: mark, brightest: mark } }
 

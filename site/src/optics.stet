@@ -1,5 +1,6 @@
 // What a thin lens does to sharpness. Distances in the scene are in meters, and lengths on the
 // sensor are in millimeters.
+import json { Json }
 
 // `sharp_mm` is the circle of confusion: the widest blur that still passes for a point in a print.
 pub table Sensor | title: Str          | width_mm: F64 | sharp_mm: F64 {
@@ -9,12 +10,16 @@ pub table Sensor | title: Str          | width_mm: F64 | sharp_mm: F64 {
   four_thirds    | "Micro Four Thirds" | 17.3          | 0.015
 }
 
+pub Sensor is Json
+
 pub type FocalLength = Int where 12 <= it <= 200
 pub type Decimeters = Int where 15 <= it <= 300
 pub type Speed = Int where 0 <= it <= 100
 
 // A lens on a camera, focused on the subject.
 pub data Camera { sensor: Sensor, focal_mm: FocalLength, focus_dm: Decimeters }
+
+pub Camera is Json
 
 // The distances between which things look sharp. `far` is none if that reaches to infinity.
 pub data Zone { near: F64, far: F64? }

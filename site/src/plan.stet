@@ -1,5 +1,6 @@
 // An exposure that's being worked out: where it started, what the photographer has done since, and
 // where that leaves each setting. Every change goes through `Plan.apply`.
+import json { Json }
 import ./compensation { Span, Spans, brightness, compensate, fits }
 import ./scales { Exposure, Mark, PerSetting, Setting }
 
@@ -38,9 +39,11 @@ pub type Plan {
   chosen: Exposure,
 }
   claim is_on_scales(@start) and are_on_scales(@limits)
-  claim every setting: Setting {
+  claim every setting in Setting.all {
     if @locks.at(setting) { @limits.at(setting).has(@chosen.at(setting)) }
   }
+
+pub Plan is Json
 
 fn is_on_scales(marks: Exposure) -> Bool {
   Setting.all.all(setting => marks.at(setting) <= setting.last_mark)

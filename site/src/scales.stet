@@ -1,6 +1,7 @@
 // The scales of the three settings. A setting's value is a mark on its scale. Mark 0 gives the
 // darkest picture, and each mark after it adds exactly a third of a stop. The numbers that a camera
 // prints are only labels, and nothing is ever worked out from them.
+import json { Json }
 import ./stops
 
 pub table Setting | title: Str | noun: Str  | darkest: Str | brightest: Str | last_mark: Mark {
@@ -8,6 +9,8 @@ pub table Setting | title: Str | noun: Str  | darkest: Str | brightest: Str | la
   aperture        | "Aperture" | "aperture" | "narrowest"  | "widest"       | 30
   iso             | "ISO"      | "ISO"      | "lowest"     | "highest"      | 33
 }
+
+pub Setting is Json
 
 // The shutter's scale is the longest.
 pub type Mark = Int where 0 <= it <= 72
@@ -74,6 +77,8 @@ pub fn sensitivity(iso: Mark) -> F64 { 100.0 * stops.factor(iso - iso_100_mark) 
 
 // One value for each of the three settings.
 pub data PerSetting<T> { shutter: T, aperture: T, iso: T }
+
+pub PerSetting<T: Json> is Json
 
 pub fn per_setting<T>(value_for: fn(Setting) -> T) -> PerSetting<T> {
   PerSetting { shutter: value_for(:shutter), aperture: value_for(:aperture), iso: value_for(:iso) }

@@ -1,4 +1,5 @@
 // The things to photograph, and the work that's been done on each.
+import json { Json }
 import ./kits { Kit }
 import ./optics { Camera, Speed }
 import ./plan { Plan }
@@ -12,6 +13,8 @@ pub table Scene | title: Str | foreground: Str | background: Str | foreground_sh
   cyclist   | "Cyclist"   | "Cones"   | "Lamps" | 0.7  | 18.0
 }
 
+pub Scene is Json
+
 // The foreground stays part of the way to the subject, so the camera can never pass it.
 pub fn Scene.foreground_distance(self, camera: Camera) -> F64 { camera.focus() * @foreground_share }
 
@@ -19,6 +22,8 @@ pub fn Scene.background_distance(self, camera: Camera) -> F64 { camera.focus() +
 
 // All that the photographer can change about one scene.
 pub data Shoot { plan: Plan, camera: Camera, km_per_hour: Speed }
+
+pub Shoot is Json
 
 pub fn Shoot.new(scene: Scene) -> Shoot {
   (start, focal_mm, focus_dm, km_per_hour) = match scene {
@@ -37,5 +42,7 @@ pub fn Shoot.shot(self) -> Shot {
 
 // Each scene has a shoot of its own, so looking at another one disturbs no lock.
 pub data Notebook { scene: Scene = :runner, shoots: Map<Scene, Shoot> = Map() }
+
+pub Notebook is Json
 
 pub fn Notebook.shoot(self) -> Shoot { @shoots.get(@scene) else Shoot(@scene) }

@@ -1,4 +1,5 @@
 // All that the page knows, and the only ways to change it.
+import storage
 import extra/undo { History }
 import ./optics { Camera, Decimeters, FocalLength, Sensor, Speed }
 import ./plan { Change }
@@ -7,7 +8,9 @@ import ./scenes { Notebook, Scene, Shoot }
 
 type Slider = dial(Setting) | filter | light | distance | focal_length | speed
 
-var notebook = Notebook {}
+// What's saved is read only when the page opens, so that another tab can't move these dials.
+live saved = storage.slot("notebook", Notebook {})
+var notebook = @saved.value
 var histories = Map<Scene, History<Shoot>>()
 
 // A run of moves on one slider is a single step to undo.
@@ -25,6 +28,7 @@ pub live can_redo = @histories.get(@scene)?.can_redo() else false
 pub fn show(scene: Scene) {
   @notebook.scene = scene
   @last_slider = none
+  @saved.change(it => it.scene = scene)
 }
 
 pub fn apply(change: Change) {
@@ -80,4 +84,9 @@ fn take_step(changed: Shoot, slider: Slider?) {
 fn keep(take changed: Shoot, slider: Slider?) {
   @notebook.shoots[@scene] = changed
   @last_slider = slider
+  shown = @scene
+  @saved.change(it => {
+    it.scene = shown
+    it.shoots[shown] = copy changed
+  })
 }

@@ -46,3 +46,43 @@ test "going back to the start keeps the locks, and resetting the scene frees the
   tab.click("Undo")
   expect readings(tab) == ["1/250", "f/4", "100"] and tab.is_disabled("Shutter")
 }
+
+test "a reload keeps the scene, its settings and its locks" {
+  tab = open_tab("/")
+  tab.click(role(:tab, "Waterfall"))
+  set_filter(tab, 30)
+  tab.click("Lock shutter")
+  tab.reload()
+  expect readings(tab) == ["4 s", "f/4", "100"] and tab.is_disabled("Shutter")
+}
+
+test "two tabs don't move each other's dials, or erase each other's scenes" {
+  (first, second) = (open_tab("/"), open_tab("/"))
+  second.click("Lock shutter")
+  turn(first, :shutter, "1/250")
+  expect readings(second) == ["1/60", "f/8", "100"]
+  second.click(role(:tab, "Waterfall"))
+  set_filter(second, 30)
+  first.reload()
+  expect readings(first) == ["4 s", "f/4", "100"]
+  first.click(role(:tab, "Runner"))
+  expect readings(first) == ["1/250", "f/4", "100"]
+}
+
+test "a saved plan that's off the scales, or locked beyond its limits, is set aside" {
+  tab = open_tab("/")
+  set_filter(tab, 3)
+  tab.click("Lock aperture")
+  damage = each(`"brightest":70`, `"brightest":5`)
+  text = tab.stored(:local, "notebook") else panic("nothing was saved")
+  tab.store(:local, "notebook", text.replace(`"brightest":21`, damage))
+  tab.reload()
+  expect readings(tab) == ["1/60", "f/8", "100"]
+}
+
+test "the dials still work when nothing can be saved" {
+  tab = open_tab("/")
+  tab.set_storage_full(true)
+  set_filter(tab, 3)
+  expect readings(tab) == ["1/30", "f/8", "100"]
+}
