@@ -1,4 +1,4 @@
-import test_tabs { BrowserTab, open_tab, role }
+import test_tabs { BrowserTab, css, open_tab, role }
 import ./helpers { attribute_of, number_of, set_filter, turn }
 
 with test_tabs
@@ -62,4 +62,14 @@ test "the cyclist's lamps leave trails as long as her travel" {
   tab.click(role(:tab, "Cyclist"))
   trail = number_of(tab, ".trail:last-child", "x2") - number_of(tab, ".trail:last-child", "x1")
   expect trail.is_near(21.7, 0.01)
+}
+
+test "the loupe shows the spot under the pointer, and goes when that leaves" {
+  tab = open_tab("/")
+  frame = tab.bounding_box(css(".frame"))
+  tab.point_at(css(".frame"), frame.width / 3.0, frame.height / 4.0)
+  expect number_of(tab, ".loupe use", "x").is_near(-300.0, 2.0)
+  expect number_of(tab, ".loupe use", "y").is_near(-150.0, 2.0)
+  tab.hover("Reset scene")
+  expect tab.count(css(".loupe")) == 0
 }
