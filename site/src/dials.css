@@ -6,6 +6,7 @@ header .link { font-size: 0.8rem }
 h3 { min-width: 4rem; margin: 0; font-size: 0.9rem; font-weight: 500 }
 .reading { font-size: 1.4rem; line-height: 1 }
 .gain { color: var(--tone); font-weight: 600 }
+.unrounded { color: var(--muted-foreground); font-size: 0.75rem }
 .role { margin-left: auto; overflow: hidden; color: var(--muted-foreground); text-overflow: ellipsis }
 
 .outside {

@@ -75,6 +75,18 @@ pub fn f_number(aperture: Mark) -> F64 { stops.factor(f_1_mark - aperture).sqrt(
 
 pub fn sensitivity(iso: Mark) -> F64 { 100.0 * stops.factor(iso - iso_100_mark) }
 
+// The true value behind a label, which matters most to someone who times a long exposure by hand.
+pub fn Setting.unrounded(self, mark: Mark) -> Text {
+  match self {
+    :shutter if seconds(mark) < 0.01 => "1/{(1.0 / seconds(mark)).to_fixed(0)} s"
+    :shutter if seconds(mark) < 0.3 => "1/{(1.0 / seconds(mark)).to_fixed(1)} s"
+    :shutter if seconds(mark) < 10.0 => "{seconds(mark).to_fixed(2)} s"
+    :shutter => "{seconds(mark).to_fixed(1)} s"
+    :aperture => "f/{f_number(mark).to_fixed(2)}"
+    :iso => sensitivity(mark).to_fixed(0)
+  }
+}
+
 // One value for each of the three settings.
 pub data PerSetting<T> { shutter: T, aperture: T, iso: T }
 
