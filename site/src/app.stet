@@ -77,10 +77,12 @@ view Toolbar() {
     </button>
     <button
       class="ghost"
+      aria-label="Reset scene"
       data-tip="Unlocks everything, and puts this scene back as it began"
       on.click={state.reset_scene()}
     >
-      "Reset scene"
+      <Icon name={icons.rotate_ccw}/>
+      <span class="wide-only">"Reset scene"</span>
     </button>
   </div>
 }
@@ -94,14 +96,16 @@ view Bench() {
       <MotionReport/>
     </section>
     <SideView/>
-    <LensAndSubject/>
   </div>
   <div class="controls">
     <Start/>
     <Dials/>
     <Advice/>
-    <LedgerTable/>
-    <Equipment/>
+    <div class="details">
+      <LedgerTable/>
+      <Equipment/>
+      <LensAndSubject/>
+    </div>
   </div>
 }
 

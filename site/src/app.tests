@@ -1,4 +1,4 @@
-import test_tabs { open_tab, role }
+import test_tabs { css, open_tab, role }
 import ./helpers { readings, set_filter, text_of, turn }
 
 with test_tabs
@@ -46,4 +46,22 @@ test "the cyclist's brief can be met with a fast prime, but not with the zoom" {
   tab.click("Fast prime")
   expect readings(tab) == ["1/2500", "f/1.4", "16000"]
   expect text_of(tab, ".met b") == "Frozen | Well exposed"
+}
+
+test "the page fits a phone, and its verdict stays in view" {
+  tab = open_tab("/")
+  tab.resize(360, 740)
+  turn(tab, :shutter, "1/8000")
+  tab.click("Lock shutter")
+  set_filter(tab, 47)
+  tab.click("Kit lens")
+  expect not tab.overflows_horizontally(css("html"))
+  expect not tab.overflows_horizontally(css("div:has(> table)"))
+  expect 0.0 < tab.bounding_box(css(".verdict")).y < 370.0
+}
+
+test "no run of clicks and typing breaks the page" {
+  set_time_limit(120s)
+  tab = open_tab("/")
+  tab.run_random_steps(60)
 }

@@ -1,7 +1,7 @@
 .panel > header p { flex: 1 }
 header .link { font-size: 0.8rem }
 
-.dial { padding-block: 0.45rem 0.2rem; border-top: 1px solid var(--line) }
+.dial { container-type: inline-size; padding-block: 0.45rem 0.2rem; border-top: 1px solid var(--line) }
 .heading { display: flex; align-items: center; gap: 0.55rem; min-height: 1.8rem; white-space: nowrap }
 h3 { min-width: 4rem; margin: 0; font-size: 0.9rem; font-weight: 500 }
 .reading { font-size: 1.4rem; line-height: 1 }
@@ -17,3 +17,7 @@ h3 { min-width: 4rem; margin: 0; font-size: 0.9rem; font-weight: 500 }
 }
 
 .outside .reading { font-size: 1rem }
+
+@container (width < 460px) {
+  .unrounded { display: none }
+}

@@ -38,7 +38,7 @@ view SettingDial(setting: Setting) {
       <h3>{setting.title}</h3>
       <strong class="reading">{setting.label(@mark)}</strong>
       if @gain != 0 { <span class="gain">{stops.signed(@gain)}</span> }
-      <small class="unrounded wide-only">"counts as {setting.unrounded(@mark)}"</small>
+      <small class="unrounded">"counts as {setting.unrounded(@mark)}"</small>
       <small class="role">{role(setting)}</small>
       <button
         class="small"

@@ -18,6 +18,7 @@ p { margin: 0.3rem 0 0; color: var(--muted-foreground); font-size: 0.8rem }
 .bar.less { flex-direction: row-reverse; margin-left: -1px; box-shadow: 1px 0 #6b707a }
 .bar i { border-inline: 1px solid var(--panel); background: var(--tone) }
 
-@container (width < 480px) {
+@container (width < 440px) {
+  .ledger :global(:is(th, td)) { padding-inline: 0.25rem; font-size: 0.8rem }
   .ledger :global(:is(th, td):nth-child(3)), p { display: none }
 }

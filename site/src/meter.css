@@ -22,7 +22,7 @@
 .advice .row { --gap: 0.4rem }
 .advice .row:has(button) { margin-top: 0.5rem }
 
-@container (width < 560px) {
+@container (width < 540px) {
   .meter { grid-template-columns: 1fr auto; font-size: 0.9rem }
   .bars { display: none }
 }

@@ -70,6 +70,6 @@ input:disabled { cursor: not-allowed }
   .track:has(input:active) > * { transition: none }
 }
 
-@container (width < 440px) {
+@container (width < 520px) {
   .minor { display: none }
 }

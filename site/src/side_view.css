@@ -19,6 +19,7 @@
 .before { top: 0; border: 1px dashed #a4a9b3; border-bottom: 0 }
 
 .thing { display: grid; justify-items: center; translate: -50%; font-size: 0.72rem }
+.thing > span { padding-inline: 0.25rem; border-radius: 4px; background: #1a1b1ed9 }
 .thing.soft { color: var(--muted-foreground) }
 .thing.soft .figure { filter: blur(1.3px) }
 .figure { display: grid }
@@ -47,4 +48,9 @@
 
 @media (prefers-reduced-motion: no-preference) {
   .now, .before { transition: left 0.2s ease-out, right 0.2s ease-out }
+}
+
+@media (width < 480px) {
+  .figure :global(svg) { width: 24px; height: 24px }
+  .figure .subject { width: 58px; height: 55px }
 }

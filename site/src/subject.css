@@ -11,11 +11,16 @@
 
 .fields {
   display: grid;
-  grid-template-columns: repeat(auto-fit, minmax(14rem, 1fr));
+  grid-template-columns: repeat(auto-fit, minmax(max(12rem, 40%), 1fr));
   align-items: center;
   gap: 0.5rem 1.5rem;
 }
 
 .slider { display: grid; grid-template-columns: 1fr auto; gap: 0.15rem; font-size: 0.9rem }
-.slider input { grid-column: 1 / -1; width: 100%; margin: 0; accent-color: #d5d8de }
+.slider input { grid-column: 1 / -1; width: 100%; margin: 0 }
 select { width: 100% }
+
+/* The report always takes two lines here, so that a dial below it can't shift in mid-drag. */
+@container (width < 540px) {
+  .motion { box-sizing: content-box; min-height: 2lh; padding-block: 0.35rem; font-size: 0.8rem }
+}
