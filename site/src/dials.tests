@@ -61,7 +61,9 @@ test "each dial gives the true value behind its label" {
   tab = open_tab("/")
   turn(tab, :shutter, "1/1600")
   expect text_of(tab, ".unrounded") == "counts as 1/1625 s | counts as f/2.83 | counts as 317"
-  for (label, value) in [("1/15", "1/16.0 s"), ("0.6 s", "0.63 s"), ("30 s", "32.0 s")] {
+  for (label, value) in [
+    ("1/15", "1/16 s"), ("0.6 s", "0.63 s"), ("25 s", "25.4 s"), ("30 s", "32 s"),
+  ] {
     turn(tab, :shutter, label)
     expect text_of(tab, "#shutter .unrounded") == "counts as {value}"
   }

@@ -78,13 +78,17 @@ pub fn sensitivity(iso: Mark) -> F64 { 100.0 * stops.factor(iso - iso_100_mark) 
 // The true value behind a label, which matters most to someone who times a long exposure by hand.
 pub fn Setting.unrounded(self, mark: Mark) -> Text {
   match self {
-    :shutter if seconds(mark) < 0.01 => "1/{(1.0 / seconds(mark)).to_fixed(0)} s"
-    :shutter if seconds(mark) < 0.3 => "1/{(1.0 / seconds(mark)).to_fixed(1)} s"
-    :shutter if seconds(mark) < 10.0 => "{seconds(mark).to_fixed(2)} s"
-    :shutter => "{seconds(mark).to_fixed(1)} s"
-    :aperture => "f/{f_number(mark).to_fixed(2)}"
-    :iso => sensitivity(mark).to_fixed(0)
+    :shutter if seconds(mark) < 0.3 => "1/{three_figures(1.0 / seconds(mark))} s"
+    :shutter => "{three_figures(seconds(mark))} s"
+    :aperture => "f/{three_figures(f_number(mark))}"
+    :iso => three_figures(sensitivity(mark))
   }
+}
+
+// A whole number is written without decimals, and a large one in full.
+fn three_figures(number: F64) -> Text {
+  if number >= 100.0 or number == number.round() { return number.to_fixed(0) }
+  number.to_fixed(if number >= 10.0 { 1 } else { 2 })
 }
 
 // One value for each of the three settings.
