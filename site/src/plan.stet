@@ -120,6 +120,14 @@ pub fn Plan.apply(edit self, change: Change) {
     @settings().at(setting) == @limits.at(setting).nearest(mark)
   }
 
+  // A new filter or light is always taken, and every unlocked setting is free to make up for it.
+  claim if change is :filter(thirds) { @filter == thirds and @held is none }
+  claim if change is :light(thirds) { @light == thirds and @held is none }
+
+  // A miss is never hidden by shifting the start or the limits.
+  claim change is :meter(_, _) or @start == old @start
+  claim change is :equip(_) or @limits == old @limits
+
   // Closing a lock never disturbs the picture.
   claim if change is :lock(_) { @settings() == old @settings() }
 

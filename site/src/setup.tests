@@ -44,3 +44,19 @@ test "no equipment can be chosen that would move a locked setting" {
   expect tab.texts(css("[aria-label='Aperture, widest'] option")).first() == "f/2.8"
   expect tab.texts(css("[aria-label='Aperture, narrowest'] option")).last() == "f/2.8"
 }
+
+// A browser clamps a slider to its old range if the value is set before the new one.
+test "the sliders and the lists follow a change of equipment" {
+  tab = open_tab("/")
+  _ = tab.bounding_box("ISO")  // Asking for layout moves the test to a real browser.
+  tab.click("ISO 400 film")
+  turn(tab, :shutter, "1/1000")
+  tab.click("Lock shutter")
+  set_filter(tab, 24)
+  tab.click("Fast prime")
+  expect readings(tab) == ["1/1000", "f/1.4", "12800"]
+  expect [tab.value("Aperture"), tab.value("ISO")] == ["27", "24"]
+  expect [tab.value("ISO, lowest"), tab.value("ISO, highest")] == ["3", "27"]
+  tab.press_in("ISO", "right")
+  expect readings(tab) == ["1/1000", "f/1.6", "16000"]
+}

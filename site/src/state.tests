@@ -1,4 +1,5 @@
-import test_tabs { open_tab, role }
+import random
+import test_tabs { css, open_tab, role }
 import ./helpers { readings, set_filter, text_of, turn }
 
 with test_tabs
@@ -85,4 +86,38 @@ test "the dials still work when nothing can be saved" {
   tab.set_storage_full(true)
   set_filter(tab, 3)
   expect readings(tab) == ["1/30", "f/8", "100"]
+}
+
+table Press     | label: Str {
+  lock_shutter  | "Lock shutter"
+  lock_aperture | "Lock aperture"
+  lock_iso      | "Lock ISO"
+  faster        | "Faster shutter"
+  wider         | "Wider aperture"
+  higher        | "Higher ISO"
+  darker        | "Darker filter"
+  film          | "ISO 400 film"
+  back          | "Back to the start"
+  undo          | "Undo"
+  redo          | "Redo"
+}
+
+// One long run is far cheaper than many short ones, each of which has to open the page.
+test "no button moves a setting that stays locked, not even Undo" {
+  set_time_limit(240s)
+  tab = open_tab("/")
+  var rng = random.new(1), locks_checked = 0
+  for _ in 0..120 {
+    press = Press.all[rng.below(Press.all.size)]
+    if tab.is_disabled(press.label) { continue }
+    (before, roles_before) = (readings(tab), tab.texts(css(".role")))
+    tab.click(press.label)
+    for i, role_now in tab.texts(css(".role")) {
+      if roles_before[i] != "Locked" or role_now != "Locked" { continue }
+      expect readings(tab)[i] == before[i]
+      locks_checked += 1
+    }
+  }
+
+  expect locks_checked > 50
 }
