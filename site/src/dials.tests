@@ -68,3 +68,16 @@ test "each dial gives the true value behind its label" {
     expect text_of(tab, "#shutter .unrounded") == "counts as {value}"
   }
 }
+
+// The zoom's f/22 and f/2.8 are 3 and 21 marks along a scale of 30.
+test "what the equipment can't reach is hatched" {
+  tab = open_tab("/")
+  expect style_of(tab, "#aperture .tick + .beyond").ends_with(" width: 10%;")
+  expect style_of(tab, "#aperture .beyond + .beyond").ends_with(" width: 30%;")
+}
+
+test "brighter light speeds the shutter up" {
+  tab = open_tab("/")
+  tab.type("Change of light, in stops", "30")
+  expect text_of(tab, ".reading") == "1/250 | f/8 | 100 | None | 2 stops brighter"
+}

@@ -73,3 +73,18 @@ test "the loupe shows the spot under the pointer, and goes when that leaves" {
   tab.hover("Reset scene")
   expect tab.count(css(".loupe")) == 0
 }
+
+// A meter at the runner is 135 / 13.865 mm, or 243.4 pixels, and the camera is a meter up.
+test "the runner is drawn at the size that the lens gives her" {
+  tab = open_tab("/")
+  placing = attribute_of(tab, ".streaked .placed", "transform")
+  expect placing.starts_with("translate(450 543.4") and placing.contains("scale(2.434")
+}
+
+// The opening is 4.77 cm wide, so a 5 cm bulb that's 18 m behind a subject at 13 m grows by 6.61
+// cm.
+test "a lamp in the background spreads into a disc" {
+  tab = open_tab("/")
+  tab.click(role(:tab, "Cyclist"))
+  expect number_of(tab, "g[transform='translate(0)'] > circle[cx='20']", "r").is_near(5.8, 0.01)
+}
