@@ -1,5 +1,5 @@
 // The photograph that the settings would take.
-import icons { Icon }
+import extra/zoomable { Zoomable }
 import ./advice
 import ./art/drawings { Drawing }
 import ./scales
@@ -7,42 +7,9 @@ import ./shot { height, width }
 import ./state
 import ./stops
 
-// Blur at the edge of sharpness is under a pixel wide, so a loupe follows the pointer.
+// Blur at the edge of sharpness is under a pixel wide, so it takes a zoom to see it.
 pub view Picture() {
-  var spot: (F64, F64)? = none
-
-  fn follow(pointer: PointerEvent) {
-    if pointer.width > 0.0 {
-      @spot = (pointer.x / pointer.width, pointer.y / pointer.height)
-    }
-  }
-
-  <div
-    class="frame"
-    on.pointermove={follow(event)}
-    on.pointerenter={follow(event)}
-    on.pointerleave={@spot = none}
-  >
-    <Photograph/>
-    if @spot is some((across, down)) {
-      <Loupe across={across} down={down}/>
-    } else {
-      <span class="hint"><Icon name={icons.zoom_in}/>"Point to magnify"</span>
-    }
-  </div>
-}
-
-// `across` and `down` are shares of the picture's width and height.
-view Loupe(across: F64, down: F64) {
-  <svg
-    class="loupe"
-    viewBox="-36 -36 72 72"
-    aria-hidden="true"
-    style.left="{100.0 * across}%"
-    style.top="{100.0 * down}%"
-  >
-    <use href="#scene" x={-across * width} y={-down * height}/>
-  </svg>
+  <Zoomable key={state.scene} label="The photograph" most={4.0}><Photograph/></Zoomable>
 }
 
 view Photograph() {
@@ -53,7 +20,7 @@ view Photograph() {
     aria-label="{state.shot.motion().title}. {advice.verdict(state.plan.miss())}."
   >
     <ExposureFilter/>
-    <g id="scene" filter="url(#exposure)" stroke-linecap="round" stroke-linejoin="round">
+    <g filter="url(#exposure)" stroke-linecap="round" stroke-linejoin="round">
       <Drawing scene={state.scene} shot={state.shot}/>
     </g>
   </svg>

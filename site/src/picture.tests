@@ -1,4 +1,4 @@
-import test_tabs { BrowserTab, css, open_tab, role }
+import test_tabs { BrowserTab, css, open_tab, role, wait }
 import ./helpers { attribute_of, number_of, set_filter, turn }
 
 with test_tabs
@@ -64,14 +64,13 @@ test "the cyclist's lamps leave trails as long as her travel" {
   expect trail.is_near(21.7, 0.01)
 }
 
-test "the loupe shows the spot under the pointer, and goes when that leaves" {
+test "the picture stays zoomed in while a dial is turned" {
   tab = open_tab("/")
-  frame = tab.bounding_box(css(".frame"))
-  tab.point_at(css(".frame"), frame.width / 3.0, frame.height / 4.0)
-  expect number_of(tab, ".loupe use", "x").is_near(-300.0, 2.0)
-  expect number_of(tab, ".loupe use", "y").is_near(-150.0, 2.0)
-  tab.hover("Reset scene")
-  expect tab.count(css(".loupe")) == 0
+  whole = tab.bounding_box(css(".picture")).width
+  tab.click("Zoom in")
+  turn(tab, :shutter, "1/500")
+  wait(1s)
+  expect tab.bounding_box(css(".picture")).width > 1.2 * whole
 }
 
 // A meter at the runner is 135 / 13.865 mm, or 243.4 pixels, and the camera is a meter up.
