@@ -58,6 +58,8 @@ test "the page fits a phone, and its verdict stays in view" {
   expect not tab.overflows_horizontally(css("html"))
   expect not tab.overflows_horizontally(css("div:has(> table)"))
   expect 0.0 < tab.bounding_box(css(".verdict")).y < 370.0
+  turn(tab, :iso, "6400")
+  expect not tab.overflows_horizontally(css("#iso .role"))
 }
 
 test "no run of clicks and typing breaks the page" {

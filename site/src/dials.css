@@ -1,13 +1,28 @@
 .panel > header p { flex: 1 }
 header .link { font-size: 0.8rem }
 
-.dial { container-type: inline-size; padding-block: 0.45rem 0.2rem; border-top: 1px solid var(--line) }
-.heading { display: flex; align-items: center; gap: 0.55rem; min-height: 1.8rem; white-space: nowrap }
+.dial {
+  container-type: inline-size;
+  padding-block: 0.45rem 0.2rem;
+  border-top: 1px solid var(--line);
+}
+.heading {
+  display: flex;
+  align-items: center;
+  gap: 0.55rem;
+  min-height: 1.8rem;
+  white-space: nowrap;
+}
 h3 { min-width: 4rem; margin: 0; font-size: 0.9rem; font-weight: 500 }
 .reading { font-size: 1.4rem; line-height: 1 }
 .gain { color: var(--tone); font-weight: 600 }
 .unrounded { color: var(--muted-foreground); font-size: 0.75rem }
-.role { margin-left: auto; overflow: hidden; color: var(--muted-foreground); text-overflow: ellipsis }
+.role {
+  margin-left: auto;
+  overflow: hidden;
+  color: var(--muted-foreground);
+  text-overflow: ellipsis;
+}
 
 .outside {
   display: grid;
@@ -20,4 +35,6 @@ h3 { min-width: 4rem; margin: 0; font-size: 0.9rem; font-weight: 500 }
 
 @container (width < 460px) {
   .unrounded { display: none }
+  .heading { gap: 0.4rem }
+  .reading { font-size: 1.2rem }
 }

@@ -1,9 +1,9 @@
 // The three settings, and the two things outside the camera that they have to make up for.
 import icons { Icon }
 import ./compensation { Span }
-import ./plan { Filter, LightChange }
+import ./plan
 import ./ruler { Ruler, Scale }
-import ./scales { Mark, Setting }
+import ./scales { Setting }
 import ./state
 import ./stops
 
@@ -47,7 +47,7 @@ view SettingDial(setting: Setting) {
         on.click={state.apply(if @is_locked { :free(setting) } else { :lock(setting) })}
       >
         <Icon name={if @is_locked { icons.lock } else { icons.lock_open }}/>
-        "Lock"
+        <span class="wide-only">"Lock"</span>
       </button>
     </div>
     <Ruler

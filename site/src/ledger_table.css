@@ -4,7 +4,13 @@
 .ledger :global(:is(th, td)) { padding: 0.24rem 0.4rem; font-size: 0.87rem }
 .ledger :global(:is(th, td):first-child) { padding-left: 0 }
 .ledger :global(:is(th, td):last-child) { width: 10%; padding-right: 0 }
-.ledger :global(th:first-child) { width: 17%; font-size: 0.75rem; font-weight: 600; letter-spacing: 0.09em; text-transform: uppercase }
+.ledger :global(th:first-child) {
+  width: 17%;
+  font-size: 0.75rem;
+  font-weight: 600;
+  letter-spacing: 0.09em;
+  text-transform: uppercase;
+}
 .ledger :global(th:nth-child(3)) { width: 36%; text-align: center }
 .ledger :global(th:nth-child(4)) { width: 13% }
 .ledger :global(tbody tr:last-child td) { color: var(--sharp); font-weight: 600 }
