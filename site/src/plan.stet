@@ -55,6 +55,9 @@ fn are_on_scales(limits: Spans) -> Bool {
 
 pub fn Plan.new(start: Exposure, limits: Spans) -> Plan {
   require is_on_scales(start) and are_on_scales(limits)
+  claim result.start == start and result.limits == limits
+  claim result.filter == 0 and result.light == 0
+  claim every setting: Setting { result.is_free(setting) }
   claim if fits(start, limits) { result.settings() == start and result.miss() == 0 }
 
   Plan { start, limits, chosen: start }
@@ -95,13 +98,40 @@ pub fn Plan.miss(self) -> Int {
 
 // A setting that's locked at a mark which these limits can't reach.
 pub fn Plan.lock_outside(self, limits: Spans) -> Setting? {
+  claim match result {
+    some(setting) => shuts_out(limits, self, setting)
+    none => every setting: Setting { not shuts_out(limits, self, setting) }
+  }
+
   now = @settings()
   Setting.all.first_where(
     setting => @locks.at(setting) and not limits.at(setting).has(now.at(setting))
   )
 }
 
-// A change that would move a locked setting, or leave a scale, does nothing.
+// The only changes to refuse are those that would move a locked setting, or leave a scale.
+spec fn accepts(plan: Plan, change: Change) -> Bool {
+  match change {
+    :turn(setting, _) => not plan.locks.at(setting)
+    :meter(setting, mark) => mark <= setting.last_mark
+    :equip(limits) => every setting: Setting {
+      limits.at(setting).brightest <= setting.last_mark and not shuts_out(limits, plan, setting)
+    }
+    else => true
+  }
+}
+
+spec fn shuts_out(limits: Spans, plan: Plan, setting: Setting) -> Bool {
+  plan.locks.at(setting) and not limits.at(setting).has(plan.settings().at(setting))
+}
+
+spec fn nothing_keeps_from_start(plan: Plan) -> Bool {
+  plan.filter == plan.light and fits(plan.start, plan.limits) and every setting: Setting {
+    if plan.locks.at(setting) { plan.settings().at(setting) == plan.start.at(setting) }
+  }
+}
+
+// A change that's refused does nothing.
 pub fn Plan.apply(edit self, change: Change) {
   // A locked setting never moves until it's freed, and only `lock` and `free` change a lock.
   claim every setting: Setting {
@@ -120,13 +150,49 @@ pub fn Plan.apply(edit self, change: Change) {
     @settings().at(setting) == @limits.at(setting).nearest(mark)
   }
 
-  // A new filter or light is always taken, and every unlocked setting is free to make up for it.
-  claim if change is :filter(thirds) { @filter == thirds and @held is none }
-  claim if change is :light(thirds) { @light == thirds and @held is none }
+  spec is_taken = accepts(old self, change)
+  claim is_taken or identical(self, old self)
 
-  // A miss is never hidden by shifting the start or the limits.
-  claim change is :meter(_, _) or @start == old @start
-  claim change is :equip(_) or @limits == old @limits
+  // The filter, the light, the start and the limits each become what's asked for, and otherwise
+  // stay as they were. So a miss is never hidden by shifting one of them.
+  claim @filter == match change {
+    :filter(thirds) => thirds
+    :reset => 0
+    else => old @filter
+  }
+
+  claim @light == match change {
+    :light(thirds) => thirds
+    :reset => 0
+    else => old @light
+  }
+
+  claim every setting: Setting {
+    @start.at(setting) == match change {
+      :meter(metered, mark) if is_taken and metered == setting => mark
+      else => old @start.at(setting)
+    }
+  }
+
+  claim @limits == match change {
+    :equip(limits) if is_taken => limits
+    else => old @limits
+  }
+
+  // The setting that she has turned is held until she locks or frees it, or makes another trade.
+  claim if is_taken {
+    match change {
+      :turn(setting, _) => @held == setting
+      :lock(setting) | :free(setting) if old @held == setting => @held is none
+      :lock(_) | :free(_) | :equip(_) => @held == old @held
+      :filter(_) | :light(_) | :meter(_, _) | :reset => @held is none
+    }
+  }
+
+  // Going back to the start, or to a new one, puts the dials there unless something is in the way.
+  claim if is_taken and change is :reset | :meter(_, _) and nothing_keeps_from_start(self) {
+    @settings() == @start and @miss() == 0
+  }
 
   // Closing a lock never disturbs the picture.
   claim if change is :lock(_) { @settings() == old @settings() }

@@ -53,6 +53,13 @@ test "other equipment moves the free settings, and is refused if it can't reach 
   expect outcome([:equip(Kit.film.limits())]) == "1/250 f/8 400, 0"
 }
 
+test "other equipment and a new start keep the filter and the light, and so the miss" {
+  missed: List<Change> = [:lock(:shutter), :lock(:aperture), :lock(:iso), :filter(3), :light(5)]
+  expect outcome(missed + [Change.equip(Kit.prime.limits())]) == "1/60 f/8 100, 2"
+  expect outcome(missed + [Change.meter(:iso, Setting.iso.mark("125"))]) == "1/60 f/8 100, 1"
+  expect outcome(missed + [Change.reset]) == "1/60 f/8 100, 0"
+}
+
 test "a setting that's turned and turned back leaves all three as they were" (
   changes: List<Change>,
   setting: Setting,
