@@ -1,6 +1,6 @@
 // Moves settings until they give a wanted amount of light, or come as near to it as they can.
 import json { Json }
-import ./scales { Exposure, Mark, PerSetting }
+import ./scales { Exposure, Mark, PerSetting, Setting }
 
 // The marks that a setting may take, with both ends included.
 pub data Span { darkest: Mark, brightest: Mark } where darkest <= brightest
@@ -11,11 +11,20 @@ pub fn Span.only(mark: Mark) -> Span { Span { darkest: mark, brightest: mark } }
 
 pub fn Span.has(self, mark: Int) -> Bool { @darkest <= mark <= @brightest }
 
-pub fn Span.nearest(self, mark: Int) -> Mark { mark.clamp(@darkest, @brightest) }
+pub fn Span.nearest(self, mark: Int) -> Mark {
+  claim @darkest <= result <= @brightest
+  claim every other in @darkest..=@brightest { (result - mark).abs() <= (other - mark).abs() }
+
+  mark.clamp(@darkest, @brightest)
+}
 
 pub type Spans = PerSetting<Span>
 
 pub fn fits(marks: Exposure, spans: Spans) -> Bool {
+  claim result == every setting: Setting {
+    spans.at(setting).darkest <= marks.at(setting) <= spans.at(setting).brightest
+  }
+
   spans.shutter.has(marks.shutter)
     and spans.aperture.has(marks.aperture)
     and spans.iso.has(marks.iso)

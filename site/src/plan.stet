@@ -63,11 +63,60 @@ pub fn Plan.new(start: Exposure, limits: Spans) -> Plan {
   Plan { start, limits, chosen: start }
 }
 
-pub fn Plan.is_free(self, setting: Setting) -> Bool { not @locks.at(setting) and @held != setting }
+pub fn Plan.is_free(self, setting: Setting) -> Bool {
+  claim result != (@locks.at(setting) or @held == setting)
+
+  not @locks.at(setting) and @held != setting
+}
+
+// Where a setting would stand if it didn't compensate.
+spec fn Plan.resting(self, setting: Setting) -> Int {
+  @limits.at(setting).nearest(@chosen.at(setting))
+}
+
+// How many thirds over the picture would be, if it were taken with these settings.
+spec fn Plan.miss_with(self, marks: Exposure) -> Int {
+  (marks.shutter - @start.shutter)
+    + (marks.aperture - @start.aperture)
+    + (marks.iso - @start.iso)
+    + @light
+    - @filter
+}
+
+spec fn gives_way_before(earlier: Setting, later: Setting) -> Bool {
+  (earlier, later) is (:shutter, :aperture) | (:shutter, :iso) | (:aperture, :iso)
+}
 
 // Where the three settings stand now.
 pub fn Plan.settings(self) -> Exposure {
   claim fits(result, @limits)
+  claim every setting: Setting { @is_free(setting) or result.at(setting) == @resting(setting) }
+
+  // No other marks for the free settings would come any closer to a correct exposure.
+  claim every other: Exposure {
+    if fits(other, @limits) and every setting: Setting {
+      @is_free(setting) or other.at(setting) == result.at(setting)
+    } {
+      @miss_with(result).abs() <= @miss_with(other).abs()
+    }
+  }
+
+  // Two settings never work against each other.
+  claim every setting: Setting { result.at(setting) >= @resting(setting) }
+    or every setting: Setting { result.at(setting) <= @resting(setting) }
+
+  // A setting moves only once the free ones before it have reached their limits.
+  claim every earlier: Setting {
+    every later: Setting {
+      if gives_way_before(earlier, later) and @is_free(earlier) {
+        if result.at(later) > @resting(later) {
+          result.at(earlier) == @limits.at(earlier).brightest
+        } else if result.at(later) < @resting(later) {
+          result.at(earlier) == @limits.at(earlier).darkest
+        }
+      }
+    }
+  }
 
   from = scales.per_setting(setting => @limits.at(setting).nearest(@chosen.at(setting)))
   room = scales.per_setting(setting => {
@@ -83,6 +132,7 @@ pub fn Plan.gain(self, setting: Setting) -> Int { @settings().at(setting) - @sta
 // How many thirds over the picture will be. It's negative if the picture will be under.
 pub fn Plan.miss(self) -> Int {
   claim result == @gain(:shutter) + @gain(:aperture) + @gain(:iso) + @light - @filter
+  claim result == @miss_with(@settings())
 
   // The picture is only ever off once every free setting has reached its limit.
   claim every setting: Setting {
@@ -189,13 +239,31 @@ pub fn Plan.apply(edit self, change: Change) {
     }
   }
 
+  // Compensation sets out from the dials as she last saw them, or from the start if she goes back
+  // there. Through a run of one dial, of the filter or of the light, it keeps the same origin.
+  claim every setting: Setting {
+    shown = old @settings().at(setting)
+    kept = old @chosen.at(setting)
+    if is_taken {
+      @chosen.at(setting) == match change {
+        :turn(turned, _) if turned == setting => @settings().at(setting)
+        :turn(turned, _) => if old @held == turned { kept } else { shown }
+        :filter(_) | :light(_) => if old @held is none { kept } else { shown }
+        :lock(_) | :free(_) => shown
+        :meter(_, _) | :reset => if @locks.at(setting) { shown } else { @start.at(setting) }
+        :equip(_) => kept
+      }
+    }
+  }
+
   // Going back to the start, or to a new one, puts the dials there unless something is in the way.
   claim if is_taken and change is :reset | :meter(_, _) and nothing_keeps_from_start(self) {
     @settings() == @start and @miss() == 0
   }
 
-  // Closing a lock never disturbs the picture.
+  // Closing a lock never disturbs the picture, and opening one never disturbs a correct picture.
   claim if change is :lock(_) { @settings() == old @settings() }
+  claim if change is :free(_) and old @miss() == 0 { @settings() == old @settings() }
 
   match change {
     :turn(setting, mark) => @turn(setting, mark)

@@ -20,6 +20,20 @@ test "a faster shutter opens the aperture, and then raises the ISO" {
   expect outcome([turn(:shutter, "1/1600")]) == "1/1600 f/2.8 320, 0"
 }
 
+// From 1/60 and f/8, the zoom has 33 thirds of slower shutter and 9 of wider aperture. It has 21 of
+// faster shutter.
+test "with all three free, the shutter gives way first, then the aperture and then the ISO" {
+  expect outcome([:filter(33)]) == "30 s f/8 100, 0"
+  expect outcome([:filter(34)]) == "30 s f/7.1 100, 0"
+  expect outcome([:filter(43)]) == "30 s f/2.8 125, 0"
+  expect outcome([:meter(:iso, Setting.iso.mark("400")), :light(24)]) == "1/8000 f/11 400, 0"
+}
+
+test "as a filter comes off, the settings go back the way that they came" {
+  expect outcome([:filter(43), :filter(34)]) == "30 s f/7.1 100, 0"
+  expect outcome([:filter(43), :filter(0)]) == "1/60 f/8 100, 0"
+}
+
 // The printed numbers would give 1024 / 60, which is 17 seconds.
 test "a ten-stop filter is thirty marks of the shutter" {
   expect outcome([:filter(30)]) == "15 s f/8 100, 0"
