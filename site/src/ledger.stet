@@ -10,6 +10,15 @@ pub Entry is fields.Fields
 pub fn entries(plan: Plan) -> List<Entry> {
   claim result.sum(entry => entry.thirds) == plan.miss()
 
+  // Each entry is right by itself, so two mistakes can't cancel in the sum.
+  spec now = plan.settings()
+  claim result.size == 5
+  claim counts(result[0], "Shutter", now.shutter - plan.start.shutter)
+  claim counts(result[1], "Aperture", now.aperture - plan.start.aperture)
+  claim counts(result[2], "ISO", now.iso - plan.start.iso)
+  claim counts(result[3], "Dark filter", -plan.filter)
+  claim counts(result[4], "Scene light", plan.light)
+
   [
     setting_entry(plan, :shutter),
     setting_entry(plan, :aperture),
@@ -17,6 +26,10 @@ pub fn entries(plan: Plan) -> List<Entry> {
     Entry { source: "Dark filter", detail: filter_name(plan.filter), thirds: -plan.filter },
     Entry { source: "Scene light", detail: light_name(plan.light), thirds: plan.light },
   ]
+}
+
+spec fn counts(entry: Entry, source: Str, thirds: Int) -> Bool {
+  entry.source == source and entry.thirds == thirds
 }
 
 fn setting_entry(plan: Plan, setting: Setting) -> Entry {

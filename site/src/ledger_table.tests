@@ -25,6 +25,23 @@ test "the ledger lists each change, and adds them up" {
   expect text_of(tab, ".effect") == "÷ 25 | × 8 | × 64 | ÷ 64 | × 1.3 | ÷ 2.5"
 }
 
+test "the ledger counts the other way too, and from a start of her own" {
+  tab = open_tab("/")
+  tab.type("Starting ISO", "ISO 400")
+  turn(tab, :aperture, "f/13")
+  turn(tab, :iso, "125")
+  set_filter(tab, 30)
+  tab.click("Dimmer light")
+  expect text_of(tab, "td:nth-child(2)")
+    == "1/60 → 30 s | f/8 → f/5.6 | 400 → 125 | ND 3.0 | dimmer | Correct exposure"
+  expect text_of(tab, ".count") == "+11 | +1 | −1⅔ | −10 | −⅓ | 0"
+  set_filter(tab, 1)
+  expect text_of(tab, "td:nth-child(2)")
+    == "1/60 → 1/5 | f/8 → f/13 | 400 → 125 | ND 0.1 | dimmer | Correct exposure"
+  expect text_of(tab, ".count") == "+3⅔ | −1⅓ | −1⅔ | −⅓ | −⅓ | 0"
+  expect text_of(tab, "tr:not(:last-child) .effect") == "× 13 | ÷ 2.5 | ÷ 3.2 | ÷ 1.3 | ÷ 1.3"
+}
+
 test "a bar has a block for each stop, and a short one for what's left" {
   tab = open_tab("/")
   set_filter(tab, 20)
