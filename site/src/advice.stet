@@ -1,5 +1,5 @@
 // What to tell a photographer whose picture will be over or under.
-import ./plan { Change, Plan, max_filter }
+import ./plan { Change, Filter, Plan, max_filter }
 import ./scales { Setting }
 import ./stops
 
@@ -21,31 +21,97 @@ pub fn obstacle(plan: Plan, setting: Setting) -> Text {
 
 pub data Remedy { key label: Text, change: Change }
 
+// How many thirds over or under the picture would be after a change.
+spec fn off_after(plan: Plan, change: Change) -> Int { plan.after(change).miss().abs() }
+
+spec fn offers_if_helpful(offered: [Remedy], plan: Plan, setting: Setting) -> Bool {
+  if off_after(plan, :free(setting)) < plan.miss().abs() {
+    any remedy in offered { remedy.change == :free(setting) }
+  }
+}
+
+spec fn can_filter_help(plan: Plan) -> Bool {
+  (plan.miss() > 0 and plan.filter < max_filter) or (plan.miss() < 0 and plan.filter > 0)
+}
+
+spec fn is_best_filter(plan: Plan, thirds: Filter) -> Bool {
+  every other: Filter {
+    off_after(plan, :filter(thirds)) <= off_after(plan, :filter(other))
+  }
+}
+
+spec fn says_what_it_does(plan: Plan, remedy: Remedy) -> Bool {
+  match remedy.change {
+    :filter(0) => remedy.label == "Take the filter off"
+    :filter(thirds) => remedy.label == "Use {stops.amount(thirds)} of filter"
+    :free(setting) if plan.locks.at(setting) => remedy.label == "Unlock the {setting.noun}"
+    :free(setting) => remedy.label == "Let the {setting.noun} compensate"
+    else => false
+  }
+}
+
 pub fn remedies(plan: Plan) -> List<Remedy> {
   // Advice never leaves the picture as far off as it was.
   claim every remedy in result { plan.after(remedy.change).miss().abs() < plan.miss().abs() }
 
-  candidates(plan).filter(remedy => plan.after(remedy.change).miss().abs() < plan.miss().abs())
-}
+  // Every setting that it would help to free is offered.
+  claim every setting: Setting { offers_if_helpful(result, plan, setting) }
 
-fn candidates(plan: Plan) -> List<Remedy> {
-  var found = List<Remedy>()
-  filter = (plan.filter + plan.miss()).clamp(0, max_filter)
-  if filter != plan.filter {
-    label = if filter == 0 { "Take the filter off" } else { "Use {stops.amount(filter)} of filter" }
-    found.push(Remedy { label, change: :filter(filter) })
+  // A filter is offered whenever there's a darker one for a picture that's over, or a lighter one
+  // for a picture that's under, and no other filter would do better.
+  claim can_filter_help(plan) == any remedy in result { remedy.change is :filter(_) }
+  claim every remedy in result {
+    if remedy.change is :filter(thirds) { is_best_filter(plan, thirds) }
   }
 
-  for setting in Setting.all {
-    if plan.is_free(setting) { continue }
-    label = if plan.held == setting {
-      "Let the {setting.noun} compensate"
-    } else {
-      "Unlock the {setting.noun}"
-    }
+  claim every remedy in result { says_what_it_does(plan, remedy) }
 
-    found.push(Remedy { label, change: :free(setting) })
+  proof nearest_filter_is_best(plan)
+  var found = List<Remedy>()
+  filter = nearest_filter(plan)
+  if filter != plan.filter { found.push(filtering(filter)) }
+  for at, setting in Setting.all {
+    invariant every seen in Setting.all[..at] { offers_if_helpful(found, plan, seen) }
+
+    if not plan.is_free(setting) and plan.after(:free(setting)).miss().abs() < plan.miss().abs() {
+      found.push(freeing(plan, setting))
+    }
   }
 
   found
+}
+
+// The filter that would cancel the miss, or the nearest that there is.
+fn nearest_filter(plan: Plan) -> Filter { (plan.filter + plan.miss()).clamp(0, max_filter) }
+
+fn filtering(thirds: Filter) -> Remedy {
+  label = if thirds == 0 { "Take the filter off" } else { "Use {stops.amount(thirds)} of filter" }
+  Remedy { label, change: :filter(thirds) }
+}
+
+fn freeing(plan: Plan, setting: Setting) -> Remedy {
+  label = if plan.locks.at(setting) {
+    "Unlock the {setting.noun}"
+  } else {
+    "Let the {setting.noun} compensate"
+  }
+
+  Remedy { label, change: :free(setting) }
+}
+
+proof fn nearest_filter_is_best(plan: Plan) {
+  claim is_best_filter(plan, nearest_filter(plan))
+  claim can_filter_help(plan) == (nearest_filter(plan) != plan.filter)
+  claim if can_filter_help(plan) {
+    off_after(plan, :filter(nearest_filter(plan))) < plan.miss().abs()
+  }
+}
+
+// Any other filter can help only because a new filter frees the setting that she has just turned,
+// and then freeing that setting does as well.
+pub proof fn no_helpful_filter_is_missed(plan: Plan, thirds: Filter) {
+  require not can_filter_help(plan) and off_after(plan, :filter(thirds)) < plan.miss().abs()
+
+  claim plan.held is some(setting)
+    and off_after(plan, :free(setting)) <= off_after(plan, :filter(thirds))
 }

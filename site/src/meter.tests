@@ -47,3 +47,21 @@ test "a shutter that's too slow is offered a filter, but no unlock that wouldn't
   expect readings(tab) == ["2 s", "f/22", "100"]
   expect text_of(tab, ".verdict") == "Correct exposure"
 }
+
+test "each of four remedies is shown, and does what it says" {
+  tab = open_tab("/")
+  tab.click("Lock shutter")
+  tab.click("Lock aperture")
+  turn(tab, :iso, "125")
+  for (remedy, outcome) in [
+    ("Use ⅓ stop of filter", "1/60 | f/8 | 125 | ⅓ stop"),
+    ("Unlock the shutter", "1/80 | f/8 | 125 | None"),
+    ("Unlock the aperture", "1/60 | f/9 | 125 | None"),
+    ("Let the ISO compensate", "1/60 | f/8 | 100 | None"),
+  ] {
+    expect text_of(tab, ".verdict") == "⅓ stop over" and tab.count(css(".advice button")) == 4
+    tab.click(remedy)
+    expect text_of(tab, ".verdict, .reading") == "Correct exposure | {outcome} | As metered"
+    tab.click("Undo")
+  }
+}
