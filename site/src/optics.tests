@@ -2,6 +2,23 @@ import ./scales
 
 const normal = Camera { sensor: :full_frame, focal_mm: 50, focus_dm: 30 }
 
+// The width and the height that makers give, in millimeters.
+table published_size(sensor: Sensor) -> (F64, F64) {
+  :medium_format => (44.0, 33.0)
+  :full_frame    => (36.0, 24.0)
+  :aps_c         => (23.6, 15.7)
+  :four_thirds   => (17.3, 13.0)
+}
+
+// Prints of one size enlarge each sensor by its diagonal, so all are held to the same standard.
+test "each sensor has its published width, and a circle of about 1/1450 of its diagonal" {
+  for sensor in Sensor.all {
+    (width, height) = published_size(sensor)
+    expect sensor.width_mm == width
+    expect 1400.0 <= width.hypot(height) / sensor.sharp_mm <= 1500.0
+  }
+}
+
 // H = 50² / (8 × 0.03) + 50 = 10,467 mm. Near is s(H − f) / (H + s − 2f), and far s(H − f) / (H −
 // s).
 test "a 50 mm lens at f/8 and 3 m gives the textbook's zone" {
@@ -39,4 +56,26 @@ test "a streak is the subject's travel, magnified" {
 test "motion is frozen until its streak is wider than the circle of confusion" {
   expect [0.0, 0.00176, 0.00178, 0.007, 0.0071, 0.07, 0.071].map(meters => normal.motion(meters))
     == [:frozen, :frozen, :soft, :soft, :blurred, :blurred, :streaked]
+}
+
+// How far behind the lens a point comes to a focus, by 1/f = 1/u + 1/v.
+fn image_mm(camera: Camera, object_mm: F64) -> F64 {
+  1.0 / (1.0 / F64(camera.focal_mm) - 1.0 / object_mm)
+}
+
+test "defocus and streaks agree with rays that are traced through the lens" (
+  camera: Camera,
+  mark: u8,
+  point_dm: Decimeters,
+) {
+  f_number = scales.f_number(mark % 31)
+  subject_mm = F64(camera.focus_dm) * 100.0
+  (sensor_at, point_at) = (image_mm(camera, subject_mm), image_mm(camera, F64(point_dm) * 100.0))
+
+  // The sensor cuts a cone of light, which runs from the opening to the point's image.
+  disc = F64(camera.focal_mm) / f_number * (point_at - sensor_at).abs() / point_at
+  expect camera.defocus_mm(f_number, F64(point_dm) / 10.0).is_near(disc, 1e-9)
+
+  // A ray through the middle of the lens goes straight on.
+  expect camera.streak_mm(0.25).is_near(250.0 * sensor_at / subject_mm, 1e-9)
 }

@@ -19,6 +19,22 @@ test "the runner streaks by her calculated blur" {
   expect number_of(tab, ".streaked", "opacity") == 1.0
 }
 
+// Her streak is 0.7607 mm on any sensor, whose width is the picture's 900 pixels. H is 135² / 8c +
+// 135 mm, for a circle of confusion c of 0.037, 0.030, 0.020 or 0.015 mm.
+test "each sensor gives its own streak and its own hyperfocal distance" {
+  tab = open_tab("/")
+  for (sensor, pixels, hyperfocal) in [
+    ("Medium format", 15.56, "61.7 m"),
+    ("Full frame", 19.02, "76.1 m"),
+    ("APS-C", 29.01, "114 m"),
+    ("Micro Four Thirds", 39.57, "152 m"),
+  ] {
+    tab.type("Sensor", "{sensor} sensor")
+    expect drawn_streak(tab).is_near(pixels, 0.01)
+    expect tab.is_visible("Focus beyond {hyperfocal} to keep infinity sharp.")
+  }
+}
+
 // In 4 s the streak would be 4,868 pixels long.
 test "a streak that's far longer than the frame fades" {
   tab = open_tab("/")

@@ -1,5 +1,6 @@
-import test_tabs { css, open_tab }
+import test_tabs { BrowserTab, css, open_tab }
 import ./helpers { readings, set_filter, text_of, turn }
+import ./scales { Setting }
 
 with test_tabs
 
@@ -32,6 +33,28 @@ test "the equipment's limits decide how far under the picture is" {
   expect tab.count(css(".kits [aria-pressed=true]")) == 0
   tab.type("Shutter, fastest", "1/800")
   expect text_of(tab, ".summary, .verdict") == "1/800 · f/5.6 · ISO 500 | ⅓ stop under"
+}
+
+fn limits_shown(tab: BrowserTab, setting: Setting) -> Text {
+  [setting.darkest, setting.brightest]
+    .map(end => {
+      setting.label(tab.value("{setting.title}, {end}").to_int() else panic("that isn't a mark"))
+    })
+    .join(" to ")
+}
+
+test "each kit sets all six limits" {
+  tab = open_tab("/")
+  for (kit, limits) in [
+    ("Kit lens", "1/4000 to 30 s, f/22 to f/5.6, 100 to 3200"),
+    ("Fast prime", "1/8000 to 30 s, f/16 to f/1.4, 100 to 25600"),
+    ("Bulb timer", "1/8000 to 8 min, f/22 to f/4, 50 to 6400"),
+    ("ISO 400 film", "1/1000 to 1 s, f/16 to f/2, 400 to 400"),
+    ("f/2.8 zoom", "1/8000 to 30 s, f/22 to f/2.8, 100 to 6400"),
+  ] {
+    tab.click(kit)
+    expect Setting.all.map(setting => limits_shown(tab, setting)).join(", ") == limits
+  }
 }
 
 test "no equipment can be chosen that would move a locked setting" {
