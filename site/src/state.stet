@@ -82,8 +82,11 @@ fn take_step(changed: Shoot, slider: Slider?) {
 }
 
 fn keep(take changed: Shoot, slider: Slider?) {
-  @notebook.shoots[@scene] = changed
   @last_slider = slider
+
+  // Saving a shoot that hasn't changed could only erase what another tab has saved.
+  if changed == @shoot { return }
+  @notebook.shoots[@scene] = changed
   shown = @scene
   @saved.change(it => {
     it.scene = shown

@@ -70,6 +70,15 @@ test "two tabs don't move each other's dials, or erase each other's scenes" {
   expect readings(first) == ["1/250", "f/4", "100"]
 }
 
+test "an undo or a redo with no step to take doesn't erase another tab's work" {
+  (first, second) = (open_tab("/"), open_tab("/"))
+  turn(first, :shutter, "1/250")
+  first.click("Lock shutter")
+  second.press(each("ctrl+z", "ctrl+shift+z"))
+  first.reload()
+  expect readings(first) == ["1/250", "f/4", "100"] and first.is_disabled("Shutter")
+}
+
 test "a saved plan that's off the scales, or locked beyond its limits, is set aside" {
   tab = open_tab("/")
   set_filter(tab, 3)
