@@ -30,8 +30,8 @@ view Page() {
   fn hear(key: KeyEvent) {
     shortcut = @listener.press(key, commands) else return
     match shortcut {
-      :undo => state.step_back()
-      :redo => state.step_forward()
+      :undo => state.act(:undo)
+      :redo => state.act(:redo)
     }
   }
 
@@ -43,7 +43,7 @@ view Page() {
         aria-label="Scenes"
         items={Scene.all}
         selected={state.scene}
-        on.select={state.show(value)}
+        on.select={state.act(:show(value))}
       >
         view label(scene) { {scene.title} }
       </tabs.Tabs>
@@ -62,7 +62,7 @@ view Toolbar() {
       aria-label="Undo"
       data-tip="Undo"
       disabled={not state.can_undo}
-      on.click={state.step_back()}
+      on.click={state.act(:undo)}
     >
       <Icon name={icons.undo_2}/>
     </button>
@@ -71,7 +71,7 @@ view Toolbar() {
       aria-label="Redo"
       data-tip="Redo"
       disabled={not state.can_redo}
-      on.click={state.step_forward()}
+      on.click={state.act(:redo)}
     >
       <Icon name={icons.redo_2}/>
     </button>
@@ -79,7 +79,7 @@ view Toolbar() {
       class="ghost"
       aria-label="Reset scene"
       data-tip="Unlocks everything, and puts this scene back as it began"
-      on.click={state.reset_scene()}
+      on.click={state.make(:reset_scene)}
     >
       <Icon name={icons.rotate_ccw}/>
       <span class="wide-only">"Reset scene"</span>

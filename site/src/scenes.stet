@@ -25,15 +25,23 @@ pub data Shoot { plan: Plan, camera: Camera, km_per_hour: Speed }
 
 pub Shoot is Json
 
+// As constants, these are looked up by the build, so opening a scene can't meet a wrong label.
+const runner_start = exposure("1/60", "f/8", "100")
+const waterfall_start = exposure("1/250", "f/4", "100")
+const cyclist_start = exposure("1/30", "f/2.8", "800")
+const first_limits = Kit.zoom.limits()
+
 pub fn Shoot.new(scene: Scene) -> Shoot {
+  claim result.plan.settings() == result.plan.start and result.plan.miss() == 0
+
   (start, focal_mm, focus_dm, km_per_hour) = match scene {
-    :runner => (exposure("1/60", "f/8", "100"), 135, 140, 18)
-    :waterfall => (exposure("1/250", "f/4", "100"), 50, 90, 14)
-    :cyclist => (exposure("1/30", "f/2.8", "800"), 135, 130, 25)
+    :runner => (runner_start, 135, 140, 18)
+    :waterfall => (waterfall_start, 50, 90, 14)
+    :cyclist => (cyclist_start, 135, 130, 25)
   }
 
   camera = Camera { sensor: :full_frame, focal_mm, focus_dm }
-  Shoot { plan: Plan(start, Kit.zoom.limits()), camera, km_per_hour }
+  Shoot { plan: Plan(start, first_limits), camera, km_per_hour }
 }
 
 pub fn Shoot.shot(self) -> Shot {
@@ -45,4 +53,6 @@ pub data Notebook { scene: Scene = :runner, shoots: Map<Scene, Shoot> = Map() }
 
 pub Notebook is Json
 
-pub fn Notebook.shoot(self) -> Shoot { @shoots.get(@scene) else Shoot(@scene) }
+pub fn Notebook.shoot_of(self, scene: Scene) -> Shoot { @shoots.get(scene) else Shoot(scene) }
+
+pub fn Notebook.shoot(self) -> Shoot { @shoot_of(@scene) }

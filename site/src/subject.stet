@@ -36,7 +36,7 @@ pub view LensAndSubject() {
         least={15}
         most={300}
         number={@camera.focus_dm}
-        on.slide={state.set_distance(value)}
+        on.slide={state.make(:distance(value))}
       />
       <Slider
         name="Speed"
@@ -44,7 +44,7 @@ pub view LensAndSubject() {
         least={0}
         most={100}
         number={@speed}
-        on.slide={state.set_speed(value)}
+        on.slide={state.make(:speed(value))}
       />
       <Slider
         name="Focal length"
@@ -52,9 +52,9 @@ pub view LensAndSubject() {
         least={12}
         most={200}
         number={@camera.focal_mm}
-        on.slide={state.set_focal_length(value)}
+        on.slide={state.make(:focal_length(value))}
       />
-      <select aria-label="Sensor" value={@camera.sensor} on.change={state.set_sensor(value)}>
+      <select aria-label="Sensor" value={@camera.sensor} on.change={state.make(:sensor(value))}>
         for sensor in Sensor.all {
           <option value={sensor.name}>"{sensor.title} sensor"</option>
         }

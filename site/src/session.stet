@@ -1,0 +1,135 @@
+// One visit to the page: the work on each scene, and the steps that can be undone. All that the
+// photographer does goes through `Session.act`.
+import extra/undo { History }
+import ./optics { Camera, Decimeters, FocalLength, Sensor, Speed }
+import ./plan { Change, Plan }
+import ./scales { Setting }
+import ./scenes { Notebook, Scene, Shoot }
+
+// A change to the scene that's showing.
+pub type Edit =
+  | exposure(Change)
+  | distance(Decimeters)
+  | focal_length(FocalLength)
+  | sensor(Sensor)
+  | speed(Speed)
+  | reset_scene
+
+pub type Action = show(Scene) | make(Edit) | undo | redo
+
+type Slider = dial(Setting) | filter | light | distance | focal_length | speed
+
+pub type Session {
+  pub readonly notebook: Notebook,
+  histories: Map<Scene, History<Shoot>> = Map(),
+
+  // A run of moves on one slider is a single step to undo.
+  last_slider: Slider? = none,
+}
+
+pub fn Session.new(take notebook: Notebook) -> Session {
+  claim identical(result.notebook, notebook)
+
+  Session { notebook }
+}
+
+pub fn Session.can_undo(self) -> Bool { @histories.get(@notebook.scene)?.can_undo() else false }
+
+pub fn Session.can_redo(self) -> Bool { @histories.get(@notebook.scene)?.can_redo() else false }
+
+pub fn Session.act(edit self, action: Action) {
+  // Nothing moves a setting that stays locked, in any scene.
+  claim every scene: Scene {
+    keeps_locked_settings((old @notebook).shoot_of(scene).plan, @notebook.shoot_of(scene).plan)
+  }
+
+  // Only the scene that's showing can change, and looking at another one changes none.
+  claim @notebook.scene == if action is :show(scene) { scene } else { old @notebook.scene }
+  claim every scene: Scene {
+    if action is :show(_) or scene != @notebook.scene {
+      @notebook.shoot_of(scene) == (old @notebook).shoot_of(scene)
+    }
+  }
+
+  claim if action is :make(wanted) {
+    @notebook.shoot() == edited(old @notebook.shoot(), @notebook.scene, wanted)
+  }
+
+  match action {
+    :show(scene) => {
+      @notebook.scene = scene
+      @last_slider = none
+    }
+    :make(wanted) =>
+      @take_step(edited(@notebook.shoot(), @notebook.scene, wanted), slider_for(wanted))
+    :undo => @move_in_history((edit history, edit shoot) => _ = history.undo(edit shoot))
+    :redo => @move_in_history((edit history, edit shoot) => _ = history.redo(edit shoot))
+  }
+}
+
+fn keeps_locked_settings(before: Plan, after: Plan) -> Bool {
+  claim result == every setting: Setting {
+    if before.locks.at(setting) and after.locks.at(setting) {
+      before.settings().at(setting) == after.settings().at(setting)
+    }
+  }
+
+  (from, to) = (before.settings(), after.settings())
+  not Setting.all.any(setting => {
+    before.locks.at(setting) and after.locks.at(setting) and from.at(setting) != to.at(setting)
+  })
+}
+
+fn edited(shoot: Shoot, scene: Scene, wanted: Edit) -> Shoot {
+  // The lens and the subject never change the exposure, nor the exposure them.
+  claim match wanted {
+    :exposure(change) => result == Shoot { ..shoot, plan: shoot.plan.after(change) }
+    :reset_scene => every setting: Setting { result.plan.is_free(setting) }
+    else => result.plan == shoot.plan
+  }
+
+  match wanted {
+    :exposure(change) => Shoot { ..shoot, plan: shoot.plan.after(change) }
+    :distance(focus_dm) => Shoot { ..shoot, camera: Camera { ..shoot.camera, focus_dm } }
+    :focal_length(focal_mm) => Shoot { ..shoot, camera: Camera { ..shoot.camera, focal_mm } }
+    :sensor(sensor) => Shoot { ..shoot, camera: Camera { ..shoot.camera, sensor } }
+    :speed(km_per_hour) => Shoot { ..shoot, km_per_hour }
+    :reset_scene => Shoot(scene)
+  }
+}
+
+fn slider_for(wanted: Edit) -> Slider? {
+  match wanted {
+    :exposure(:turn(setting, _)) => :dial(setting)
+    :exposure(:filter(_)) => :filter
+    :exposure(:light(_)) => :light
+    :distance(_) => :distance
+    :focal_length(_) => :focal_length
+    :speed(_) => :speed
+    else => none
+  }
+}
+
+fn Session.take_step(edit self, take changed: Shoot, slider: Slider?) {
+  before = @notebook.shoot()
+  if changed == before { return }
+  if slider is none or slider != @last_slider {
+    @histories.get_or_insert(@notebook.scene, History<Shoot>.new()).record(before)
+  }
+
+  @notebook.shoots[@notebook.scene] = changed
+  @last_slider = slider
+}
+
+fn Session.move_in_history(edit self, move: fn(edit History<Shoot>, edit Shoot)) {
+  var reached = @notebook.shoot()
+  if edit @histories.get(@notebook.scene) is some(history) { move(edit history, edit reached) }
+
+  // A History keeps its steps private, so no claim can range over them. Each is checked instead.
+  if not keeps_locked_settings(@notebook.shoot().plan, reached.plan) {
+    panic("that step would move a locked setting")
+  }
+
+  @notebook.shoots[@notebook.scene] = reached
+  @last_slider = none
+}
