@@ -55,6 +55,11 @@ pub fn Session.act(edit self, action: Action) {
     @notebook.shoot() == edited(old @notebook.shoot(), @notebook.scene, wanted)
   }
 
+  // No slider opens a lock, so a run that's undone as one step has moved no locked setting either.
+  claim if action is :make(wanted) and slider_for(wanted) is not none {
+    @notebook.shoot().plan.locks == old @notebook.shoot().plan.locks
+  }
+
   match action {
     :show(scene) => {
       @notebook.scene = scene

@@ -1,0 +1,130 @@
+import json
+import random
+import ./kits { Kit }
+
+// A plain model of one scene: every version that it has had, and which of them is showing.
+type Versions { all: List<Shoot>, at: Int = 0 }
+
+type Model { scenes: List<Versions>, scene: Scene = :runner, run: Text? = none }
+
+fn Model.shoot_of(self, scene: Scene) -> Shoot { @scenes[Int(scene)].all[@scenes[Int(scene)].at] }
+
+// Returns the name of the slider that makes this edit, if a slider does.
+fn make_plainly(edit shoot: Shoot, scene: Scene, wanted: Edit) -> Text? {
+  match wanted {
+    :exposure(change) => shoot.plan.apply(change)
+    :distance(focus_dm) => shoot.camera.focus_dm = focus_dm
+    :focal_length(focal_mm) => shoot.camera.focal_mm = focal_mm
+    :sensor(sensor) => shoot.camera.sensor = sensor
+    :speed(km_per_hour) => shoot.km_per_hour = km_per_hour
+    :reset_scene => shoot = Shoot(scene)
+  }
+
+  match wanted {
+    :exposure(:turn(setting, _)) => "{setting.title}"
+    :exposure(:filter(_)) => "Filter"
+    :exposure(:light(_)) => "Light"
+    :distance(_) => "Distance"
+    :focal_length(_) => "Focal length"
+    :speed(_) => "Speed"
+    else => none
+  }
+}
+
+fn Model.act(edit self, action: Action) {
+  last_run = @run.take()
+  if action is :show(scene) { @scene = scene }
+  edit versions = @scenes[Int(@scene)]
+  match action {
+    :show(_) => {}
+    :undo => versions.at = max(versions.at - 1, 0)
+    :redo => versions.at = min(versions.at + 1, versions.all.size - 1)
+    :make(wanted) => {
+      var shoot = versions.all[versions.at]
+      @run = make_plainly(edit shoot, @scene, wanted)
+      if shoot == versions.all[versions.at] {
+        @run = last_run
+        return
+      }
+
+      if @run is none or @run != last_run { versions.at += 1 }
+      versions.all.truncate(versions.at)
+      versions.all.push(shoot)
+    }
+  }
+}
+
+fn Model.reload(edit self) {
+  @scenes = Scene.all.map(scene => Versions { all: [@shoot_of(scene)] })
+  @run = none
+}
+
+// Generated actions would seldom lock, undo and redo in one scene, so these are weighted.
+fn draw_action(edit rng: random.Rng) -> Action {
+  setting = Setting.all[rng.below(3)]
+  mark = rng.below(setting.last_mark + 1)
+  match rng.below(30) {
+    0..=5 => :undo
+    6..=9 => :redo
+    10..=11 => :show(Scene.all[rng.below(Scene.all.size)])
+    12..=14 => :make(:exposure(:lock(setting)))
+    15..=16 => :make(:exposure(:free(setting)))
+    17..=19 => :make(:exposure(:turn(setting, mark)))
+    20 => :make(:exposure(:meter(setting, mark)))
+    21 => :make(:exposure(:filter(rng.below(49))))
+    22 => :make(:exposure(:light(rng.below(49) - 24)))
+    23 => :make(:exposure(:equip(Kit.all[rng.below(Kit.all.size)].limits())))
+    24 => :make(:exposure(:reset))
+    25 => :make(:distance(15 + rng.below(286)))
+    26 => :make(:focal_length(12 + rng.below(189)))
+    27 => :make(:sensor(Sensor.all[rng.below(Sensor.all.size)]))
+    28 => :make(:speed(rng.below(101)))
+    else => :make(:reset_scene)
+  }
+}
+
+// Undo and Redo panic at a step that would move a locked setting, so this finds any such step too.
+test "a long visit with reloads agrees with a plain list of each scene's versions" (seed: u32) {
+  var rng = random.new(seed), session = Session(Notebook {})
+  var model = Model { scenes: Scene.all.map(scene => Versions { all: [Shoot(scene)] }) }
+  for _ in 0..300 {
+    if rng.below(60) == 0 {
+      session = Session(json.decode<Notebook>(json.encode(session.notebook)))
+      model.reload()
+    } else {
+      action = draw_action(edit rng)
+      session.act(action)
+      model.act(action)
+    }
+
+    versions = model.scenes[Int(model.scene)]
+    expect session.notebook.scene == model.scene
+    for scene in Scene.all {
+      expect session.notebook.shoot_of(scene) == model.shoot_of(scene)
+    }
+
+    expect session.can_undo() == (versions.at > 0)
+    expect session.can_redo() == (versions.at < versions.all.size - 1)
+  }
+}
+
+test "any notebook reads back as it was saved" (notebook: Notebook) {
+  expect json.decode<Notebook>(json.encode(notebook)) == notebook
+}
+
+test "past a thousand steps, Undo forgets the oldest and still moves no locked setting" {
+  var session = Session(Notebook {}), steps = 0
+  for round in 0..334 {
+    for change in [Change.turn(:shutter, 10 + round % 40), :lock(:shutter), :free(:shutter)] {
+      session.act(:make(:exposure(change)))
+    }
+  }
+
+  while session.can_undo() {
+    session.act(:undo)
+    steps += 1
+  }
+
+  oldest = session.notebook.shoot().plan
+  expect steps == 1000 and oldest.locks.shutter and oldest.settings().shutter == 10
+}
