@@ -1,6 +1,9 @@
 import random
-import test_tabs { css, open_tab, role }
+import test_tabs { BrowserTab, css, open_tab, role }
+import ./advice
 import ./helpers { readings, set_filter, text_of, turn }
+import ./scales { PerSetting, Setting }
+import ./scenes { Scene }
 
 with test_tabs
 
@@ -55,6 +58,29 @@ test "a reload keeps the scene, its settings and its locks" {
   tab.click("Lock shutter")
   tab.reload()
   expect readings(tab) == ["4 s", "f/4", "100"] and tab.is_disabled("Shutter")
+}
+
+test "a reload keeps every control, a step that was undone and a scene that was only looked at" {
+  tab = open_tab("/")
+  for (control, value) in [
+    ("Starting ISO", "ISO 200"), ("Distance", "55"), ("Speed", "7"), ("Focal length", "85"),
+    ("Sensor", "APS-C sensor"),
+  ] {
+    tab.type(control, value)
+  }
+
+  for button in ["Fast prime", "Darker filter", "Dimmer light", "Lock ISO", "Wider aperture"] {
+    tab.click(button)
+  }
+
+  shown = text_of(tab, "main")
+  tab.click("Reset scene")
+  tab.click("Undo")
+  tab.click(role(:tab, "Cyclist"))
+  tab.reload()
+  expect readings(tab) == ["1/30", "f/2.8", "800"]
+  tab.click(role(:tab, "Runner"))
+  expect text_of(tab, "main") == shown and tab.is_disabled("Undo") and tab.is_disabled("Redo")
 }
 
 test "two tabs don't move each other's dials, or erase each other's scenes" {
@@ -129,4 +155,59 @@ test "no button moves a setting that stays locked, not even Undo" {
   }
 
   expect locks_checked > 50
+}
+
+// Uses a control at random, and returns what that should do. It's none for a reload.
+fn use_a_control(tab: BrowserTab, edit rng: random.Rng, locks: PerSetting<Bool>) -> Action? {
+  setting = Setting.all[rng.below(3)]
+  mark = rng.below(setting.last_mark + 1)
+  match rng.below(16) {
+    0..=3 => {
+      tab.press("ctrl+z")
+      :undo
+    }
+    4..=6 => {
+      tab.press("ctrl+shift+z")
+      :redo
+    }
+    7..=8 => {
+      shown = Scene.all[rng.below(Scene.all.size)]
+      tab.click(role(:tab, shown.title))
+      :show(shown)
+    }
+    9..=12 => {
+      tab.click("Lock {setting.noun}")
+      :make(:exposure(if locks.at(setting) { :free(setting) } else { :lock(setting) }))
+    }
+    13..=14 => {
+      tab.type("Starting {setting.noun}", setting.full_label(mark))
+      :make(:exposure(:meter(setting, mark)))
+    }
+    else => {
+      tab.reload()
+      none
+    }
+  }
+}
+
+// The claims are about a Session, so this ties the page to one.
+test "the page follows a Session through scenes, starts, locks, Undo and reloads" {
+  set_time_limit(240s)
+  tab = open_tab("/")
+  var rng = random.new(each(1, 2, 3)), expected = Session(Notebook {}), locks_checked = 0
+  for _ in 0..60 {
+    match use_a_control(tab, edit rng, expected.notebook.shoot().plan.locks) {
+      some(action) => expected.act(action)
+      none => expected = Session(expected.notebook)
+    }
+
+    now = expected.notebook.shoot().plan
+    expect readings(tab) == Setting.all.map(setting => setting.label(now.settings().at(setting)))
+    locks = tab.texts(css(".role")).map(text => text == "Locked")
+    expect locks == Setting.all.map(setting => now.locks.at(setting))
+    expect text_of(tab, ".verdict") == advice.verdict(now.miss())
+    locks_checked += locks.count(is_locked => is_locked)
+  }
+
+  expect locks_checked > 15
 }
