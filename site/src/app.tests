@@ -23,6 +23,17 @@ test "the runner's brief can be met by doing what it says" {
   expect text_of(tab, ".met b") == "Frozen | Well exposed"
 }
 
+test "a goal isn't met by a third of a stop too much or too little" {
+  tab = open_tab("/")
+  turn(tab, :shutter, "1/1600")
+  tab.click("Lock aperture")
+  tab.click("Lock ISO")
+  turn(tab, :shutter, "1/1250")
+  expect text_of(tab, ".met b, .verdict") == "⅓ stop over"
+  turn(tab, :shutter, "1/2000")
+  expect text_of(tab, ".met b, .verdict") == "Frozen | ⅓ stop under"
+}
+
 // The ferns are at 4.5 m. The zone begins at 4.84 m for f/8, 4.58 m for f/9 and 4.32 m for f/10.
 test "the waterfall's brief can be met by doing what it says" {
   tab = open_tab("/")

@@ -53,6 +53,19 @@ test "the scenery blurs by its distance and the aperture" {
   expect number_of(tab, "#defocus-24000 > *", "stdDeviation").is_near(0.856, 0.001)
 }
 
+// A disc is f² / N(s − f) × |d − s| / d. That's 0.0698 mm for the ferns, 0.0425 mm for the pines,
+// 0.2147 mm for the cones and 0.2908 mm for the railing. The cyclist's streak is 2.277 mm.
+test "the waterfall's and the cyclist's scenes blur by their own distances" {
+  tab = open_tab("/")
+  tab.click(role(:tab, "Waterfall"))
+  expect number_of(tab, "#defocus-4500 > *", "stdDeviation").is_near(0.436, 0.001)
+  expect number_of(tab, "#defocus-23000 > *", "stdDeviation").is_near(0.266, 0.001)
+  tab.click(role(:tab, "Cyclist"))
+  expect number_of(tab, "#defocus-9100 > *", "stdDeviation").is_near(1.342, 0.001)
+  expect number_of(tab, "#defocus-31000 > *", "stdDeviation").is_near(1.818, 0.001)
+  expect drawn_streak(tab).is_near(56.93, 0.01)
+}
+
 test "the picture's brightness follows the miss, and its grain follows the ISO" {
   tab = open_tab("/")
   turn(tab, :iso, "1600")
