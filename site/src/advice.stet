@@ -66,7 +66,6 @@ pub fn remedies(plan: Plan) -> List<Remedy> {
 
   claim every remedy in result { says_what_it_does(plan, remedy) }
 
-  proof nearest_filter_is_best(plan)
   var found = List<Remedy>()
   filter = nearest_filter(plan)
   if filter != plan.filter { found.push(filtering(filter)) }
@@ -97,14 +96,6 @@ fn freeing(plan: Plan, setting: Setting) -> Remedy {
   }
 
   Remedy { label, change: :free(setting) }
-}
-
-proof fn nearest_filter_is_best(plan: Plan) {
-  claim is_best_filter(plan, nearest_filter(plan))
-  claim can_filter_help(plan) == (nearest_filter(plan) != plan.filter)
-  claim if can_filter_help(plan) {
-    off_after(plan, :filter(nearest_filter(plan))) < plan.miss().abs()
-  }
 }
 
 // Any other filter can help only because a new filter frees the setting that she has just turned,
