@@ -26,33 +26,75 @@ the browser, and Ctrl+Z or ⌘Z undoes a change.
 - **Free settings compensate in order:** the shutter, then the aperture, then the ISO. The one that
   you've just turned stays put until you free it, turn another, or change the filter, the light or
   the start. To keep it for longer, lock it.
+- **Compensation retraces its steps.** While you move one dial, the filter or the light, it's worked
+  out from where the settings stood before. So as a filter comes off, the ISO goes back first.
 - **If the limits and the locks prevent a match,** the page says how far over or under the picture
-  will be and why, and offers any filter or unlock that would help.
+  will be and why. It offers each unlock that would help, and the best filter: a darker one if the
+  picture is over, or a lighter one if it's under. A filter that goes the wrong way isn't offered,
+  even though it would free the dial that you've just turned. Freeing that dial is offered instead.
+- **A run of moves on one slider is one step to undo.** Each scene has its own last 1,000 steps,
+  which a reload forgets.
+- **A reload brings back what was saved last.** Open tabs don't move each other's dials. But if two
+  change the same scene, the later one's work is what's saved, with its locks. If the browser can't
+  save, a reload loses the changes, and if what's saved is damaged, every scene starts afresh.
 
 ## What's proved
 
-These hold for every plan, and for every change that a dial, a lock, the start or the equipment
-makes to it. The claims are in compensation.stet, plan.stet, ledger.stet and advice.stet.
+These hold for every plan and every change, in each call that returns. It isn't proved that the code
+never panics.
 
-- No change moves a locked setting or opens its lock, except the one that unlocks it. Closing a
-  lock moves nothing.
+**Locks and changes** (plan.stet and session.stet)
+
+- No change moves a locked setting or opens its lock, except for unlocking it and "Reset scene".
+  Closing a lock moves nothing, and nor does opening one while the picture is correct.
 - Every setting stays within the equipment's limits, and an unlocked one goes where it's turned, as
-  far as they allow.
-- The picture is over or under only when every free setting is at the limit that helps most.
-- Within the room that each setting is given, compensation comes as close as anything could, keeps
-  to the order above, and never moves two settings against each other.
-- The ledger's five entries add up to the number of thirds over or under.
+  far as they allow. It stays yours for just as long as the rule above says.
+- A new filter, light, start or equipment takes effect, unless it's off a scale or can't reach a
+  lock, and then nothing changes. None of those four changes another, and nor does a dial or a lock.
+- "Back to the start" clears the filter and the light. It and a new start put the dials at the
+  start, unless a lock, a limit, the filter or the light is in the way, and then compensation sets
+  out from there.
+- The lens and the subject never change the exposure. Nothing changes a scene that isn't showing,
+  and each scene begins correctly exposed.
 
-A remedy is offered only if it brings the picture closer. That's checked on every call.
+**The settings that are shown** (plan.stet and compensation.stet)
+
+- No other marks for the free settings would come closer to a correct exposure, so the picture is
+  over or under only when each is at the limit that helps most.
+- Measured from where compensation sets out, they keep to the order above, and no two move against
+  each other. Where it sets out after each kind of change is proved too.
+
+**The ledger and the advice** (ledger.stet and advice.stet)
+
+- Each of the ledger's five entries has the right name and the right count of thirds, and they add
+  up to the number of thirds over or under.
+- Every remedy brings the picture closer, and its label names the change that it makes.
+- Every setting that it would help to free is offered. So is a filter, whenever there's one that
+  goes the right way, and no other filter would do better.
+
+The proofs stop at values. Putting a count or a mark into words, drawing it and saving it are only
+tested.
+
+## What's checked as the page runs
+
+- Undo and Redo move no setting that stays locked. That's checked on every call, and a step that
+  broke it would be refused with a panic. It's proved that no change or run of a slider makes such a
+  step, but not that extra/undo gives the steps back in order, since it keeps them private.
+- A saved plan is on the scales, with its locks within its limits. That's checked when it's read.
 
 ## What's only tested
 
-- When a setting that you've turned becomes free again, except after a new filter or light.
-- The labels and true values of the marks, and that a count of thirds agrees with the physics.
-- Depth of field, defocus and motion blur, against figures that were worked out by hand.
+- That Undo and Redo bring back the right step, that the lens and the subject take their new values,
+  and that "Reset scene" puts the whole scene back. Long random visits, with changes of scene, new
+  starts and reloads, are compared with a plain list of each scene's versions.
+- Saving: that a notebook reads back as it was, and reloads, two tabs, and full or damaged storage.
+- The labels and true values of the marks, that a count of thirds agrees with the physics, and that
+  every possible miss reads back from its verdict.
+- Each kit's limits, and each sensor's width and circle of confusion, against a second list.
+- Depth of field, defocus and motion blur, against figures that were worked out by hand, and against
+  rays that are traced through generated lenses.
 - The page itself: that each control makes the change that it names, and the words, figures and
-  drawings that come of it.
-- Undo and Redo, including that they move no setting that stays locked, and resetting and saving.
+  drawings that come of it, including the reasons for a miss and the goals.
 
 ## What the picture leaves out
 
