@@ -325,10 +325,10 @@ fn Plan.return_to_start(edit self) {
 }
 
 // The page changes a plan by `after`, so this carries the claims on `apply` over to it.
-pub fn after_agrees_with_apply(take plan: Plan, change: Change) -> Bool {
+pub fn after_agrees_with_apply(plan: Plan, change: Change) -> Bool {
   claim result
 
-  expected = plan.after(change)
-  plan.apply(change)
-  plan == expected
+  var applied = copy plan
+  applied.apply(change)
+  plan.after(change) == applied
 }
