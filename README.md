@@ -25,7 +25,7 @@ the browser, and Ctrl+Z or ⌘Z undoes a change.
   "Reset scene" frees the locks as it puts the scene back, and Undo can take back a lock.
 - **Free settings compensate in order:** the shutter, then the aperture, then the ISO. The one that
   you've just turned stays put until you free it, turn another, or change the filter, the light or
-  the start. To keep it for longer, lock it.
+  the start. Equipment that can't reach it moves it too. To keep it for longer, lock it.
 - **Compensation retraces its steps.** While you move one dial, the filter or the light, it's worked
   out from where the settings stood before. So as a filter comes off, the ISO goes back first.
 - **If the limits and the locks prevent a match,** the page says how far over or under the picture
