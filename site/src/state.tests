@@ -96,6 +96,16 @@ test "two tabs don't move each other's dials, or erase each other's scenes" {
   expect readings(first) == ["1/250", "f/4", "100"]
 }
 
+test "a change in a tab that was left open keeps what another tab has set and locked since" {
+  (first, second) = (open_tab("/"), open_tab("/"))
+  turn(first, :shutter, "1/1600")
+  first.click("Lock shutter")
+  second.type("Speed", "19")
+  first.reload()
+  expect readings(first) == ["1/1600", "f/2.8", "320"] and first.is_disabled("Shutter")
+  expect first.value("Speed") == "19"
+}
+
 test "an undo or a redo with no step to take doesn't erase another tab's work" {
   (first, second) = (open_tab("/"), open_tab("/"))
   turn(first, :shutter, "1/250")
