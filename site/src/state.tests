@@ -2,6 +2,7 @@ import random
 import test_tabs { BrowserTab, css, open_tab, role }
 import ./advice
 import ./helpers { readings, set_filter, text_of, turn }
+import ./plan { Plan }
 import ./scales { PerSetting, Setting }
 import ./scenes { Scene }
 
@@ -200,6 +201,13 @@ fn use_a_control(tab: BrowserTab, edit rng: random.Rng, locks: PerSetting<Bool>)
   }
 }
 
+fn expect_plan(tab: BrowserTab, now: Plan) {
+  expect readings(tab) == Setting.all.map(setting => setting.label(now.settings().at(setting)))
+  locks = tab.texts(css(".role")).map(text => text == "Locked")
+  expect locks == Setting.all.map(setting => now.locks.at(setting))
+  expect text_of(tab, ".verdict") == advice.verdict(now.miss())
+}
+
 // The claims are about a Session, so this ties the page to one.
 test "the page follows a Session through scenes, starts, locks, Undo and reloads" {
   set_time_limit(240s)
@@ -212,12 +220,50 @@ test "the page follows a Session through scenes, starts, locks, Undo and reloads
     }
 
     now = expected.notebook.shoot().plan
-    expect readings(tab) == Setting.all.map(setting => setting.label(now.settings().at(setting)))
-    locks = tab.texts(css(".role")).map(text => text == "Locked")
-    expect locks == Setting.all.map(setting => now.locks.at(setting))
-    expect text_of(tab, ".verdict") == advice.verdict(now.miss())
-    locks_checked += locks.count(is_locked => is_locked)
+    expect_plan(tab, now)
+    locks_checked += Setting.all.count(setting => now.locks.at(setting))
   }
 
   expect locks_checked > 15
+}
+
+// A scene as if one visit had done all the work on it. Its steps are those of the last tab to work.
+type Work { session: Session, last_tab: Int? = none }
+
+fn Work.act(edit self, tab: Int, action: Action) {
+  var next = if @last_tab == tab { @session } else { Session(@session.notebook) }
+  next.act(action)
+  if next.notebook.shoot() != @session.notebook.shoot() { (@session, @last_tab) = (next, tab) }
+}
+
+fn scene_in(tab: BrowserTab) -> Scene {
+  title = text_of(tab, "[role=tab][aria-selected=true]")
+  Scene.all.first_where(shown => shown.title == title) else panic("no scene is showing")
+}
+
+test "whatever two tabs do in turn, each builds on all that both have done" {
+  set_time_limit(240s)
+  tabs = [open_tab("/"), open_tab("/")]
+  var rng = random.new(each(1, 2)), handovers = 0
+  var works = Scene.all.map(shown => Work { session: Session(Notebook { scene: shown }) })
+  for _ in 0..50 {
+    at = rng.below(2)
+    other_scene = scene_in(tabs[1 - at])
+    edit work = works[Int(scene_in(tabs[at]))]
+    if work.last_tab == 1 - at { handovers += 1 }
+    match use_a_control(tabs[at], edit rng, work.session.notebook.shoot().plan.locks) {
+      some(:show(_)) => {}
+      some(action) => work.act(at, action)
+      none => for edit forgotten in works {
+        if forgotten.last_tab == at { forgotten.last_tab = none }
+      }
+    }
+
+    expect scene_in(tabs[1 - at]) == other_scene
+    for tab in tabs {
+      expect_plan(tab, works[Int(scene_in(tab))].session.notebook.shoot().plan)
+    }
+  }
+
+  expect handovers > 5
 }
