@@ -34,9 +34,10 @@ the browser, and Ctrl+Z or ⌘Z undoes a change.
   even though it would free the dial that you've just turned. Freeing that dial is offered instead.
 - **A run of moves on one slider is one step to undo.** Each scene has its own last 1,000 steps,
   which a reload forgets.
-- **A reload brings back what was saved last.** Open tabs don't move each other's dials. But if two
-  change the same scene, the later one's work is what's saved, with its locks. If the browser can't
-  save, a reload loses the changes, and if what's saved is damaged, every scene starts afresh.
+- **Open tabs share each scene's work and locks,** though each can show a different scene. A change
+  in one tab clears the others' steps to undo for that scene.
+- **A reload brings back what was saved last.** If the browser can't save, the page says so, and a
+  reload loses the changes. If what's saved is damaged, every scene starts afresh.
 
 ## What's proved
 

@@ -1,5 +1,6 @@
 // One visit to the page: the work on each scene, and the steps that can be undone. All that the
-// photographer does goes through `Session.act`.
+// photographer does here goes through `Session.act`, and what she does in other tabs arrives by
+// `Session.catch_up`.
 import extra/undo { History }
 import ./optics { Camera, Decimeters, FocalLength, Sensor, Speed }
 import ./plan { Change, Plan }
@@ -69,6 +70,33 @@ pub fn Session.act(edit self, action: Action) {
       @take_step(edited(@notebook.shoot(), @notebook.scene, wanted), slider_for(wanted))
     :undo => @move_in_history((edit history, edit shoot) => _ = history.undo(edit shoot))
     :redo => @move_in_history((edit history, edit shoot) => _ = history.redo(edit shoot))
+  }
+}
+
+// Takes in what another tab has saved.
+pub fn Session.catch_up(edit self, saved: Notebook) {
+  claim @notebook.scene == old @notebook.scene
+
+  // Every saved scene is taken, and a save that lacks a scene erases nothing.
+  claim every scene: Scene {
+    @notebook.shoot_of(scene) == (saved.shoots.get(scene) else (old @notebook).shoot_of(scene))
+  }
+
+  // Undo can't reach back past the other tab's work, and the other scenes keep their steps.
+  claim every scene: Scene {
+    if @notebook.shoot_of(scene) == (old @notebook).shoot_of(scene) {
+      identical(@histories.get(scene), (old @histories).get(scene))
+    } else {
+      not @histories.has(scene)
+    }
+  }
+
+  for scene in Scene.all {
+    if saved.shoots.get(scene) is some(shoot) and shoot != @notebook.shoot_of(scene) {
+      @notebook.shoots[scene] = shoot
+      @histories.swap_remove(scene)
+      if scene == @notebook.scene { @last_slider = none }
+    }
   }
 }
 

@@ -4,8 +4,8 @@ import ./plan { Change }
 import ./scenes { Notebook }
 import ./session { Action, Edit, Session }
 
-// What's saved is read only when the page opens, so that another tab can't move these dials.
-live saved = storage.slot("notebook", Notebook {})
+// A tab saves whole scenes, so it has to keep up with the others, or it would erase their work.
+live saved = storage.slot("notebook", Notebook {}, on.outside_change: catch_up())
 var visit = Session(@saved.value)
 
 pub live scene = @visit.notebook.scene
@@ -17,12 +17,16 @@ pub live shot = @shoot.shot()
 pub live can_undo = @visit.can_undo()
 pub live can_redo = @visit.can_redo()
 
+fn catch_up() { @visit.catch_up(@saved.value) }
+
 pub fn apply(change: Change) { make(:exposure(change)) }
 
 pub fn make(wanted: Edit) { act(:make(wanted)) }
 
 // Saves only what has changed, since any more could erase another tab's work.
 pub fn act(action: Action) {
+  // A tab that the browser had put to sleep may not have heard of the latest save.
+  @saved.read_again()
   before = @shoot
   @visit.act(action)
   (shown, after) = (@scene, @shoot)

@@ -84,11 +84,12 @@ test "a reload keeps every control, a step that was undone and a scene that was 
   expect text_of(tab, "main") == shown and tab.is_disabled("Undo") and tab.is_disabled("Redo")
 }
 
-test "two tabs don't move each other's dials, or erase each other's scenes" {
+test "two tabs don't move each other's locked settings, or erase each other's scenes" {
   (first, second) = (open_tab("/"), open_tab("/"))
   second.click("Lock shutter")
-  turn(first, :shutter, "1/250")
-  expect readings(second) == ["1/60", "f/8", "100"]
+  turn(first, :aperture, "f/4")
+  expect readings(second) == ["1/60", "f/4", "100"] and first.is_disabled("Shutter")
+  first.click("Lock shutter")
   second.click(role(:tab, "Waterfall"))
   set_filter(second, 30)
   first.reload()
@@ -114,6 +115,49 @@ test "an undo or a redo with no step to take doesn't erase another tab's work" {
   second.press(each("ctrl+z", "ctrl+shift+z"))
   first.reload()
   expect readings(first) == ["1/250", "f/4", "100"] and first.is_disabled("Shutter")
+}
+
+test "another tab's change ends a scene's steps to undo, and the next move begins a new one" {
+  (first, second) = (open_tab("/"), open_tab("/"))
+  set_filter(first, 3)
+  second.click("Lock ISO")
+  expect first.is_disabled("Undo")
+  set_filter(first, 6)
+  first.click("Undo")
+  expect readings(second) == ["1/30", "f/8", "100"] and second.is_disabled("ISO")
+}
+
+test "a tab that slept through another's save still builds on it" {
+  tab = open_tab("/")
+  set_filter(tab, 3)
+  text = tab.stored(:local, "notebook") else panic("nothing was saved")
+  tab.hide()
+  tab.store(:local, "notebook", text.replace(`"filter":3`, `"filter":6`), is_heard: false)
+  tab.show()
+  tab.click("Lock ISO")
+  expect readings(tab) == ["1/15", "f/8", "100"] and tab.is_disabled("ISO")
+  tab.reload()
+  expect readings(tab) == ["1/15", "f/8", "100"] and tab.is_disabled("ISO")
+}
+
+test "an open tab keeps its work when what's saved is cleared or damaged" {
+  tab = open_tab("/")
+  set_filter(tab, 3)
+  tab.store(:local, "notebook", each(none, some("junk")))
+  expect readings(tab) == ["1/30", "f/8", "100"] and not tab.is_disabled("Undo")
+}
+
+test "a tab that couldn't save keeps its work when another tab saves" {
+  tab = open_tab("/")
+  set_filter(tab, 3)
+  text = tab.stored(:local, "notebook") else panic("nothing was saved")
+  tab.set_storage_full(true)
+  set_filter(tab, 9)
+  tab.set_storage_full(false)
+  tab.store(:local, "notebook", text.replace(`"filter":3`, `"filter":6`))
+  tab.click("Lock ISO")
+  expect readings(tab) == ["1/8", "f/8", "100"] and tab.is_disabled("ISO")
+  expect tab.is_visible("Your changes couldn't be saved on this device.")
 }
 
 test "a saved plan that's off the scales, or locked beyond its limits, is set aside" {
