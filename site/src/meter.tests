@@ -65,3 +65,13 @@ test "each of four remedies is shown, and does what it says" {
     tab.click("Undo")
   }
 }
+
+test "undoing a suggested filter brings back the filter that she had chosen" {
+  tab = open_tab("/")
+  tab.click("Lock aperture")
+  tab.click("Lock ISO")
+  set_filter(tab, 37)
+  tab.click("Use 11 stops of filter")
+  tab.click("Undo")
+  expect text_of(tab, "#filter .reading") == "12⅓ stops"
+}
