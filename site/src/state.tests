@@ -23,6 +23,43 @@ test "a run of moves on one slider is undone and redone as one step" {
   expect readings(tab) == ["1/500", "f/4", "200"] and tab.is_disabled("Redo")
 }
 
+// The arrows beside a ruler are left out, since they move its slider.
+test "after a run on any slider, any button is a step of its own to undo" {
+  set_time_limit(240s)
+  tab = open_tab("/")
+  slider = each(
+    "Dark filter, in stops",
+    "Change of light, in stops",
+    "Shutter",
+    "Aperture",
+    "ISO",
+    "Distance",
+    "Speed",
+    "Focal length",
+  )
+
+  // The picture stays under, so that remedies are on offer.
+  set_filter(tab, 48)
+  tab.type("Change of light, in stops", "3")
+  tab.type("Sensor", "APS-C sensor")
+  at_first = tab.stored(:local, "notebook")
+  for button in [
+    "Lock ISO",
+    "Kit lens",
+    "Back to the start",
+    "Reset scene",
+    css(".advice button:first-child"),
+  ] {
+    for _ in 0..2 { tab.press_in(slider, "left") }
+    after_run = tab.stored(:local, "notebook")
+    tab.click(button)
+    tab.press("ctrl+z")
+    expect tab.stored(:local, "notebook") == after_run and after_run != at_first
+    tab.press("ctrl+z")
+    expect tab.stored(:local, "notebook") == at_first
+  }
+}
+
 test "a move after an undo, or in another scene, is a step of its own" {
   tab = open_tab("/")
   set_filter(tab, 3)
