@@ -32,8 +32,8 @@ the browser, and Ctrl+Z or ⌘Z undoes a change.
   will be and why. It offers each unlock that would help, and the best filter: a darker one if the
   picture is over, or a lighter one if it's under. A filter that goes the wrong way isn't offered,
   even though it would free the dial that you've just turned. Freeing that dial is offered instead.
-- **A run of moves on one slider is one step to undo.** Each scene has its own last 1,000 steps,
-  which a reload forgets.
+- **A run of moves on one slider, or its arrows, is one step to undo.** Any other change is a step of
+  its own. Each scene has its own last 1,000 steps, which a reload forgets.
 - **Open tabs share each scene's work and locks,** though each can show a different scene. A change
   in one tab clears the others' steps to undo for that scene.
 - **A reload brings back what was saved last.** If the browser can't save, the page says so, and a

@@ -56,7 +56,7 @@ view SettingDial(setting: Setting) {
       start={state.plan.start.at(setting)}
       mark={@mark}
       is_locked={@is_locked}
-      on.move={state.apply(:turn(setting, value))}
+      on.move={state.slide(:exposure(:turn(setting, value)))}
     />
   </div>
 }
@@ -100,7 +100,7 @@ view FilterDial() {
       reach={Span { darkest: 0, brightest: plan.max_filter }}
       start={0}
       mark={@thirds}
-      on.move={state.apply(:filter(value))}
+      on.move={state.slide(:exposure(:filter(value)))}
     />
   </div>
 }
@@ -137,7 +137,7 @@ view LightDial() {
       reach={Span { darkest: 0, brightest: 2 * metered_mark }}
       start={metered_mark}
       mark={metered_mark + @thirds}
-      on.move={state.apply(:light(value - metered_mark))}
+      on.move={state.slide(:exposure(:light(value - metered_mark)))}
     />
   </div>
 }

@@ -16,7 +16,8 @@ pub type Edit =
   | speed(Speed)
   | reset_scene
 
-pub type Action = show(Scene) | make(Edit) | undo | redo
+// An edit that's made is always a step of its own. One that's slid may join the last.
+pub type Action = show(Scene) | make(Edit) | slide(Edit) | undo | redo
 
 type Slider = dial(Setting) | filter | light | distance | focal_length | speed
 
@@ -52,12 +53,12 @@ pub fn Session.act(edit self, action: Action) {
     }
   }
 
-  claim if action is :make(wanted) {
+  claim if action is :make(wanted) | :slide(wanted) {
     @notebook.shoot() == edited(old @notebook.shoot(), @notebook.scene, wanted)
   }
 
   // No slider opens a lock, so a run that's undone as one step has moved no locked setting either.
-  claim if action is :make(wanted) and slider_for(wanted) is not none {
+  claim if action is :slide(wanted) and slider_for(wanted) is not none {
     @notebook.shoot().plan.locks == old @notebook.shoot().plan.locks
   }
 
@@ -66,7 +67,8 @@ pub fn Session.act(edit self, action: Action) {
       @notebook.scene = scene
       @last_slider = none
     }
-    :make(wanted) =>
+    :make(wanted) => @take_step(edited(@notebook.shoot(), @notebook.scene, wanted), none)
+    :slide(wanted) =>
       @take_step(edited(@notebook.shoot(), @notebook.scene, wanted), slider_for(wanted))
     :undo => @move_in_history((edit history, edit shoot) => _ = history.undo(edit shoot))
     :redo => @move_in_history((edit history, edit shoot) => _ = history.redo(edit shoot))

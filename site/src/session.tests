@@ -39,9 +39,10 @@ fn Model.act(edit self, action: Action) {
     :show(_) => {}
     :undo => versions.at = max(versions.at - 1, 0)
     :redo => versions.at = min(versions.at + 1, versions.all.size - 1)
-    :make(wanted) => {
+    :make(wanted) | :slide(wanted) => {
       var shoot = versions.all[versions.at]
       @run = make_plainly(edit shoot, @scene, wanted)
+      if action is :make(_) { @run = none }
       if shoot == versions.all[versions.at] {
         @run = last_run
         return
@@ -63,22 +64,23 @@ fn Model.reload(edit self) {
 fn draw_action(edit rng: random.Rng) -> Action {
   setting = Setting.all[rng.below(3)]
   mark = rng.below(setting.last_mark + 1)
-  match rng.below(30) {
+  match rng.below(31) {
     0..=5 => :undo
     6..=9 => :redo
     10..=11 => :show(Scene.all[rng.below(Scene.all.size)])
     12..=14 => :make(:exposure(:lock(setting)))
     15..=16 => :make(:exposure(:free(setting)))
-    17..=19 => :make(:exposure(:turn(setting, mark)))
+    17..=19 => :slide(:exposure(:turn(setting, mark)))
     20 => :make(:exposure(:meter(setting, mark)))
-    21 => :make(:exposure(:filter(rng.below(49))))
-    22 => :make(:exposure(:light(rng.below(49) - 24)))
+    21 => :slide(:exposure(:filter(rng.below(49))))
+    22 => :slide(:exposure(:light(rng.below(49) - 24)))
     23 => :make(:exposure(:equip(Kit.all[rng.below(Kit.all.size)].limits())))
     24 => :make(:exposure(:reset))
-    25 => :make(:distance(15 + rng.below(286)))
-    26 => :make(:focal_length(12 + rng.below(189)))
+    25 => :slide(:distance(15 + rng.below(286)))
+    26 => :slide(:focal_length(12 + rng.below(189)))
     27 => :make(:sensor(Sensor.all[rng.below(Sensor.all.size)]))
-    28 => :make(:speed(rng.below(101)))
+    28 => :slide(:speed(rng.below(101)))
+    29 => :make(:exposure(:filter(rng.below(49))))
     else => :make(:reset_scene)
   }
 }

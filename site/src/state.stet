@@ -23,6 +23,8 @@ pub fn apply(change: Change) { make(:exposure(change)) }
 
 pub fn make(wanted: Edit) { act(:make(wanted)) }
 
+pub fn slide(wanted: Edit) { act(:slide(wanted)) }
+
 // Saves only what has changed, since any more could erase another tab's work.
 pub fn act(action: Action) {
   // A tab that the browser had put to sleep may not have heard of the latest save.

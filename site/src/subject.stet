@@ -36,7 +36,7 @@ pub view LensAndSubject() {
         least={15}
         most={300}
         number={@camera.focus_dm}
-        on.slide={state.make(:distance(value))}
+        on.slide={state.slide(:distance(value))}
       />
       <Slider
         name="Speed"
@@ -44,7 +44,7 @@ pub view LensAndSubject() {
         least={0}
         most={100}
         number={@speed}
-        on.slide={state.make(:speed(value))}
+        on.slide={state.slide(:speed(value))}
       />
       <Slider
         name="Focal length"
@@ -52,7 +52,7 @@ pub view LensAndSubject() {
         least={12}
         most={200}
         number={@camera.focal_mm}
-        on.slide={state.make(:focal_length(value))}
+        on.slide={state.slide(:focal_length(value))}
       />
       <select aria-label="Sensor" value={@camera.sensor} on.change={state.make(:sensor(value))}>
         for sensor in Sensor.all {
