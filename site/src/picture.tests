@@ -116,3 +116,15 @@ test "a lamp in the background spreads into a disc" {
   tab.click(role(:tab, "Cyclist"))
   expect number_of(tab, "g[transform='translate(0)'] > circle[cx='20']", "r").is_near(5.8, 0.01)
 }
+
+fn shows_her_face(tab: BrowserTab) -> Bool {
+  tab.bounding_box(css(".picture .eye")).overlaps(tab.bounding_box(css(".picture")))
+}
+
+test "the cyclist is still in the picture at two meters" {
+  tab = open_tab("/")
+  tab.click(role(:tab, "Cyclist"))
+  expect shows_her_face(tab)
+  tab.type("Distance", "20")
+  expect shows_her_face(tab)
+}

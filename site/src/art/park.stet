@@ -128,5 +128,5 @@ pub view Runner() {
     fill="#2a1a14"
   />
   <path d="M12-171 30-174" stroke="#f7c531" stroke-width="2.4"/>
-  <circle cx="28" cy="-168" r="1.1" fill="#1a100c"/>
+  <circle class="eye" cx="28" cy="-168" r="1.1" fill="#1a100c"/>
 }

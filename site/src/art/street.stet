@@ -135,6 +135,6 @@ pub view Cyclist() {
   </g>
   <circle cx="48" cy="-99" r="4.5" fill="#e3a982"/>
   <circle cx="36" cy="-151" r="10.5" fill="#e3a982"/>
-  <circle cx="42" cy="-150" r="1.1" fill="#1a100c"/>
+  <circle class="eye" cx="42" cy="-150" r="1.1" fill="#1a100c"/>
   <path d="M20-155q4-12 17-11 12 2 13 12z" fill="#f4f5fa"/>
 }
