@@ -128,3 +128,17 @@ test "the cyclist is still in the picture at two meters" {
   tab.type("Distance", "20")
   expect shows_her_face(tab)
 }
+
+test "the subject's face is in the picture, from the widest frame to the tightest" {
+  set_time_limit(240s)
+  tab = open_tab("/")
+  tab.click(role(:tab, each("Runner", "Cyclist")))
+  for (sensor, focal_mm) in [("Medium format", 12), ("APS-C", 70), ("Micro Four Thirds", 200)] {
+    tab.type("Sensor", "{sensor} sensor")
+    tab.type("Focal length", "{focal_mm}")
+    for decimeters in [300, 160, 80, 40, 15] {
+      tab.type("Distance", "{decimeters}")
+      expect shows_her_face(tab)
+    }
+  }
+}
