@@ -23,7 +23,7 @@ pub fn goals_for(scene: Scene) -> List<Goal> {
 }
 
 pub fn Goal.is_met(self, scene: Scene, shoot: Shoot) -> Bool {
-  shot = shoot.shot()
+  shot = shoot.shot(scene)
   match self {
     :frozen => shot.motion() is :frozen
     :long_exposure => scales.seconds(shot.settings.shutter) >= 1.0

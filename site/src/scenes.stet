@@ -4,7 +4,7 @@ import ./kits { Kit }
 import ./optics { Camera, Speed }
 import ./plan { Plan }
 import ./scales { exposure }
-import ./shot { Shot }
+import ./shot { Shot, Spot }
 
 pub table Scene | title: Str | foreground: Str | background: Str | foreground_share: F64
     | meters_behind: F64 {
@@ -19,6 +19,13 @@ pub Scene is Json
 pub fn Scene.foreground_distance(self, camera: Camera) -> F64 { camera.focus() * @foreground_share }
 
 pub fn Scene.background_distance(self, camera: Camera) -> F64 { camera.focus() + @meters_behind }
+
+// What a tight frame closes in on.
+table face(scene: Scene) -> Spot {
+  :runner => Spot { across: 0.28, up: 1.68 }
+  :waterfall => Spot { across: 0.0, up: 1.68 }
+  :cyclist => Spot { across: 0.42, up: 1.5 }
+}
 
 // All that the photographer can change about one scene.
 pub data Shoot { plan: Plan, camera: Camera, km_per_hour: Speed }
@@ -44,8 +51,8 @@ pub fn Shoot.new(scene: Scene) -> Shoot {
   Shoot { plan: Plan(start, first_limits), camera, km_per_hour }
 }
 
-pub fn Shoot.shot(self) -> Shot {
-  Shot { camera: @camera, settings: @plan.settings(), km_per_hour: @km_per_hour }
+pub fn Shoot.shot(self, scene: Scene) -> Shot {
+  Shot { camera: @camera, settings: @plan.settings(), km_per_hour: @km_per_hour, face: face(scene) }
 }
 
 // Each scene has a shoot of its own, so looking at another one disturbs no lock.

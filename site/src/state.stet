@@ -13,7 +13,7 @@ pub live shoot = @visit.notebook.shoot()
 pub live plan = @shoot.plan
 pub live camera = @shoot.camera
 pub live settings = @plan.settings()
-pub live shot = @shoot.shot()
+pub live shot = @shoot.shot(@scene)
 pub live can_undo = @visit.can_undo()
 pub live can_redo = @visit.can_redo()
 

@@ -9,7 +9,7 @@ pub view Placed(shot: Shot, distance: F64, period: F64? = none, children: view()
 
   <g
     class="placed"
-    transform="translate({width / 2.0} {shot.ground_line(distance)}) scale({@scale})"
+    transform="translate({shot.middle_line(distance)} {shot.ground_line(distance)}) scale({@scale})"
   >
     for tile in -@each_side..=@each_side {
       <g transform="translate({F64(tile) * (period else 0.0)})">children()</g>
