@@ -1,5 +1,5 @@
 import test_tabs { css, open_tab }
-import ./helpers { readings, set_filter, style_of, text_of, turn }
+import ./helpers { open_phone, readings, set_filter, style_of, text_of, turn }
 
 with test_tabs
 
@@ -80,4 +80,13 @@ test "brighter light speeds the shutter up" {
   tab = open_tab("/")
   tab.type("Change of light, in stops", "30")
   expect text_of(tab, ".reading") == "1/250 | f/8 | 100 | None | 2 stops brighter"
+}
+
+test "a swipe that scrolls the page from a ruler leaves its setting alone" {
+  tab = open_phone()
+  tab.focus("Aperture")
+  tab.finger_down("Aperture", 12.0, 20.0)
+  tab.finger_move("Aperture", 13.0, -80.0)
+  tab.finger_up()
+  expect readings(tab) == ["1/60", "f/8", "100"]
 }

@@ -1,5 +1,13 @@
-import test_tabs { BrowserTab, css }
+import test_tabs { BrowserTab, css, open_blank_tab }
 import ./scales { Setting }
+
+pub fn open_phone(width: Int = 360) -> BrowserTab {
+  tab = open_blank_tab()
+  tab.add_touch_screen()
+  tab.resize(width, 740)
+  tab.visit("/")
+  tab
+}
 
 pub fn turn(tab: BrowserTab, setting: Setting, label: Str) {
   tab.type(setting.title, "{setting.mark(label)}")
