@@ -90,3 +90,15 @@ test "a swipe that scrolls the page from a ruler leaves its setting alone" {
   tab.finger_up()
   expect readings(tab) == ["1/60", "f/8", "100"]
 }
+
+test "a finger doesn't move a locked setting, whose keys still work once it's freed" {
+  tab = open_phone()
+  tab.tap("Lock shutter")
+  tab.finger_down(css("#shutter .track"), 40.0, 20.0)
+  tab.finger_move(css("#shutter .track"), each(40.0, 120.0), 20.0)
+  tab.finger_up()
+  tab.tap("Lock shutter")
+  expect readings(tab) == ["1/60", "f/8", "100"]
+  tab.press_in("Shutter", "left")
+  expect readings(tab) == ["1/80", "f/7.1", "100"]
+}

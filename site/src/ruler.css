@@ -7,7 +7,7 @@
 }
 
 .track { position: relative; flex: 1; height: 42px }
-.track > *, .tick span, input { position: absolute }
+.track > *, .tick span, .reach :global(input) { position: absolute }
 
 .tick { top: 16px; width: 1px; height: 6px; background: #5c6068 }
 .tick.whole { top: 10px; height: 12px; background: #a4a9b3 }
@@ -53,7 +53,7 @@
 .reach:has(:focus-visible) + .needle { outline: 2px solid var(--more); outline-offset: 3px }
 
 /* The slider overhangs by half a thumb, so that the thumb's middle is always on the needle. */
-input {
+.reach :global(input) {
   left: -8px;
   width: calc(100% + 16px);
   max-width: none;
@@ -63,11 +63,11 @@ input {
   cursor: ew-resize;
 }
 
-input:disabled { cursor: not-allowed }
+.reach :global(input:disabled) { cursor: not-allowed }
 
 @media (prefers-reduced-motion: no-preference) {
   .needle, .moved { transition: left 0.2s ease-out, width 0.2s ease-out }
-  .track:has(input:active) > * { transition: none }
+  .track:has(.reach:active) > * { transition: none }
 }
 
 @container (width < 520px) {

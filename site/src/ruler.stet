@@ -1,6 +1,7 @@
 // A slider that's drawn as a scale of thirds, with a bar from where it started to where it is.
 import icons { Icon }
 import ./compensation { Span }
+import ./range_input { RangeInput }
 import ./stops
 
 pub data Scale {
@@ -56,15 +57,14 @@ pub view Ruler(
         style.left="{scale.percent(reach.darkest)}%"
         style.right="{scale.percent(@last - reach.brightest)}%"
       >
-        <input
-          type="range"
+        <RangeInput
           aria-label={scale.name}
           aria-valuetext={scale.labels[mark]}
-          min={reach.darkest}
-          max={reach.brightest}
+          least={reach.darkest}
+          most={reach.brightest}
           disabled={is_locked}
-          value={mark}
-          on.input={on.move(value)}
+          number={mark}
+          on.slide={on.move(value)}
         />
       </div>
       <div class="needle" style.left="{scale.percent(mark)}%"></div>

@@ -17,7 +17,7 @@
 }
 
 .slider { display: grid; grid-template-columns: 1fr auto; gap: 0.15rem; font-size: 0.9rem }
-.slider input { grid-column: 1 / -1; width: 100%; margin: 0 }
+.slider :global(input) { grid-column: 1 / -1; width: 100%; margin: 0 }
 select { width: 100% }
 
 /* The report always takes two lines here, so that a dial below it can't shift in mid-drag. */

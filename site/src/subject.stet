@@ -1,6 +1,7 @@
 // The subject's blur in words, and the things besides exposure that it depends on.
 import ./lengths { length }
 import ./optics { Sensor }
+import ./range_input { RangeInput }
 import ./scales { Setting }
 import ./shot { Shot }
 import ./state
@@ -67,14 +68,13 @@ view Slider(name: Str, text: Str, least: Int, most: Int, number: Int, on.slide: 
   <div class="slider">
     <span>{name}</span>
     <b>{text}</b>
-    <input
-      type="range"
+    <RangeInput
       aria-label={name}
       aria-valuetext={text}
-      min={least}
-      max={most}
-      value={number}
-      on.input={on.slide(value)}
+      least={least}
+      most={most}
+      number={number}
+      on.slide={on.slide(value)}
     />
   </div>
 }
