@@ -2,3 +2,26 @@
 test "a huge miss has its own effect, and not that of the largest Int" {
   expect effect(-195) == "÷ 3.7×10¹⁹"
 }
+
+fn factor_in(words: Str) -> F64? {
+  [sign, figure] = words.replace(",", "").split(' ').list() else return none
+  var plain = figure.replace("×10", "e")
+  for digit, raised in "⁰ ¹ ² ³ ⁴ ⁵ ⁶ ⁷ ⁸ ⁹".split(' ').list() {
+    plain = plain.replace(raised, "{digit}")
+  }
+
+  match sign {
+    "×" => plain.to_float()
+    "÷" => 1.0 / (try plain.to_float())
+    else => none
+  }
+}
+
+// The three scales, the filter and the light come to 72 + 30 + 33 + 48 + 24 thirds.
+test "every count that there can be reads back from its effect" {
+  for thirds in -207..=207 {
+    if thirds == 0 { continue }
+    expect factor_in(effect(thirds)) is some(factor)
+      and (3.0 * factor.log2()).is_near(F64(thirds), 0.25)
+  }
+}
