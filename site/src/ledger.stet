@@ -55,11 +55,23 @@ pub fn effect(thirds: Int) -> Text {
   has_decimal = factor < 10.0 and thirds % stops.thirds_per_stop != 0
   number = if has_decimal {
     factor.to_fixed(1)
+  } else if factor.round().to_int() is some(whole) and whole < 1_000_000 {
+    whole.with_commas()
   } else {
-    factor.round().to_int_clamped().with_commas()
+    with_power_of_ten(factor)
   }
 
   "{if thirds > 0 { "×" } else { "÷" }} {number}"
+}
+
+fn with_power_of_ten(number: F64) -> Text {
+  power = number.log10().floor()
+  var text = "{(number / 10.0.pow(power)).to_fixed(1)}×10"
+  for digit in power.to_fixed(0).bytes {
+    text.add(["⁰", "¹", "²", "³", "⁴", "⁵", "⁶", "⁷", "⁸", "⁹"][digit - '0'])
+  }
+
+  text
 }
 
 expect [0, 1, -3, 14, -30].map(effect) == ["", "× 1.3", "÷ 2", "× 25", "÷ 1,024"]
