@@ -47,6 +47,16 @@ test "each limit that's in the way is named" {
       + "The ISO is at its highest, 400."
 }
 
+test "she isn't said to have set a value that the equipment forced" {
+  film = Change.equip(Kit.film.limits())
+  expect obstacles([:lock(:shutter), :lock(:aperture), turn(:iso, "800"), film])
+    == "The shutter is locked at 1/60. The aperture is locked at f/8. The ISO is at its lowest, 400."
+  expect obstacle(
+    daylight([turn(:shutter, "1/8000"), :lock(:iso), :equip(Kit.kit_lens.limits())]),
+    :shutter,
+  ) == "The shutter is held at 1/4000, since you turned it last."
+}
+
 fn thirds_in(words: Str) -> Int? {
   [number, "stop" | "stops", side] = words.split(' ').list() else return none
   whole = try "0{number.replace("⅓", "").replace("⅔", "")}".to_int()
