@@ -12,6 +12,13 @@ pub fn verdict(miss: Int) -> Text {
 pub fn obstacle(plan: Plan, setting: Setting) -> Text {
   require plan.miss() != 0
 
+  // If it isn't locked, and freeing it wouldn't help, then the equipment is blamed and she isn't.
+  claim if not plan.locks.at(setting) and off_after(plan, :free(setting)) == plan.miss().abs() {
+    mark = setting.label(plan.settings().at(setting))
+    end = if plan.miss() > 0 { setting.darkest } else { setting.brightest }
+    result == "The {setting.noun} is at its {end}, {mark}."
+  }
+
   label = setting.label(plan.settings().at(setting))
   if plan.locks.at(setting) { return "The {setting.noun} is locked at {label}." }
   if plan.held == setting { return "You set the {setting.noun} to {label}." }
