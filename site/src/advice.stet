@@ -19,11 +19,17 @@ pub fn obstacle(plan: Plan, setting: Setting) -> Text {
     result == "The {setting.noun} is at its {end}, {mark}."
   }
 
-  label = setting.label(plan.settings().at(setting))
+  (now, span) = (plan.settings().at(setting), plan.limits.at(setting))
+  label = setting.label(now)
   if plan.locks.at(setting) { return "The {setting.noun} is locked at {label}." }
-  if plan.held == setting { return "You set the {setting.noun} to {label}." }
-  limit = if plan.miss() > 0 { setting.darkest } else { setting.brightest }
-  "The {setting.noun} is at its {limit}, {label}."
+  (limit, limit_name) = if plan.miss() > 0 {
+    (span.darkest, setting.darkest)
+  } else {
+    (span.brightest, setting.brightest)
+  }
+
+  if now == limit { return "The {setting.noun} is at its {limit_name}, {label}." }
+  "The {setting.noun} is held at {label}, since you turned it last."
 }
 
 pub data Remedy { key label: Text, change: Change }

@@ -63,7 +63,7 @@ view SettingDial(setting: Setting) {
 
 fn role(setting: Setting) -> Str {
   if state.plan.is_free(setting) { return "Free" }
-  if state.plan.locks.at(setting) { "Locked" } else { "Set by you" }
+  if state.plan.locks.at(setting) { "Locked" } else { "Held" }
 }
 
 fn scale_of(setting: Setting) -> Scale {

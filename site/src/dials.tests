@@ -9,7 +9,7 @@ test "turning one setting moves the free ones" {
   turn(tab, :shutter, "1/1600")
   expect readings(tab) == ["1/1600", "f/2.8", "320"]
   expect text_of(tab, ".gain") == "−4⅔ | +3 | +1⅔"
-  expect text_of(tab, ".role") == "Set by you | Free | Free"
+  expect text_of(tab, ".role") == "Held | Free | Free"
   expect tab.attribute("Aperture", "aria-valuetext") == "f/2.8"
 }
 

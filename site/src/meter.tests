@@ -39,7 +39,7 @@ test "a shutter that's too slow is offered a filter, but no unlock that wouldn't
   tab.click("Lock ISO")
   turn(tab, :shutter, "2 s")
   expect text_of(tab, ".advice p")
-    == "The picture will be 4 stops over. You set the shutter to 2 s. "
+    == "The picture will be 4 stops over. The shutter is held at 2 s, since you turned it last. "
       + "The aperture is at its narrowest, f/22. The ISO is locked at 100."
   expect lit_thirds(tab) == [0, 1, 2, 3, 4, 5, 6, 7, 8, 9]
   expect text_of(tab, ".advice button") == "Use 4 stops of filter | Let the shutter compensate"
