@@ -28,11 +28,11 @@ pub view RangeInput(least: Int, most: Int, number: Int, on.slide: Int, ...input)
     max={most}
     value={@shown}
     on.input={hear(value)}
-    on.pointerdown={
-      if event.touch { @touch = Touch { x: event.client_x, y: event.client_y } }
-    }
+    on.pointerdown={if event.touch { @touch = Touch { x: event.client_x, y: event.client_y } }}
     on.pointermove={
-      if @touch is some(touch) and touch.is_drag_to(event.client_x, event.client_y) { accept_touch() }
+      if @touch is some(touch) and touch.is_drag_to(event.client_x, event.client_y) {
+        accept_touch()
+      }
     }
     on.pointerup={accept_touch()}
     on.pointercancel={@touch = none}

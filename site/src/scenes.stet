@@ -22,9 +22,9 @@ pub fn Scene.background_distance(self, camera: Camera) -> F64 { camera.focus() +
 
 // What a tight frame closes in on.
 table face(scene: Scene) -> Spot {
-  :runner => Spot { across: 0.28, up: 1.68 }
+  :runner    => Spot { across: 0.28, up: 1.68 }
   :waterfall => Spot { across: 0.0, up: 1.68 }
-  :cyclist => Spot { across: 0.42, up: 1.5 }
+  :cyclist   => Spot { across: 0.42, up: 1.5 }
 }
 
 // All that the photographer can change about one scene.
