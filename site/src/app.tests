@@ -73,6 +73,16 @@ test "the page fits a phone, and its verdict stays in view" {
   expect not tab.overflows_horizontally(css("#iso .role"))
 }
 
+test "a small phone shows the whole verdict" {
+  tab = open_phone(width: 320)
+  tab.click("Fast prime")
+  turn(tab, :shutter, "1/8000")
+  tab.click("Lock shutter")
+  set_filter(tab, 47)
+  expect text_of(tab, ".summary, .verdict") == "1/8000 · f/1.4 · ISO 25600 | 9⅔ stops under"
+  expect not tab.overflows_horizontally(css(".meter"))
+}
+
 test "no run of clicks and typing breaks the page" {
   set_time_limit(120s)
   tab = open_tab("/")
