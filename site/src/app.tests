@@ -83,6 +83,33 @@ test "a small phone shows the whole verdict" {
   expect not tab.overflows_horizontally(css(".meter"))
 }
 
+test "no figure is cut off at any width, even when each is at its longest" {
+  set_time_limit(240s)
+  tab = open_phone()
+  for (list, label) in [
+    ("Shutter, fastest", "1/32000"), ("ISO, highest", "ISO 102400"), ("ISO, lowest", "ISO 102400"),
+    ("Starting shutter", "1/32000"), ("Starting aperture", "f/5.6"), ("Starting ISO", "ISO 102400"),
+  ] {
+    tab.type(list, label)
+  }
+
+  tab.click("Lock aperture")
+  turn(tab, :shutter, "1/25000")
+  tab.click("Lock shutter")
+  set_filter(tab, 48)
+  tab.type("Change of light, in stops", "0")
+  for width in [320, 340, 360, 390, 420, 480, 600, 759, 760, 900, 1100, 1400] {
+    tab.resize(width, 740)
+    expect not tab.overflows_horizontally(css("html, .meter, .panel, .heading, div:has(> table)"))
+
+    // A list shortens its text without overflowing, so these are the pixels that each label needs.
+    for (name, needed) in [("shutter", 100.0), ("aperture", 75.0), ("ISO", 128.0)] {
+      expect tab.bounding_boxes(css("select[aria-label*='{name}' i]"))
+        .all(box => box.width >= needed)
+    }
+  }
+}
+
 test "no run of clicks and typing breaks the page" {
   set_time_limit(120s)
   tab = open_tab("/")
