@@ -103,9 +103,11 @@ test "no figure is cut off at any width, even when each is at its longest" {
     expect not tab.overflows_horizontally(css("html, .meter, .panel, .heading, div:has(> table)"))
 
     // A list shortens its text without overflowing, so these are the pixels that each label needs.
-    for (name, needed) in [("shutter", 100.0), ("aperture", 75.0), ("ISO", 128.0)] {
-      expect tab.bounding_boxes(css("select[aria-label*='{name}' i]"))
-        .all(box => box.width >= needed)
+    for (name, needed) in [
+      ("Starting shutter", 100.0), ("Starting aperture", 75.0), ("Starting ISO", 128.0),
+      ("Shutter,", 91.0), ("Aperture,", 68.0), ("ISO,", 115.0),
+    ] {
+      expect tab.bounding_boxes(css("select[aria-label^='{name}']")).all(box => box.width >= needed)
     }
   }
 }

@@ -28,3 +28,7 @@ p { margin: 0.3rem 0 0; color: var(--muted-foreground); font-size: 0.8rem }
   .ledger :global(:is(th, td)) { padding-inline: 0.25rem; font-size: 0.8rem }
   .ledger :global(:is(th, td):nth-child(3)), p { display: none }
 }
+
+@container (width < 305px) {
+  .ledger :global(:is(th, td):nth-child(4)) { display: none }
+}

@@ -26,3 +26,7 @@
   .meter { grid-template-columns: 1fr auto; font-size: 0.9rem }
   .bars { display: none }
 }
+
+@container (width < 335px) {
+  .meter { padding-inline: 0.5rem; font-size: 0.8rem }
+}
