@@ -11,6 +11,7 @@ pub fn verdict(miss: Int) -> Text {
 // Says why this setting can't make up for the plan's miss.
 pub fn obstacle(plan: Plan, setting: Setting) -> Text {
   require plan.miss() != 0
+  claim never panics
 
   // If it isn't locked, and freeing it wouldn't help, then the equipment is blamed and she isn't.
   claim if not plan.locks.at(setting) and off_after(plan, :free(setting)) == plan.miss().abs() {
@@ -64,6 +65,8 @@ spec fn says_what_it_does(plan: Plan, remedy: Remedy) -> Bool {
 }
 
 pub fn remedies(plan: Plan) -> List<Remedy> {
+  claim never panics
+
   // Advice never leaves the picture as far off as it was.
   claim every remedy in result { plan.after(remedy.change).miss().abs() < plan.miss().abs() }
 

@@ -8,6 +8,7 @@ pub data Entry { source: Text, detail: Text, thirds: Int }
 pub Entry is fields.Fields
 
 pub fn entries(plan: Plan) -> List<Entry> {
+  claim never panics
   claim result.sum(entry => entry.thirds) == plan.miss()
 
   // Each entry is right by itself, so two mistakes can't cancel in the sum.

@@ -89,6 +89,7 @@ spec fn gives_way_before(earlier: Setting, later: Setting) -> Bool {
 
 // Where the three settings stand now.
 pub fn Plan.settings(self) -> Exposure {
+  claim never panics
   claim fits(result, @limits)
   claim every setting: Setting { @is_free(setting) or result.at(setting) == @resting(setting) }
 

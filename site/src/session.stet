@@ -40,6 +40,8 @@ pub fn Session.can_undo(self) -> Bool { @histories.get(@notebook.scene)?.can_und
 pub fn Session.can_redo(self) -> Bool { @histories.get(@notebook.scene)?.can_redo() else false }
 
 pub fn Session.act(edit self, action: Action) {
+  claim never panics except [Session.move_in_history]
+
   // Nothing moves a setting that stays locked, in any scene.
   claim every scene: Scene {
     keeps_locked_settings((old @notebook).shoot_of(scene).plan, @notebook.shoot_of(scene).plan)
@@ -77,6 +79,7 @@ pub fn Session.act(edit self, action: Action) {
 
 // Takes in what another tab has saved.
 pub fn Session.catch_up(edit self, saved: Notebook) {
+  claim never panics
   claim @notebook.scene == old @notebook.scene
 
   // Every saved scene is taken, and a save that lacks a scene erases nothing.
