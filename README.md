@@ -9,6 +9,22 @@ experimental, and this one has been tried only in Chromium.
     stet prove          # proves the claims
     stet release        # writes the site to site/dist
 
+## Open questions
+
+The spec doesn't settle these. Each says what the page does now.
+
+1. **Should a filter keep the dial that you've just turned?** It frees it. Give the cyclist one stop
+   of filter and 1/2500, and the offered "Take the filter off" also slows the shutter to 1/250,
+   without saying so. Keeping it would leave that picture under.
+2. **Should the ISO always be the first to come back down?** It is only within one run of a control.
+   Turn the runner's shutter to 1/8000, lock and unlock it, and turn it back to 1/60. That gives f/22
+   at ISO 800, which is correct but grainier than the f/8 at ISO 100 that you began with.
+3. **May "Reset scene" move locked settings?** It frees them and does, and Undo brings them back.
+   It could keep them, as "Back to the start" does.
+4. **Should damage to one saved scene spare the others?** All three start afresh, with no notice,
+   and the next save copies the damaged text to the key "notebook.unread". The page could keep the
+   scenes that it can read.
+
 ## Using it
 
 Pick the runner, the waterfall or the cyclist. Follow its task, or enter a correct exposure and
@@ -41,8 +57,9 @@ the browser, and Ctrl+Z or ⌘Z undoes a change.
 
 ## What's proved
 
-These hold for every plan and every change, in each call that returns. It isn't proved that the code
-never panics.
+These hold for every plan and every change. It's also proved that making a change, and working out
+the settings, the ledger's entries and the advice, never panics, apart from the check on Undo below.
+That isn't proved of the views.
 
 **Locks and changes** (plan.stet and session.stet)
 
@@ -55,8 +72,10 @@ never panics.
 - "Back to the start" clears the filter and the light. It and a new start put the dials at the
   start, unless a lock, a limit, the filter or the light is in the way, and then compensation sets
   out from there.
-- The lens and the subject never change the exposure. Nothing changes a scene that isn't showing,
+- The lens and the subject never change the exposure. No control changes a scene that isn't showing,
   and each scene begins correctly exposed.
+- A tab that takes in another's save gets every scene that's in it, loses none that isn't, and
+  forgets its steps for just the scenes that changed. That it does so in time is only tested.
 
 **The settings that are shown** (plan.stet and compensation.stet)
 
@@ -69,9 +88,11 @@ never panics.
 
 - Each of the ledger's five entries has the right name and the right count of thirds, and they add
   up to the number of thirds over or under.
-- Every remedy brings the picture closer, and its label names the change that it makes.
+- Every remedy brings the picture closer, and its label names the filter that it sets or the setting
+  that it frees. The label doesn't say which dials will then move.
 - Every setting that it would help to free is offered. So is a filter, whenever there's one that
   goes the right way, and no other filter would do better.
+- If a setting isn't locked and freeing it wouldn't help, the reason that's given is its limit.
 
 The proofs stop at values. Putting a count or a mark into words, drawing it and saving it are only
 tested.
@@ -79,8 +100,9 @@ tested.
 ## What's checked as the page runs
 
 - Undo and Redo move no setting that stays locked. That's checked on every call, and a step that
-  broke it would be refused with a panic. It's proved that no change or run of a slider makes such a
-  step, but not that extra/undo gives the steps back in order, since it keeps them private.
+  broke it would be refused with a panic. It's proved that no one change makes such a step, and that
+  no slider opens or closes a lock. It's only tested that a step joins nothing but one slider's
+  moves, and that extra/undo, which keeps its steps private, gives them back in order.
 - A saved plan is on the scales, with its locks within its limits. That's checked when it's read.
 
 ## What's only tested
@@ -90,12 +112,14 @@ tested.
   starts and reloads, are compared with a plain list of each scene's versions.
 - Saving: that a notebook reads back as it was, and reloads, two tabs, and full or damaged storage.
 - The labels and true values of the marks, that a count of thirds agrees with the physics, and that
-  every possible miss reads back from its verdict.
+  every possible miss reads back from its verdict and from the ledger's effect.
 - Each kit's limits, and each sensor's width and circle of confusion, against a second list.
 - Depth of field, defocus and motion blur, against figures that were worked out by hand, and against
   rays that are traced through generated lenses.
 - The page itself: that each control makes the change that it names, and the words, figures and
-  drawings that come of it, including the reasons for a miss and the goals.
+  drawings that come of it, including the other reasons for a miss and the goals.
+- That the subject's face stays in the frame, that a finger can scroll past a slider without moving
+  it, and that the figures fit windows from 320 pixels wide.
 
 ## What the picture leaves out
 
