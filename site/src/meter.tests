@@ -1,4 +1,4 @@
-import test_tabs { BrowserTab, css, open_tab }
+import test_tabs { BrowserTab, css, open_tab, role }
 import ./helpers { readings, set_filter, text_of, turn }
 
 with test_tabs
@@ -74,4 +74,34 @@ test "undoing a suggested filter brings back the filter that she had chosen" {
   tab.click("Use 11 stops of filter")
   tab.click("Undo")
   expect text_of(tab, "#filter .reading") == "12⅓ stops"
+}
+
+fn freeze_cyclist_through_filter(tab: BrowserTab) {
+  tab.click(role(:tab, "Cyclist"))
+  set_filter(tab, 3)
+  turn(tab, :shutter, "1/2500")
+}
+
+test "taking the filter off keeps the shutter that freezes the cyclist" {
+  tab = open_tab("/")
+  freeze_cyclist_through_filter(tab)
+  expect text_of(tab, ".summary, .verdict") == "1/2500 · f/2.8 · ISO 6400 | 4⅓ stops under"
+  tab.click("Take the filter off")
+  expect text_of(tab, ".summary, .verdict") == "1/2500 · f/2.8 · ISO 6400 | 3⅓ stops under"
+  expect text_of(tab, ".motion strong, .role") == "Frozen. | Held | Free | Free"
+  expect text_of(tab, ".advice button") == "Let the shutter compensate"
+  tab.click("Undo")
+  expect text_of(tab, ".verdict, #filter .reading") == "4⅓ stops under | 1 stop"
+}
+
+test "an offered filter leaves the shutter held, and the filter's slider frees it" {
+  tab = open_tab("/")
+  tab.click(role(:tab, "Waterfall"))
+  turn(tab, :shutter, "1 s")
+  shown = ".summary, .verdict, #shutter .role"
+  expect text_of(tab, shown) == "1 s · f/22 · ISO 100 | 3 stops over | Held"
+  tab.click("Use 3 stops of filter")
+  expect text_of(tab, shown) == "1 s · f/22 · ISO 100 | Correct exposure | Held"
+  set_filter(tab, 12)
+  expect text_of(tab, shown) == "2 s · f/22 · ISO 100 | Correct exposure | Free"
 }
