@@ -54,6 +54,11 @@ spec fn is_best_filter(plan: Plan, thirds: Filter) -> Bool {
   }
 }
 
+spec fn leaves_dials_alone(plan: Plan, change: Change) -> Bool {
+  after = plan.after(change)
+  after.settings() == plan.settings() and after.held == plan.held and after.locks == plan.locks
+}
+
 spec fn says_what_it_does(plan: Plan, remedy: Remedy) -> Bool {
   match remedy.change {
     :filter(0) => remedy.label == "Take the filter off"
@@ -69,6 +74,11 @@ pub fn remedies(plan: Plan) -> List<Remedy> {
 
   // Advice never leaves the picture as far off as it was.
   claim every remedy in result { plan.after(remedy.change).miss().abs() < plan.miss().abs() }
+
+  // A remedy that doesn't say that it frees a setting moves no dial, and frees none.
+  claim every remedy in result {
+    remedy.change is :free(_) or leaves_dials_alone(plan, remedy.change)
+  }
 
   // Every setting that it would help to free is offered.
   claim every setting: Setting { offers_if_helpful(result, plan, setting) }
