@@ -13,15 +13,12 @@ experimental, and this one has been tried only in Chromium.
 
 The spec doesn't settle these. Each says what the page does now.
 
-1. **Should a filter keep the dial that you've just turned?** It frees it. Give the cyclist one stop
-   of filter and 1/2500, and the offered "Take the filter off" also slows the shutter to 1/250,
-   without saying so. Keeping it would leave that picture under.
-2. **Should the ISO always be the first to come back down?** It is only within one run of a control.
+1. **Should the ISO always be the first to come back down?** It is only within one run of a control.
    Turn the runner's shutter to 1/8000, lock and unlock it, and turn it back to 1/60. That gives f/22
    at ISO 800, which is correct but grainier than the f/8 at ISO 100 that you began with.
-3. **May "Reset scene" move locked settings?** It frees them and does, and Undo brings them back.
+2. **May "Reset scene" move locked settings?** It frees them and does, and Undo brings them back.
    It could keep them, as "Back to the start" does.
-4. **Should damage to one saved scene spare the others?** All three start afresh, with no notice,
+3. **Should damage to one saved scene spare the others?** All three start afresh, with no notice,
    and the next save copies the damaged text to the key "notebook.unread". The page could keep the
    scenes that it can read.
 
@@ -40,14 +37,16 @@ the browser, and Ctrl+Z or ⌘Z undoes a change.
 - **A locked setting never moves,** even for a new start. Equipment that can't reach it is refused.
   "Reset scene" frees the locks as it puts the scene back, and Undo can take back a lock.
 - **Free settings compensate in order:** the shutter, then the aperture, then the ISO. The one that
-  you've just turned stays put until you free it, turn another, or change the filter, the light or
-  the start. Equipment that can't reach it moves it too. To keep it for longer, lock it.
+  you've just turned stays put until you free it, turn another, move the filter's slider or its
+  arrows, or change the light or the start. Equipment that can't reach it moves it too. To keep it
+  for longer, lock it.
 - **Compensation retraces its steps.** While you move one dial, the filter or the light, it's worked
   out from where the settings stood before. So as a filter comes off, the ISO goes back first.
 - **If the limits and the locks prevent a match,** the page says how far over or under the picture
   will be and why. It offers each unlock that would help, and the best filter: a darker one if the
-  picture is over, or a lighter one if it's under. A filter that goes the wrong way isn't offered,
-  even though it would free the dial that you've just turned. Freeing that dial is offered instead.
+  picture is over, or a lighter one if it's under. A filter that goes the wrong way isn't offered.
+- **An offered filter changes only the filter.** All three dials stay where they stand, and a held
+  one stays held. If the picture is still off, the page says by how much and offers what's left.
 - **A run of moves on one slider, or its arrows, is one step to undo.** Any other change is a step of
   its own. Each scene has its own last 1,000 steps, which a reload forgets.
 - **Open tabs share each scene's work and locks,** though each can show a different scene. A change
@@ -89,9 +88,9 @@ That isn't proved of the views.
 - Each of the ledger's five entries has the right name and the right count of thirds, and they add
   up to the number of thirds over or under.
 - Every remedy brings the picture closer, and its label names the filter that it sets or the setting
-  that it frees. The label doesn't say which dials will then move.
+  that it frees. An offered filter moves no dial and frees none.
 - Every setting that it would help to free is offered. So is a filter, whenever there's one that
-  goes the right way, and no other filter would do better.
+  goes the right way, and no other filter would do better without freeing a dial.
 - If a setting isn't locked and freeing it wouldn't help, the reason that's given is its limit.
 
 The proofs stop at values. Putting a count or a mark into words, drawing it and saving it are only

@@ -50,7 +50,7 @@ spec fn can_filter_help(plan: Plan) -> Bool {
 
 spec fn is_best_filter(plan: Plan, thirds: Filter) -> Bool {
   every other: Filter {
-    off_after(plan, :filter(thirds)) <= off_after(plan, :filter(other))
+    off_after(plan, :filter_only(thirds)) <= off_after(plan, :filter_only(other))
   }
 }
 
@@ -61,8 +61,8 @@ spec fn leaves_dials_alone(plan: Plan, change: Change) -> Bool {
 
 spec fn says_what_it_does(plan: Plan, remedy: Remedy) -> Bool {
   match remedy.change {
-    :filter(0) => remedy.label == "Take the filter off"
-    :filter(thirds) => remedy.label == "Use {stops.amount(thirds)} of filter"
+    :filter_only(0) => remedy.label == "Take the filter off"
+    :filter_only(thirds) => remedy.label == "Use {stops.amount(thirds)} of filter"
     :free(setting) if plan.locks.at(setting) => remedy.label == "Unlock the {setting.noun}"
     :free(setting) => remedy.label == "Let the {setting.noun} compensate"
     else => false
@@ -85,9 +85,9 @@ pub fn remedies(plan: Plan) -> List<Remedy> {
 
   // A filter is offered whenever there's a darker one for a picture that's over, or a lighter one
   // for a picture that's under, and no other filter would do better.
-  claim can_filter_help(plan) == any remedy in result { remedy.change is :filter(_) }
+  claim can_filter_help(plan) == any remedy in result { remedy.change is :filter_only(_) }
   claim every remedy in result {
-    if remedy.change is :filter(thirds) { is_best_filter(plan, thirds) }
+    if remedy.change is :filter_only(thirds) { is_best_filter(plan, thirds) }
   }
 
   claim every remedy in result { says_what_it_does(plan, remedy) }
@@ -111,7 +111,7 @@ fn nearest_filter(plan: Plan) -> Filter { (plan.filter + plan.miss()).clamp(0, m
 
 fn filtering(thirds: Filter) -> Remedy {
   label = if thirds == 0 { "Take the filter off" } else { "Use {stops.amount(thirds)} of filter" }
-  Remedy { label, change: :filter(thirds) }
+  Remedy { label, change: :filter_only(thirds) }
 }
 
 fn freeing(plan: Plan, setting: Setting) -> Remedy {
@@ -124,8 +124,8 @@ fn freeing(plan: Plan, setting: Setting) -> Remedy {
   Remedy { label, change: :free(setting) }
 }
 
-// Any other filter can help only because a new filter frees the setting that she has just turned,
-// and then freeing that setting does as well.
+// Any other filter can help only because its slider frees the setting that she has just turned, and
+// then freeing that setting does as well.
 pub proof fn no_helpful_filter_is_missed(plan: Plan, thirds: Filter) {
   require not can_filter_help(plan) and off_after(plan, :filter(thirds)) < plan.miss().abs()
 

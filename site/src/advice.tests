@@ -26,7 +26,7 @@ test "each setting is offered, whether it's locked or has just been turned" {
     == "Take the filter off | Unlock the shutter | Let the aperture compensate | Unlock the ISO"
 }
 
-test "a picture that's under isn't offered a darker filter, though that would free the shutter" {
+test "a picture that's under isn't offered a darker filter, though its slider frees the shutter" {
   too_fast: List<Change> = [:lock(:iso), turn(:shutter, "1/8000")]
   expect daylight(too_fast).miss() == -12 and daylight(too_fast).after(:filter(1)).miss() == 0
   expect offers(too_fast) == "Let the shutter compensate | Unlock the ISO"

@@ -18,6 +18,7 @@ pub type Change =
   | lock(Setting)
   | free(Setting)
   | filter(Filter)
+  | filter_only(Filter)  // Unlike `filter`, this leaves a held setting held.
   | light(LightChange)
   | meter(Setting, Mark)
   | equip(Spans)
@@ -207,7 +208,7 @@ pub fn Plan.apply(edit self, change: Change) {
   // The filter, the light, the start and the limits each become what's asked for, and otherwise
   // stay as they were. So a miss is never hidden by shifting one of them.
   claim @filter == match change {
-    :filter(thirds) => thirds
+    :filter(thirds) | :filter_only(thirds) => thirds
     :reset => 0
     else => old @filter
   }
@@ -235,7 +236,7 @@ pub fn Plan.apply(edit self, change: Change) {
     match change {
       :turn(setting, _) => @held == setting
       :lock(setting) | :free(setting) if old @held == setting => @held is none
-      :lock(_) | :free(_) | :equip(_) => @held == old @held
+      :lock(_) | :free(_) | :filter_only(_) | :equip(_) => @held == old @held
       :filter(_) | :light(_) | :meter(_, _) | :reset => @held is none
     }
   }
@@ -249,7 +250,7 @@ pub fn Plan.apply(edit self, change: Change) {
       @chosen.at(setting) == match change {
         :turn(turned, _) if turned == setting => @settings().at(setting)
         :turn(turned, _) => if old @held == turned { kept } else { shown }
-        :filter(_) | :light(_) => if old @held is none { kept } else { shown }
+        :filter(_) | :filter_only(_) | :light(_) => if old @held is none { kept } else { shown }
         :lock(_) | :free(_) => shown
         :meter(_, _) | :reset => if @locks.at(setting) { shown } else { @start.at(setting) }
         :equip(_) => kept
@@ -272,6 +273,10 @@ pub fn Plan.apply(edit self, change: Change) {
     :free(setting) => @set_lock(setting, false)
     :filter(thirds) => {
       @let_go()
+      @filter = thirds
+    }
+    :filter_only(thirds) => {
+      if @held is not none { @chosen = @settings() }
       @filter = thirds
     }
     :light(thirds) => {

@@ -60,6 +60,13 @@ test "a setting that was turned compensates again for the next change" {
   expect outcome(turned + [Change.free(:shutter)]) == "1/60 f/8 100, 0"
 }
 
+test "after an offered filter, the held setting turns on from what's shown" {
+  over: List<Change> = [:light(24), turn(:iso, "800")]
+  expect outcome(over) == "1/8000 f/22 800, 3"
+  expect outcome(over + [Change.filter_only(3)]) == "1/8000 f/22 800, 0"
+  expect outcome(over + [Change.filter_only(3), turn(:iso, "400")]) == "1/4000 f/22 400, 0"
+}
+
 test "other equipment moves the free settings, and is refused if it can't reach a lock" {
   (fast, slow_lens) = (turn(:shutter, "1/500"), Change.equip(Kit.kit_lens.limits()))
   expect outcome([fast, slow_lens]) == "1/500 f/5.6 400, 0"

@@ -64,7 +64,7 @@ fn Model.reload(edit self) {
 fn draw_action(edit rng: random.Rng) -> Action {
   setting = Setting.all[rng.below(3)]
   mark = rng.below(setting.last_mark + 1)
-  match rng.below(31) {
+  match rng.below(32) {
     0..=5 => :undo
     6..=9 => :redo
     10..=11 => :show(Scene.all[rng.below(Scene.all.size)])
@@ -81,6 +81,7 @@ fn draw_action(edit rng: random.Rng) -> Action {
     27 => :make(:sensor(Sensor.all[rng.below(Sensor.all.size)]))
     28 => :slide(:speed(rng.below(101)))
     29 => :make(:exposure(:filter(rng.below(49))))
+    30 => :make(:exposure(:filter_only(rng.below(49))))
     else => :make(:reset_scene)
   }
 }
