@@ -1,5 +1,5 @@
 import test_tabs { css, open_tab }
-import ./helpers { open_phone, readings, set_filter, style_of, text_of, turn }
+import ./helpers { open_phone, readings, set_filter, set_light, style_of, text_of, turn }
 
 with test_tabs
 
@@ -80,6 +80,43 @@ test "brighter light speeds the shutter up" {
   tab = open_tab("/")
   tab.type("Change of light, in stops", "30")
   expect text_of(tab, ".reading") == "1/250 | f/8 | 100 | None | 2 stops brighter"
+}
+
+test "an ISO that a fast shutter raised comes back down with a slow one" {
+  tab = open_tab("/")
+  turn(tab, :shutter, "1/8000")
+  expect readings(tab) == ["1/8000", "f/2.8", "1600"]
+  for _ in 0..2 { tab.click("Lock shutter") }
+  turn(tab, :shutter, "1/60")
+  expect text_of(tab, ".summary, .verdict") == "1/60 · f/8 · ISO 100 | Correct exposure"
+}
+
+test "brighter light brings a raised ISO down first, and dimming it again retraces that" {
+  tab = open_tab("/")
+  turn(tab, :shutter, "1/1600")
+  tab.click("Lock shutter")
+  expect readings(tab) == ["1/1600", "f/2.8", "320"]
+  for (thirds, shown) in [(3, "f/2.8 · ISO 160"), (9, "f/4.5 · ISO 100"), (0, "f/2.8 · ISO 320")] {
+    set_light(tab, thirds)
+    expect text_of(tab, ".summary, .verdict") == "1/1600 · {shown} | Correct exposure"
+  }
+}
+
+test "the start's own ISO isn't a raised one" {
+  tab = open_tab("/")
+  tab.click(test_tabs.role(:tab, "Cyclist"))
+  set_light(tab, 6)
+  expect readings(tab) == ["1/125", "f/2.8", "800"]
+}
+
+test "an ISO that she raised herself comes down too, unless she locks it" {
+  tab = open_tab("/")
+  is_locked = each(false, true)
+  turn(tab, :iso, "1600")
+  expect readings(tab) == ["1/1000", "f/8", "1600"]
+  if is_locked { tab.click("Lock ISO") }
+  turn(tab, :aperture, "f/4")
+  expect readings(tab).join(" ") == if is_locked { "1/4000 f/4 1600" } else { "1/1000 f/4 400" }
 }
 
 test "a swipe that scrolls the page from a ruler leaves its setting alone" {

@@ -15,6 +15,11 @@ pub fn turn(tab: BrowserTab, setting: Setting, label: Str) {
 
 pub fn set_filter(tab: BrowserTab, thirds: Int) { tab.type("Dark filter, in stops", "{thirds}") }
 
+// The light's slider has "As metered" at its middle, which is 24.
+pub fn set_light(tab: BrowserTab, thirds: Int) {
+  tab.type("Change of light, in stops", "{24 + thirds}")
+}
+
 // The shutter, the aperture and the ISO, as their dials show them.
 pub fn readings(tab: BrowserTab) -> List<Text> {
   tab.texts(css("#shutter .reading, #aperture .reading, #iso .reading"))
