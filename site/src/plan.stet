@@ -88,6 +88,11 @@ spec fn gives_way_before(earlier: Setting, later: Setting) -> Bool {
   (earlier, later) is (:shutter, :aperture) | (:shutter, :iso) | (:aperture, :iso)
 }
 
+// Whether these settings have grain that compensation is free to do without.
+spec fn Plan.could_lower_iso(self, marks: Exposure) -> Bool {
+  @is_free(:iso) and marks.iso > @start.iso and marks.iso > @limits.iso.darkest
+}
+
 // Where the three settings stand now.
 pub fn Plan.settings(self) -> Exposure {
   claim never panics
@@ -106,6 +111,11 @@ pub fn Plan.settings(self) -> Exposure {
   // Two settings never work against each other.
   claim every setting: Setting { result.at(setting) >= @resting(setting) }
     or every setting: Setting { result.at(setting) <= @resting(setting) }
+
+  // The shutter never quickens, and the aperture never narrows, while the ISO could come down.
+  claim if @could_lower_iso(result) {
+    result.shutter >= @resting(:shutter) and result.aperture >= @resting(:aperture)
+  }
 
   // A setting moves only once the free ones before it have reached their limits.
   claim every earlier: Setting {
