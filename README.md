@@ -13,12 +13,9 @@ experimental, and this one has been tried only in Chromium.
 
 The spec doesn't settle these. Each says what the page does now.
 
-1. **Should the ISO always be the first to come back down?** It is only within one run of a control.
-   Turn the runner's shutter to 1/8000, lock and unlock it, and turn it back to 1/60. That gives f/22
-   at ISO 800, which is correct but grainier than the f/8 at ISO 100 that you began with.
-2. **May "Reset scene" move locked settings?** It frees them and does, and Undo brings them back.
+1. **May "Reset scene" move locked settings?** It frees them and does, and Undo brings them back.
    It could keep them, as "Back to the start" does.
-3. **Should damage to one saved scene spare the others?** All three start afresh, with no notice,
+2. **Should damage to one saved scene spare the others?** All three start afresh, with no notice,
    and the next save copies the damaged text to the key "notebook.unread". The page could keep the
    scenes that it can read.
 
@@ -40,6 +37,10 @@ the browser, and Ctrl+Z or ⌘Z undoes a change.
   you've just turned stays put until you free it, turn another, move the filter's slider or its
   arrows, or change the light or the start. Equipment that can't reach it moves it too. To keep it
   for longer, lock it.
+- **But a raised ISO is the first to come down.** When light has to be taken away, a free ISO that's
+  above the start's falls as far as is needed, down to the start's ISO, or to the equipment's lowest
+  if that's higher. The rest is taken in the order above. That goes for an ISO that you raised
+  yourself too, once it's free again. To keep it raised, lock it.
 - **Compensation retraces its steps.** While you move one dial, the filter or the light, it's worked
   out from where the settings stood before. So as a filter comes off, the ISO goes back first.
 - **If the limits and the locks prevent a match,** the page says how far over or under the picture
@@ -80,8 +81,8 @@ That isn't proved of the views.
 
 - No other marks for the free settings would come closer to a correct exposure, so the picture is
   over or under only when each is at the limit that helps most.
-- Measured from where compensation sets out, they keep to the order above, and no two move against
-  each other. Where it sets out after each kind of change is proved too.
+- Measured from where compensation sets out, they keep to the order above, a raised ISO comes down
+  first, and no two move against each other. Where it sets out after each kind of change is proved too.
 
 **The ledger and the advice** (ledger.stet and advice.stet)
 

@@ -34,9 +34,10 @@ pub fn fits(marks: Exposure, spans: Spans) -> Bool {
 pub fn brightness(marks: Exposure) -> Int { marks.shutter + marks.aperture + marks.iso }
 
 // Starts at `from`, and closes the gap to `target` with the shutter, then the aperture and then the
-// ISO. That comes last because grain is the one cost that buys nothing. To keep a setting still,
-// give it room for only one mark.
-pub fn compensate(from: Exposure, room: Spans, target: i16) -> Exposure {
+// ISO. That comes last because grain is the one cost that buys nothing. For the same reason, it's
+// the first to come down while it's above `base_iso`. To keep a setting still, give it room for
+// only one mark.
+pub fn compensate(from: Exposure, room: Spans, target: i16, base_iso: Mark) -> Exposure {
   proved require fits(from, room)
   claim fits(result, room)
 
@@ -50,20 +51,26 @@ pub fn compensate(from: Exposure, room: Spans, target: i16) -> Exposure {
   // No move is wasted, so two settings never work against each other.
   claim distance(from, result) == (brightness(result) - brightness(from)).abs()
 
-  // A setting moves only once those before it have run out of room.
+  // A raised ISO comes down before anything else does.
+  claim if result.shutter < from.shutter or result.aperture < from.aperture {
+    result.iso <= base_iso or result.iso == room.iso.darkest
+  }
+
+  // Apart from that, a setting moves only once those before it have run out of room.
+  spec is_iso_cut = result.iso < from.iso and result.iso < base_iso
   claim if result.aperture > from.aperture or result.iso > from.iso {
     result.shutter == room.shutter.brightest
   }
 
-  claim if result.aperture < from.aperture or result.iso < from.iso {
-    result.shutter == room.shutter.darkest
-  }
+  claim if result.aperture < from.aperture or is_iso_cut { result.shutter == room.shutter.darkest }
 
   claim if result.iso > from.iso { result.aperture == room.aperture.brightest }
-  claim if result.iso < from.iso { result.aperture == room.aperture.darkest }
+  claim if is_iso_cut { result.aperture == room.aperture.darkest }
 
-  shutter = room.shutter.nearest(Int(target) - from.aperture - from.iso)
-  aperture = room.aperture.nearest(Int(target) - shutter - from.iso)
+  matching_iso = Int(target) - from.shutter - from.aperture
+  lowered_iso = min(from.iso, room.iso.nearest(max(matching_iso, base_iso)))
+  shutter = room.shutter.nearest(Int(target) - from.aperture - lowered_iso)
+  aperture = room.aperture.nearest(Int(target) - shutter - lowered_iso)
   iso = room.iso.nearest(Int(target) - shutter - aperture)
   Exposure { shutter, aperture, iso }
 }

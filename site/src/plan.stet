@@ -117,13 +117,15 @@ pub fn Plan.settings(self) -> Exposure {
     result.shutter >= @resting(:shutter) and result.aperture >= @resting(:aperture)
   }
 
-  // A setting moves only once the free ones before it have reached their limits.
+  // A setting moves only once the free ones before it have reached their limits, unless it's
+  // the ISO on its way down to the start's.
   claim every earlier: Setting {
     every later: Setting {
       if gives_way_before(earlier, later) and @is_free(earlier) {
         if result.at(later) > @resting(later) {
           result.at(earlier) == @limits.at(earlier).brightest
-        } else if result.at(later) < @resting(later) {
+        } else if result.at(later) < @resting(later)
+            and (later != :iso or result.iso < @start.iso) {
           result.at(earlier) == @limits.at(earlier).darkest
         }
       }
@@ -135,7 +137,7 @@ pub fn Plan.settings(self) -> Exposure {
     if @is_free(setting) { @limits.at(setting) } else { Span.only(from.at(setting)) }
   })
 
-  compensate(from, room, i16(brightness(@start) + @filter - @light))
+  compensate(from, room, i16(brightness(@start) + @filter - @light), @start.iso)
 }
 
 // The thirds of light that this setting has added since the start.
