@@ -60,6 +60,47 @@ test "a setting that was turned compensates again for the next change" {
   expect outcome(turned + [Change.free(:shutter)]) == "1/60 f/8 100, 0"
 }
 
+test "a raised ISO comes down first, though another control had lengthened the shutter" {
+  raised: List<Change> = [turn(:iso, "1600"), :filter(9)]
+  expect outcome(raised) == "1/125 f/8 1600, 0"
+  expect outcome(raised + [Change.light(3)]) == "1/125 f/8 800, 0"
+
+  // The filter's own run still retraces its steps.
+  expect outcome(raised + [Change.filter(6)]) == "1/250 f/8 1600, 0"
+}
+
+test "a raised ISO comes down first, though freeing the shutter had lengthened it" {
+  freed: List<Change> = [:light(-12), turn(:shutter, "1/8000"), :free(:shutter)]
+  expect outcome(freed) == "1/2000 f/2.8 6400, 0"
+  expect outcome(freed + [Change.light(-9)]) == "1/2000 f/2.8 3200, 0"
+}
+
+test "a raised ISO comes down first when other equipment forces the aperture open" {
+  narrowed: List<Change> = [turn(:iso, "1600"), turn(:aperture, "f/22")]
+  prime = Change.equip(Kit.prime.limits())
+  expect outcome(narrowed) == "1/125 f/22 1600, 0"
+  expect outcome(narrowed + [prime]) == "1/125 f/16 800, 0"
+}
+
+test "a filter lengthens the shutter, though the light had brought a raised ISO down" {
+  lowered: List<Change> = [turn(:iso, "1600"), :light(12)]
+  expect outcome(lowered) == "1/1000 f/8 100, 0"
+  expect outcome(lowered + [Change.filter(6)]) == "1/250 f/8 100, 0"
+}
+
+test "with a raised ISO, a faster lens still takes back what a filter added to it" {
+  filtered: List<Change> = [turn(:shutter, "1/1600"), :lock(:shutter), :filter(6)]
+  (prime, zoom) = (Change.equip(Kit.prime.limits()), Change.equip(Kit.zoom.limits()))
+  expect outcome(filtered) == "1/1600 f/2.8 1250, 0"
+  expect outcome(filtered + [prime]) == "1/1600 f/1.4 320, 0"
+  expect outcome(filtered + [prime, zoom]) == outcome(filtered)
+}
+
+test "with no raised ISO, the light retraces the filter's steps" {
+  expect outcome([:filter(39)]) == "30 s f/4 100, 0"
+  expect outcome([:filter(39), :light(3)]) == "30 s f/5.6 100, 0"
+}
+
 test "after an offered filter, the held setting turns on from what's shown" {
   over: List<Change> = [:light(24), turn(:iso, "800")]
   expect outcome(over) == "1/8000 f/22 800, 3"
