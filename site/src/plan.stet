@@ -24,6 +24,19 @@ pub type Change =
   | equip(Spans)
   | reset
 
+// Something that she can move many times in a row, which makes a run.
+pub type Control = dial(Setting) | filter | light | equipment
+
+spec fn control_for(change: Change) -> Control? {
+  match change {
+    :turn(setting, _) => :dial(setting)
+    :filter(_) => :filter
+    :light(_) => :light
+    :equip(_) => :equipment
+    else => none
+  }
+}
+
 pub type Plan {
   // The one exposure that's known to be correct. It may be beyond this equipment's limits.
   pub readonly start: Exposure,
@@ -349,4 +362,29 @@ pub fn after_agrees_with_apply(plan: Plan, change: Change) -> Bool {
   var applied = copy plan
   applied.apply(change)
   plan.after(change) == applied
+}
+
+spec fn are_one_run(earlier: Change, later: Change) -> Bool {
+  control_for(later) is not none and control_for(later) == control_for(earlier)
+}
+
+// Measured from the dials that she saw, compensation never quickens the shutter or narrows the
+// aperture while the ISO could come down. Only new limits can force that.
+pub proof fn the_iso_is_seen_to_fall_first(plan: Plan, earlier: Change, change: Change) {
+  require plan.after(earlier) != plan and not are_one_run(earlier, change)
+
+  spec seen = plan.after(earlier).settings()
+  spec next = plan.after(earlier).after(change)
+  claim every setting: Setting {
+    if setting != :iso and next.is_free(setting) and next.could_lower_iso(next.settings()) {
+      next.settings().at(setting) >= next.limits.at(setting).nearest(seen.at(setting))
+    }
+  }
+}
+
+// A run ends where its last move alone would, so that holds for a whole run too.
+pub proof fn a_run_is_one_move(plan: Plan, earlier: Change, change: Change) {
+  require are_one_run(earlier, change) and accepts(plan, change)
+
+  claim plan.after(earlier).after(change).settings() == plan.after(change).settings()
 }
