@@ -42,7 +42,9 @@ the browser, and Ctrl+Z or ⌘Z undoes a change.
   if that's higher. The rest is taken in the order above. That goes for an ISO that you raised
   yourself too, once it's free again. To keep it raised, lock it.
 - **Compensation retraces its steps.** While you move one dial, the filter or the light, it's worked
-  out from where the settings stood before. So as a filter comes off, the ISO goes back first.
+  out from where the settings stood before. So as a filter comes off, the ISO goes back first, though
+  no lower than it was when that run began. Going between the filter and the light, or changing the
+  equipment, carries on the same run, unless that run began with a raised ISO that's free.
 - **If the limits and the locks prevent a match,** the page says how far over or under the picture
   will be and why. It offers each unlock that would help, and the best filter: a darker one if the
   picture is over, or a lighter one if it's under. A filter that goes the wrong way isn't offered.
@@ -82,7 +84,11 @@ That isn't proved of the views.
 - No other marks for the free settings would come closer to a correct exposure, so the picture is
   over or under only when each is at the limit that helps most.
 - Measured from where compensation sets out, they keep to the order above, a raised ISO comes down
-  first, and no two move against each other. Where it sets out after each kind of change is proved too.
+  first, and no two move against each other. Where it sets out after each kind of change is proved
+  too.
+- Measured from the dials that you saw before a change, or before a run of one control, compensation
+  never quickens the shutter or narrows the aperture while a free ISO could still come down toward
+  the start's. A run ends where its last move alone would.
 
 **The ledger and the advice** (ledger.stet and advice.stet)
 

@@ -27,6 +27,8 @@ pub type Change =
 // Something that she can move many times in a row, which makes a run.
 pub type Control = dial(Setting) | filter | light | equipment
 
+pub Control is Json
+
 spec fn control_for(change: Change) -> Control? {
   match change {
     :turn(setting, _) => :dial(setting)
@@ -51,6 +53,9 @@ pub type Plan {
   // The settings before any compensation. That's worked out afresh from these each time, so a
   // control that's moved and moved back leaves everything as it was.
   chosen: Exposure,
+
+  // The control whose run is under way.
+  run: Control? = none,
 }
   claim is_on_scales(@start) and are_on_scales(@limits)
   claim every setting in Setting.all {
@@ -208,6 +213,14 @@ spec fn nothing_keeps_from_start(plan: Plan) -> Bool {
   }
 }
 
+// A control inherits the last one's origin, unless that has a raised ISO which is free.
+spec fn origin_for(plan: Plan, control: Control?, setting: Setting) -> Int {
+  (shown, kept) = (plan.settings().at(setting), plan.chosen.at(setting))
+  if control is not none and control == plan.run { return kept }
+  if not plan.is_free(:iso) or plan.chosen.iso <= plan.start.iso { return kept }
+  if setting == :iso { min(shown, kept) } else { shown }
+}
+
 // A change that's refused does nothing.
 pub fn Plan.apply(edit self, change: Change) {
   // A locked setting never moves until it's freed, and only `lock` and `free` change a lock.
@@ -228,7 +241,7 @@ pub fn Plan.apply(edit self, change: Change) {
   }
 
   spec is_taken = accepts(old self, change)
-  claim is_taken or identical(self, old self)
+  claim if not is_taken or change == :equip(old @limits) { identical(self, old self) }
 
   // The filter, the light, the start and the limits each become what's asked for, and otherwise
   // stay as they were. So a miss is never hidden by shifting one of them.
@@ -270,8 +283,8 @@ pub fn Plan.apply(edit self, change: Change) {
   // there. Through a run of one dial, of the filter or of the light, it keeps the same origin.
   claim every setting: Setting {
     shown = old @settings().at(setting)
-    kept = old @chosen.at(setting)
-    if is_taken {
+    kept = origin_for(old self, control_for(change), setting)
+    if is_taken and change != :equip(old @limits) {
       @chosen.at(setting) == match change {
         :turn(turned, _) if turned == setting => @settings().at(setting)
         :turn(turned, _) => if old @held == turned { kept } else { shown }
@@ -281,6 +294,11 @@ pub fn Plan.apply(edit self, change: Change) {
         :equip(_) => kept
       }
     }
+  }
+
+  // A run lasts until she uses another control, a lock or a remedy.
+  claim if is_taken and change != :equip(old @limits) and change is not :meter(_, _) | :reset {
+    @run == control_for(change)
   }
 
   // Going back to the start, or to a new one, puts the dials there unless something is in the way.
@@ -297,14 +315,17 @@ pub fn Plan.apply(edit self, change: Change) {
     :lock(setting) => @set_lock(setting, true)
     :free(setting) => @set_lock(setting, false)
     :filter(thirds) => {
+      @take_up(:filter)
       @let_go()
       @filter = thirds
     }
     :filter_only(thirds) => {
+      @end_run()
       if @held is not none { @chosen = @settings() }
       @filter = thirds
     }
     :light(thirds) => {
+      @take_up(:light)
       @let_go()
       @light = thirds
     }
@@ -312,9 +333,7 @@ pub fn Plan.apply(edit self, change: Change) {
       @start.at(setting) = mark
       @return_to_start()
     }
-    :equip(limits) => if are_on_scales(limits) and @lock_outside(limits) is none {
-      @limits = limits
-    }
+    :equip(limits) => @equip(limits)
     :reset => {
       (@filter, @light) = (0, 0)
       @return_to_start()
@@ -331,6 +350,7 @@ pub fn Plan.after(self, change: Change) -> Plan {
 
 fn Plan.turn(edit self, setting: Setting, mark: Mark) {
   if @locks.at(setting) { return }
+  @take_up(:dial(setting))
   if @held != setting { @chosen = @settings() }
   @chosen.at(setting) = @limits.at(setting).nearest(mark)
   @held = setting
@@ -339,7 +359,32 @@ fn Plan.turn(edit self, setting: Setting, mark: Mark) {
 fn Plan.set_lock(edit self, setting: Setting, is_locked: Bool) {
   @chosen = @settings()
   @locks.at(setting) = is_locked
+  @run = none
   if @held == setting { @held = none }
+}
+
+fn Plan.equip(edit self, limits: Spans) {
+  if limits == @limits or not are_on_scales(limits) or @lock_outside(limits) is not none { return }
+  @take_up(:equipment)
+  @limits = limits
+}
+
+fn Plan.take_up(edit self, control: Control) {
+  if @run != control { @end_run() }
+  @run = control
+}
+
+// If this run set out with a raised ISO, the next mustn't retrace it, or it could quicken the
+// shutter and leave that ISO up. What compensation has added to the ISO is still the first to go.
+fn Plan.end_run(edit self) {
+  claim @settings() == old @settings()
+
+  if @is_free(:iso) and @chosen.iso > @start.iso {
+    shown = @settings()
+    @chosen = Exposure { ..shown, iso: min(shown.iso, @chosen.iso) }
+  }
+
+  @run = none
 }
 
 fn Plan.let_go(edit self) {
@@ -380,6 +425,11 @@ pub proof fn the_iso_is_seen_to_fall_first(plan: Plan, earlier: Change, change: 
       next.settings().at(setting) >= next.limits.at(setting).nearest(seen.at(setting))
     }
   }
+
+  spec before = plan.after(earlier)
+  prove before.run == control_for(earlier)
+    or before.locks.iso
+    or before.chosen.iso == before.start.iso
 }
 
 // A run ends where its last move alone would, so that holds for a whole run too.
@@ -387,4 +437,35 @@ pub proof fn a_run_is_one_move(plan: Plan, earlier: Change, change: Change) {
   require are_one_run(earlier, change) and accepts(plan, change)
 
   claim plan.after(earlier).after(change).settings() == plan.after(change).settings()
+
+  spec midway = plan.after(earlier)
+  spec by_run = midway.after(change)
+  spec at_once = plan.after(change)
+  prove accepts(midway, change)
+  prove by_run.start == at_once.start
+  prove by_run.limits == at_once.limits
+  prove by_run.locks == at_once.locks
+  prove by_run.filter == at_once.filter and by_run.light == at_once.light
+  prove by_run.held == at_once.held
+  if change is :turn(turned, _) {
+    prove midway.held == turned and midway.run == :dial(turned)
+    prove every setting: Setting {
+      setting == turned or by_run.chosen.at(setting) == midway.chosen.at(setting)
+    }
+
+    prove every setting: Setting {
+      setting == turned or at_once.chosen.at(setting) == midway.chosen.at(setting)
+    }
+
+    prove by_run.chosen.at(turned) == at_once.chosen.at(turned)
+  }
+
+  if change != :equip(plan.limits) {
+    prove by_run.chosen == at_once.chosen
+  } else {
+    prove by_run.chosen == midway.chosen
+    prove by_run.settings().shutter == plan.settings().shutter
+    prove by_run.settings().aperture == plan.settings().aperture
+    prove by_run.settings().iso == plan.settings().iso
+  }
 }

@@ -101,6 +101,11 @@ test "with no raised ISO, the light retraces the filter's steps" {
   expect outcome([:filter(39), :light(3)]) == "30 s f/5.6 100, 0"
 }
 
+test "a button that changes nothing leaves nothing to undo, even in the middle of a run" {
+  plan = daylight([:filter(3), :filter(0)])
+  expect plan.after(:reset) == plan and plan.after(:equip(Kit.zoom.limits())) == plan
+}
+
 test "after an offered filter, the held setting turns on from what's shown" {
   over: List<Change> = [:light(24), turn(:iso, "800")]
   expect outcome(over) == "1/8000 f/22 800, 3"

@@ -208,6 +208,21 @@ test "a saved plan that's off the scales, or locked beyond its limits, is set as
   expect readings(tab) == ["1/60", "f/8", "100"]
 }
 
+test "a plan that was saved with no run still opens, with its locks" {
+  tab = open_tab("/")
+  text =
+    `{"scene":"runner","shoots":[["runner",{"plan":{"start":{"shutter":27,"aperture":12,"iso":3},`
+      + `"limits":{"shutter":{"darkest":6,"brightest":60},"aperture":{"darkest":3,"brightest":21},`
+      + `"iso":{"darkest":3,"brightest":21}},"locks":{"shutter":true,"aperture":false,"iso":false},`
+      + `"filter":0,"light":0,"chosen":{"shutter":27,"aperture":3,"iso":12}},`
+      + `"camera":{"sensor":"full_frame","focal_mm":135,"focus_dm":140},"km_per_hour":18}]]}`
+  tab.store(:local, "notebook", text)
+  tab.reload()
+  expect readings(tab) == ["1/60", "f/22", "800"] and tab.is_disabled("Shutter")
+  tab.click("Brighter light")
+  expect readings(tab) == ["1/60", "f/22", "640"]
+}
+
 test "the dials still work when nothing can be saved" {
   tab = open_tab("/")
   tab.set_storage_full(true)
