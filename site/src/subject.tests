@@ -14,6 +14,16 @@ test "the shutter that's said to freeze the runner is the slowest that does" {
   expect text_of(tab, ".motion strong") == "Slightly soft."
 }
 
+test "a freezing shutter that film hasn't got is given with the film's limit" {
+  tab = open_tab("/")
+  tab.click("ISO 400 film")
+  turn(tab, :shutter, "1/1000")
+  needed = "Slightly soft. The subject moves 4.9 mm during the exposure, and freezes at 1/1600"
+  expect text_of(tab, ".motion") == "{needed}, but this equipment stops at 1/1000."
+  tab.type("Shutter, fastest", "1/1600")
+  expect text_of(tab, ".motion") == "{needed}."
+}
+
 test "a still subject needs no shutter, and a near, fast one is beyond any" {
   tab = open_tab("/")
   tab.type("Speed", "0")
