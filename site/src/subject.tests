@@ -24,6 +24,20 @@ test "a freezing shutter that film hasn't got is given with the film's limit" {
   expect text_of(tab, ".motion") == "{needed}."
 }
 
+test "the equipment's limit is named just when the freezing shutter is beyond it" {
+  set_time_limit(120s)
+  tab = open_tab("/")
+  (speed, freezing) = each(("1", "1/100"), ("18", "1/1600"), ("100", "1/10000"))
+  tab.type("Speed", speed)
+  for fastest in 0..=Setting.shutter.mark("1/60") {
+    limit = Setting.shutter.label(fastest)
+    tab.type("Shutter, fastest", limit)
+    is_reached = scales.seconds(fastest) <= scales.seconds(Setting.shutter.mark(freezing))
+    ending = if is_reached { "." } else { ", but this equipment stops at {limit}." }
+    expect text_of(tab, ".motion").ends_with(", and freezes at {freezing}{ending}")
+  }
+}
+
 test "a still subject needs no shutter, and a near, fast one is beyond any" {
   tab = open_tab("/")
   tab.type("Speed", "0")
