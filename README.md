@@ -50,6 +50,8 @@ the browser, and Ctrl+Z or ⌘Z undoes a change.
   picture is over, or a lighter one if it's under. A filter that goes the wrong way isn't offered.
 - **An offered filter changes only the filter.** All three dials stay where they stand, and a held
   one stays held. If the picture is still off, the page says by how much and offers what's left.
+- **The page names the slowest shutter that freezes the subject.** If that's faster than the
+  equipment's fastest, it also says where the equipment stops.
 - **A run of moves on one slider, or its arrows, is one step to undo.** Any other change is a step of
   its own. Each scene has its own last 1,000 steps, which a reload forgets.
 - **Open tabs share each scene's work and locks,** though each can show a different scene. A change
@@ -123,7 +125,8 @@ tested.
 - Depth of field, defocus and motion blur, against figures that were worked out by hand, and against
   rays that are traced through generated lenses.
 - The page itself: that each control makes the change that it names, and the words, figures and
-  drawings that come of it, including the other reasons for a miss and the goals.
+  drawings that come of it, including the other reasons for a miss, the freezing shutter and the
+  goals.
 - That the subject's face stays in the frame, that a finger can scroll past a slider without moving
   it, and that the figures fit windows from 320 pixels wide.
 

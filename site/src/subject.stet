@@ -2,7 +2,7 @@
 import ./lengths { length }
 import ./optics { Sensor }
 import ./range_input { RangeInput }
-import ./scales { Setting }
+import ./scales { Mark, Setting }
 import ./shot { Shot }
 import ./state
 
@@ -11,15 +11,17 @@ pub view MotionReport() {
 
   <p class="motion">
     <strong class.frozen={@motion is :frozen}>"{@motion.title}. "</strong>
-    {explain_motion(state.shot)}
+    {explain_motion(state.shot, state.plan.limits.shutter.darkest)}
   </p>
 }
 
-fn explain_motion(shot: Shot) -> Text {
+fn explain_motion(shot: Shot, fastest: Mark) -> Text {
   if shot.km_per_hour == 0 { return "The subject is still, so any shutter will do." }
   moves = "The subject moves {length(shot.travel())} during the exposure"
   mark = shot.freezing_shutter() else return "{moves}, and no shutter can freeze it."
-  "{moves}, and freezes at {Setting.shutter.label(mark)}."
+  freezes = "{moves}, and freezes at {Setting.shutter.label(mark)}"
+  if mark >= fastest { return "{freezes}." }
+  "{freezes}, but this equipment stops at {Setting.shutter.label(fastest)}."
 }
 
 pub view LensAndSubject() {
