@@ -105,3 +105,13 @@ test "an offered filter leaves the shutter held, and the filter's slider frees i
   set_filter(tab, 12)
   expect text_of(tab, shown) == "2 s · f/22 · ISO 100 | Correct exposure | Free"
 }
+
+test "the keyboard goes from a remedy to the next one, and from the last to its slider" {
+  tab = open_tab("/")
+  freeze_cyclist_through_filter(tab)
+  tab.press_in("Take the filter off", "enter")
+  expect tab.is_focused("Let the shutter compensate")
+  tab.press("enter")
+  expect text_of(tab, ".summary, .verdict") == "1/250 · f/2.8 · ISO 6400 | Correct exposure"
+  expect tab.is_focused("Shutter")
+}
