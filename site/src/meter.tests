@@ -1,5 +1,5 @@
 import test_tabs { BrowserTab, css, open_tab, role }
-import ./helpers { readings, set_filter, text_of, turn }
+import ./helpers { open_phone, readings, set_filter, set_light, text_of, turn }
 
 with test_tabs
 
@@ -114,4 +114,72 @@ test "the keyboard goes from a remedy to the next one, and from the last to its 
   tab.press("enter")
   expect text_of(tab, ".summary, .verdict") == "1/250 · f/2.8 · ISO 6400 | Correct exposure"
   expect tab.is_focused("Shutter")
+}
+
+test "any remedy that ends the miss leaves the keyboard on the slider that it named" {
+  set_time_limit(120s)
+  tab = open_tab("/")
+  _ = tab.bounding_box("ISO")  // Asking for layout moves the test to a real browser.
+  key = each("enter", "space")
+  tab.click("Lock shutter")
+  tab.click("Lock aperture")
+  turn(tab, :iso, "125")
+  for (remedy, slider) in [
+    ("Use ⅓ stop of filter", "Dark filter, in stops"),
+    ("Unlock the shutter", "Shutter"),
+    ("Unlock the aperture", "Aperture"),
+    ("Let the ISO compensate", "ISO"),
+  ] {
+    tab.press_in(remedy, key)
+    expect tab.is_focused(slider)
+    tab.press("ctrl+z")
+  }
+}
+
+// The picture is 24 stops under, which no one remedy can make up.
+test "any remedy that leaves others on offer leaves the keyboard on the first of them" {
+  tab = open_tab("/")
+  for lock in ["Lock shutter", "Lock aperture", "Lock ISO"] { tab.click(lock) }
+  set_filter(tab, 48)
+  set_light(tab, -24)
+  for (remedy, next) in [
+    ("Take the filter off", "Unlock the shutter"),
+    ("Unlock the shutter", "Use 3 stops of filter"),
+    ("Unlock the aperture", "Take the filter off"),
+    ("Unlock the ISO", "Take the filter off"),
+  ] {
+    tab.press_in(remedy, "enter")
+    expect tab.is_focused(next)
+    tab.press("ctrl+z")
+  }
+}
+
+test "the last remedy leaves the keyboard on its slider, even if the picture is still off" {
+  tab = open_tab("/")
+  tab.click("ISO 400 film")
+  tab.type("Starting shutter", "30 s")
+  set_light(tab, -6)
+  set_filter(tab, 3)
+  tab.press_in("Take the filter off", "enter")
+  expect text_of(tab, ".verdict") == "1 stop under" and tab.is_focused("Dark filter, in stops")
+}
+
+test "a click or a tap on a remedy doesn't scroll to a slider, though a key does" {
+  set_time_limit(120s)
+  tab = open_phone()
+  tab.resize(700, 200)
+  way = each("click", "tap", "key")
+  freeze_cyclist_through_filter(tab)
+  for remedy in ["Take the filter off", "Let the shutter compensate"] {
+    match way {
+      "click" => tab.click(remedy)
+      "tap" => tab.tap(remedy)
+      else => tab.press_in(remedy, "enter")
+    }
+  }
+
+  slider = tab.bounding_box("Shutter")
+  expect text_of(tab, ".verdict") == "Correct exposure"
+  expect tab.is_focused("Shutter") == (way == "key")
+  expect (slider.y + slider.height > 0.0) == (way == "key")
 }
