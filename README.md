@@ -50,6 +50,9 @@ the browser, and Ctrl+Z or ⌘Z undoes a change.
   picture is over, or a lighter one if it's under. A filter that goes the wrong way isn't offered.
 - **An offered filter changes only the filter.** All three dials stay where they stand, and a held
   one stays held. If the picture is still off, the page says by how much and offers what's left.
+- **After a remedy is pressed by keyboard,** the focus goes to the first remedy that's still offered.
+  If there's none, it goes to the slider of the filter or the setting that the remedy named. A click
+  or a tap doesn't take you to another control.
 - **The page names the slowest shutter that freezes the subject.** If that's faster than the
   equipment's fastest, it also says where the equipment stops.
 - **A run of moves on one slider, or its arrows, is one step to undo.** Any other change is a step of
@@ -127,6 +130,7 @@ tested.
 - The page itself: that each control makes the change that it names, and the words, figures and
   drawings that come of it, including the other reasons for a miss, the freezing shutter and the
   goals.
+- Where the focus goes after a remedy, by key, click and tap.
 - That the subject's face stays in the frame, that a finger can scroll past a slider without moving
   it, and that the figures fit windows from 320 pixels wide.
 

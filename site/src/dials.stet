@@ -28,6 +28,8 @@ pub view Dials() {
   </section>
 }
 
+pub fn focus_slider(dial_id: Str) { Window.focus_match("#{dial_id} input", 0) }
+
 view SettingDial(setting: Setting) {
   live mark = state.settings.at(setting)
   live gain = state.plan.gain(setting)

@@ -1,5 +1,6 @@
 // How far over or under the picture will be, and what can be done about it.
-import ./advice
+import ./advice { Remedy }
+import ./dials
 import ./scales { Setting }
 import ./state
 import ./stops
@@ -31,15 +32,28 @@ pub view Meter() {
 pub view Advice() {
   live miss = state.plan.miss()
 
+  fn take_remedy(remedy: Remedy, press: PointerEvent) {
+    state.apply(remedy.change)
+
+    // The button is about to go, so the keyboard needs a new place. A pointer doesn't, and moving
+    // the focus could scroll the page from under it.
+    if press.click_count > 0 { return }
+    if advice.remedies(state.plan).is_empty() {
+      dials.focus_slider(if remedy.change is :free(setting) { setting.name } else { "filter" })
+    } else {
+      Window.focus_match("#remedies button", 0)
+    }
+  }
+
   if @miss != 0 {
     <section class="panel advice" aria-label="Why the exposure is off">
       <p>
         <strong>"The picture will be {advice.verdict(@miss)}."</strong>
         for setting in Setting.all { " {advice.obstacle(state.plan, setting)}" }
       </p>
-      <div class="row">
+      <div class="row" id="remedies">
         for remedy in advice.remedies(state.plan) {
-          <button class="small" on.click={state.apply(remedy.change)}>{remedy.label}</button>
+          <button class="small" on.click={take_remedy(remedy, event)}>{remedy.label}</button>
         }
       </div>
     </section>
