@@ -50,7 +50,7 @@
 
 .locked .needle { background: #80858f }
 .reach { top: 0; bottom: 0 }
-.reach:has(:focus-visible) + .needle { outline: 2px solid var(--more); outline-offset: 3px }
+.reach:has(:global(:focus-visible)) + .needle { outline: 2px solid var(--more); outline-offset: 3px }
 
 /* The slider overhangs by half a thumb, so that the thumb's middle is always on the needle. */
 .reach :global(input) {
