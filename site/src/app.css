@@ -53,5 +53,5 @@ h1 { margin: 0; font-size: 1.3rem; letter-spacing: -0.01em }
 /* On a phone, the picture stays in view while the dials scroll under it. */
 @media (width < 760px) and (max-aspect-ratio: 3 / 5) {
   .viewfinder { position: sticky; top: 0; z-index: 5; box-shadow: 0 0 0 0.6rem #0f1012 }
-  .bench :global(:is(button, input, select)) { scroll-margin-top: 95vw }
+  .bench :global(:is(button, input, select)) { scroll-margin-top: 100vw }
 }

@@ -112,6 +112,26 @@ test "no figure is cut off at any width, even when each is at its longest" {
   }
 }
 
+test "the motion report doesn't shift the dials below it, or cover the one that has the focus" {
+  set_time_limit(240s)
+  tab = open_phone()
+  tab.click("ISO 400 film")
+  turn(tab, :shutter, "1/1000")
+  for width in [320, 360, 390, 420, 459, 480, 600, 759] {
+    tab.resize(width, 740)
+
+    // These give the shortest report and a longest one.
+    tab.type("Speed", "0")
+    height = tab.bounding_box(css(".motion")).height
+    tab.type("Speed", "18")
+    expect tab.bounding_box(css(".motion")).height.is_near(height, 0.5)
+
+    tab.focus("Shutter")
+    report = tab.bounding_box(css(".motion"))
+    expect tab.bounding_box("Shutter").y >= report.y + report.height
+  }
+}
+
 test "no run of clicks and typing breaks the page" {
   set_time_limit(120s)
   tab = open_tab("/")

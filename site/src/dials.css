@@ -33,6 +33,10 @@ h3 { min-width: 4rem; margin: 0; font-size: 0.9rem; font-weight: 500 }
 
 .outside .reading { font-size: 1rem }
 
+@media (width < 1100px) {
+  .panel > header p { order: 1; flex-basis: 100% }
+}
+
 @container (width < 460px) {
   .unrounded { display: none }
   .heading { gap: 0.4rem }

@@ -11,7 +11,7 @@ pub view Dials() {
   <section class="panel">
     <header>
       <h2>"Trade"</h2>
-      <p>"Free settings compensate from the top down, but a raised ISO is the first to fall."</p>
+      <p>"Free settings compensate from the top down, but a raised ISO falls first."</p>
       <button
         class="link"
         data-tip="Clears the filter and the light, and keeps the locks"

@@ -20,7 +20,15 @@
 .slider :global(input) { grid-column: 1 / -1; width: 100%; margin: 0 }
 select { width: 100% }
 
-/* The report always takes two lines here, so that a dial below it can't shift in mid-drag. */
+/* The report always has room for its longest text, so that a dial below can't shift in mid-drag. */
+@media (width < 760px) {
+  .motion { box-sizing: content-box; min-height: 2lh }
+}
+
 @container (width < 540px) {
   .motion { box-sizing: content-box; min-height: 2lh; padding-block: 0.35rem; font-size: 0.8rem }
+}
+
+@container (width < 440px) {
+  .motion { min-height: 3lh }
 }
