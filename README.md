@@ -9,16 +9,6 @@ experimental, and this one has been tried only in Chromium.
     stet prove          # proves the claims
     stet release        # writes the site to site/dist
 
-## Open questions
-
-The spec doesn't settle these. Each says what the page does now.
-
-1. **May "Reset scene" move locked settings?** It frees them and does, and Undo brings them back.
-   It could keep them, as "Back to the start" does.
-2. **Should damage to one saved scene spare the others?** All three start afresh, with no notice,
-   and the next save copies the damaged text to the key "notebook.unread". The page could keep the
-   scenes that it can read.
-
 ## Using it
 
 Pick the runner, the waterfall or the cyclist. Follow its task, or enter a correct exposure and
@@ -32,7 +22,8 @@ the browser, and Ctrl+Z or ⌘Z undoes a change.
 - **Exposure is counted in whole thirds of a stop.** A camera's numbers are only labels, so "1/60"
   counts as 1/64 s and "30 s" as 32 s. Blur and focus use the true values.
 - **A locked setting never moves,** even for a new start. Equipment that can't reach it is refused.
-  "Reset scene" frees the locks as it puts the scene back, and Undo can take back a lock.
+  Undo can take back a lock.
+- **"Reset scene" frees the locks and puts everything back.** Undo restores the settings and locks.
 - **Free settings compensate in order:** the shutter, then the aperture, then the ISO. The one that
   you've just turned stays put until you free it, turn another, move the filter's slider or its
   arrows, or change the light or the start. Equipment that can't reach it moves it too. To keep it
@@ -60,7 +51,7 @@ the browser, and Ctrl+Z or ⌘Z undoes a change.
 - **Open tabs share each scene's work and locks,** though each can show a different scene. A change
   in one tab clears the others' steps to undo for that scene.
 - **A reload brings back what was saved last.** If the browser can't save, the page says so, and a
-  reload loses the changes. If what's saved is damaged, every scene starts afresh.
+  reload loses the changes. If any of what's saved is damaged, all three scenes start afresh.
 
 ## What's proved
 
@@ -132,7 +123,8 @@ tested.
   goals.
 - Where the focus goes after a remedy, by key, click and tap.
 - That the subject's face stays in the frame, that a finger can scroll past a slider without moving
-  it, and that the figures fit windows from 320 pixels wide.
+  it, that the motion report doesn't shift the dials, and that the figures fit windows from 320
+  pixels wide.
 
 ## What the picture leaves out
 

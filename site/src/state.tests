@@ -208,6 +208,17 @@ test "a saved plan that's off the scales, or locked beyond its limits, is set as
   expect readings(tab) == ["1/60", "f/8", "100"]
 }
 
+test "damage to one saved scene starts the others afresh too" {
+  tab = open_tab("/")
+  set_filter(tab, 3)
+  tab.click(role(:tab, "Waterfall"))
+  set_filter(tab, 6)
+  text = tab.stored(:local, "notebook") else panic("nothing was saved")
+  tab.store(:local, "notebook", text.replace(`"filter":6`, `"filter":99`))
+  tab.reload()
+  expect readings(tab) == ["1/60", "f/8", "100"]
+}
+
 test "a plan that was saved with no run still opens, with its locks" {
   tab = open_tab("/")
   text =
