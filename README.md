@@ -35,7 +35,8 @@ the browser, and Ctrl+Z or ⌘Z undoes a change.
 - **Compensation retraces its steps.** While you move one dial, the filter or the light, it's worked
   out from where the settings stood before. So as a filter comes off, the ISO goes back first, though
   no lower than it was when that run began. Going between the filter and the light, or changing the
-  equipment, carries on the same run, unless that run began with a raised ISO that's free.
+  equipment, carries on the same run, unless that run began with a raised ISO that's free. The lens,
+  the subject, a reload and a step that you undo don't end a run either.
 - **If the limits and the locks prevent a match,** the page says how far over or under the picture
   will be and why. It offers each unlock that would help, and the best filter: a darker one if the
   picture is over, or a lighter one if it's under. A filter that goes the wrong way isn't offered.
@@ -82,9 +83,10 @@ That isn't proved of the views.
 - Measured from where compensation sets out, they keep to the order above, a raised ISO comes down
   first, and no two move against each other. Where it sets out after each kind of change is proved
   too.
-- Measured from the dials that you saw before a change, or before a run of one control, compensation
-  never quickens the shutter or narrows the aperture while a free ISO could still come down toward
-  the start's. A run ends where its last move alone would.
+- Measured from the dials that you saw before a run of one control, or before any other change,
+  compensation never quickens the shutter or narrows the aperture while a free ISO could still come
+  down toward the start's. A run ends where its last move alone would, so going back within one can
+  quicken a shutter that it had slowed.
 
 **The ledger and the advice** (ledger.stet and advice.stet)
 
