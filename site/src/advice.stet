@@ -107,7 +107,12 @@ pub fn remedies(plan: Plan) -> List<Remedy> {
 }
 
 // The filter that would cancel the miss, or the nearest that there is.
-fn nearest_filter(plan: Plan) -> Filter { (plan.filter + plan.miss()).clamp(0, max_filter) }
+fn nearest_filter(plan: Plan) -> Filter {
+  // It never overshoots, so the free settings stay at their limits.
+  claim leaves_dials_alone(plan, :filter_only(result))
+
+  (plan.filter + plan.miss()).clamp(0, max_filter)
+}
 
 fn filtering(thirds: Filter) -> Remedy {
   label = if thirds == 0 { "Take the filter off" } else { "Use {stops.amount(thirds)} of filter" }

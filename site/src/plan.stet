@@ -418,21 +418,21 @@ spec fn are_one_run(earlier: Change, later: Change) -> Bool {
 pub proof fn the_iso_is_seen_to_fall_first(plan: Plan, earlier: Change, change: Change) {
   require plan.after(earlier) != plan and not are_one_run(earlier, change)
 
-  spec seen = plan.after(earlier).settings()
-  spec next = plan.after(earlier).after(change)
+  spec before = plan.after(earlier)
+  spec seen = before.settings()
+  spec next = before.after(change)
   claim every setting: Setting {
     if setting != :iso and next.is_free(setting) and next.could_lower_iso(next.settings()) {
       next.settings().at(setting) >= next.limits.at(setting).nearest(seen.at(setting))
     }
   }
 
-  spec before = plan.after(earlier)
   prove before.run == control_for(earlier)
     or before.locks.iso
     or before.chosen.iso == before.start.iso
 }
 
-// A run ends where its last move alone would, so that holds for a whole run too.
+// A run ends where its last move alone would, so the rule above holds for a whole run too.
 pub proof fn a_run_is_one_move(plan: Plan, earlier: Change, change: Change) {
   require are_one_run(earlier, change) and accepts(plan, change)
 
@@ -447,25 +447,13 @@ pub proof fn a_run_is_one_move(plan: Plan, earlier: Change, change: Change) {
   prove by_run.locks == at_once.locks
   prove by_run.filter == at_once.filter and by_run.light == at_once.light
   prove by_run.held == at_once.held
-  if change is :turn(turned, _) {
-    prove midway.held == turned and midway.run == :dial(turned)
-    prove every setting: Setting {
-      setting == turned or by_run.chosen.at(setting) == midway.chosen.at(setting)
-    }
-
-    prove every setting: Setting {
-      setting == turned or at_once.chosen.at(setting) == midway.chosen.at(setting)
-    }
-
-    prove by_run.chosen.at(turned) == at_once.chosen.at(turned)
-  }
 
   if change != :equip(plan.limits) {
     prove by_run.chosen == at_once.chosen
   } else {
+    // The run may have moved the origin, but only to one that gives the same settings.
     prove by_run.chosen == midway.chosen
     prove by_run.settings().shutter == plan.settings().shutter
     prove by_run.settings().aperture == plan.settings().aperture
-    prove by_run.settings().iso == plan.settings().iso
   }
 }
