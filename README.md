@@ -12,10 +12,10 @@ experimental, and this one has been tried only in Chromium.
 ## Using it
 
 Pick the runner, the waterfall or the cyclist. Follow its task, or enter a correct exposure and
-equipment of your own. Turn a dial or add a dark filter, lock what must stay, and the free settings
-compensate. The ledger counts the stops, the side view shows what's sharp, and the subject streaks
-by its calculated blur. Zoom in on the picture to see fine blur. Each scene keeps its own work in
-the browser, and Ctrl+Z or ⌘Z undoes a change.
+equipment of your own, with the filters that you own. Turn a dial or add a dark filter, lock what
+must stay, and the free settings compensate. The ledger counts the stops, the side view shows what's
+sharp, and the subject streaks by its calculated blur. Zoom in on the picture to see fine blur. Each
+scene keeps its own work in the browser, and Ctrl+Z or ⌘Z undoes a change.
 
 ## Its rules
 
@@ -38,13 +38,16 @@ the browser, and Ctrl+Z or ⌘Z undoes a change.
   equipment, carries on the same run, unless that run began with a raised ISO that's free. The lens,
   the subject, a reload and a step that you undo don't end a run either.
 - **If the limits and the locks prevent a match,** the page says how far over or under the picture
-  will be and why. It offers each unlock that would help, and the best filter: a darker one if the
-  picture is over, or a lighter one if it's under. A filter that goes the wrong way isn't offered.
-- **An offered filter changes only the filter.** All three dials stay where they stand, and a held
-  one stays held. If the picture is still off, the page says by how much and offers what's left.
+  will be and why. It offers each unlock that would help, and the best filter. With an empty bag,
+  that's a darker one if the picture is over, or a lighter one if it's under. A filter that goes the
+  wrong way isn't offered.
+- **With an empty bag, an offered filter changes only the filter.** All three dials stay where they
+  stand, and a held one stays held. If the picture is still off, the page says by how much and
+  offers what's left.
 - **After a remedy is pressed by keyboard,** the focus goes to the first remedy that's still offered.
-  If there's none, it goes to the slider of the filter or the setting that the remedy named. A click
-  or a tap doesn't take you to another control.
+  If there's none, it goes to the slider of the filter or the setting that the remedy named, or to
+  the first filter button if those have replaced the slider. A click or a tap doesn't take you to
+  another control.
 - **The page names the slowest shutter that freezes the subject.** If that's faster than the
   equipment's fastest, it also says where the equipment stops.
 - **A run of moves on one slider, or its arrows, is one step to undo.** Any other change is a step of
@@ -53,6 +56,44 @@ the browser, and Ctrl+Z or ⌘Z undoes a change.
   in one tab clears the others' steps to undo for that scene.
 - **A reload brings back what was saved last.** If the browser can't save, the page says so, and a
   reload loses the changes. If any of what's saved is damaged, all three scenes start afresh.
+
+### Real filters
+
+- **Each scene has its own bag,** empty at first. Under "Your equipment", tick the filters that you
+  own, one of each. In stops, they're ND2 (1), Polarizer (1⅔), ND4 (2), ND8 (3), ND16 (4), ND32 (5),
+  ND64 (6), ND400 (8⅔), ND1000 (10) and ND32000 (15).
+- **With anything in the bag, the slider gives way to an on-off button for each filter,** in that
+  order. "Dark filter" shows their total, even beyond the slider's 16 stops. Three can be on at
+  once, and a fourth is refused.
+- **Ticking a filter doesn't fit it.** The first tick clears what the slider had set, and unticking a
+  fitted filter takes it off.
+- **A press or a tick that changes the total acts as the slider does.** It frees the held dial, and
+  several in a row retrace as one run. Other ticks leave the dials and the run alone. Each press or
+  tick is its own step to undo.
+- **The ledger has a row for each fitted filter,** darkest first, in place of its "Dark filter" row.
+  With none fitted, that row stays, and says "none".
+- **"Back to the start" takes the filters off and keeps the bag.** A kit changes neither, and "Reset
+  scene" empties both. Both are saved, and shared between tabs. Older saves open with empty bags.
+- **Advice comes from the bag.** When the picture is off, every stack of none to three of your
+  filters is tried, and the best is offered if it brings the picture closer. The best has, in this
+  order:
+  1. the exposure closest to correct;
+  2. the lowest ISO;
+  3. the least movement of the dials, in thirds altogether;
+  4. the fewest filters;
+  5. the darker total, which spares the highlights;
+  6. the darker filters, compared darkest first.
+- **An offered stack may overshoot, so the free settings compensate** as usual, retracing their
+  steps, while a held dial stays held. Its button names the whole stack, darkest first, and then
+  just the dials that will move: "Use ND1000, at f/2.8 · ISO 200". Taking it is one step to undo.
+
+### Long exposures
+
+- **The shutter's scale runs to 2 h,** and so does "Bulb timer". A scene that was saved with its
+  earlier limit of 8 min keeps that until you choose the kit again.
+- **For a shutter slower than "30 s", the page gives the true time** under the shutter's dial, to
+  the nearest second and without any part that's zero: "Set the timer to 1 h 8 min 16 s." Its line
+  is always kept free, so its coming and going shifts no control.
 
 ## What's proved
 
