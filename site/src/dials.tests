@@ -36,23 +36,25 @@ test "the arrows move by a third, and stop at the limits" {
   expect text_of(tab, ".reading") == "1/40 | f/8 | 125 | ⅓ stop | ⅔ stop dimmer"
 }
 
-// 1/500 and 1/60 are 18 and 27 marks along a scale of 72.
+// 1/250 and 0.5 s are 21 and 42 marks along a scale of 84.
 test "a ruler's bar runs from the start to the needle" {
   tab = open_tab("/")
-  turn(tab, :shutter, "1/500")
+  tab.type("Starting shutter", "0.5 s")
+  turn(tab, :shutter, "1/250")
   expect style_of(tab, "#shutter .needle") == "left: 25%;"
-  expect style_of(tab, "#shutter .moved") == "left: 25%; width: 12.5%;"
+  expect style_of(tab, "#shutter .moved") == "left: 25%; width: 25%;"
 }
 
+// 1/60 and 1/500 are 27 and 18 marks along.
 test "a drag lands on the mark under the pointer, and stops at the equipment's limit" {
   tab = open_tab("/")
   track = css("#shutter .track")
   width = tab.bounding_box(track).width
-  tab.point_at(track, width * 0.375, 15.0)
+  tab.point_at(track, width * 27.0 / 84.0, 15.0)
   tab.pointer_down()
   tab.point_at(track, 0.0, 15.0)
   expect readings(tab) == ["1/8000", "f/2.8", "1600"]
-  tab.point_at(track, width * 0.25, 15.0)
+  tab.point_at(track, width * 18.0 / 84.0, 15.0)
   tab.pointer_up()
   expect readings(tab) == ["1/500", "f/2.8", "100"]
 }

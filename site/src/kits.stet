@@ -15,7 +15,7 @@ pub fn Kit.limits(self) -> Spans {
     :zoom => (exposure("1/8000", "f/22", "100"), exposure("30 s", "f/2.8", "6400"))
     :kit_lens => (exposure("1/4000", "f/22", "100"), exposure("30 s", "f/5.6", "3200"))
     :prime => (exposure("1/8000", "f/16", "100"), exposure("30 s", "f/1.4", "25600"))
-    :bulb => (exposure("1/8000", "f/22", "50"), exposure("8 min", "f/4", "6400"))
+    :bulb => (exposure("1/8000", "f/22", "50"), exposure("2 h", "f/4", "6400"))
     :film => (exposure("1/1000", "f/16", "400"), exposure("1 s", "f/2", "400"))
   }
 

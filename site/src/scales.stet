@@ -5,7 +5,7 @@ import json { Json }
 import ./stops
 
 pub table Setting | title: Str | noun: Str  | darkest: Str | brightest: Str | last_mark: Mark {
-  shutter         | "Shutter"  | "shutter"  | "fastest"    | "slowest"      | 72
+  shutter         | "Shutter"  | "shutter"  | "fastest"    | "slowest"      | 84
   aperture        | "Aperture" | "aperture" | "narrowest"  | "widest"       | 30
   iso             | "ISO"      | "ISO"      | "lowest"     | "highest"      | 33
 }
@@ -13,7 +13,7 @@ pub table Setting | title: Str | noun: Str  | darkest: Str | brightest: Str | la
 pub Setting is Json
 
 // The shutter's scale is the longest.
-pub type Mark = Int where 0 <= it <= 72
+pub type Mark = Int where 0 <= it <= 84
 
 const one_second_mark = 45
 const f_1_mark = 30
@@ -27,7 +27,9 @@ const shutter_labels = split_labels("""
   1/8, 1/6, 1/5, 1/4, 0.3 s, 0.4 s, 0.5 s, 0.6 s, 0.8 s,
   1 s, 1.3 s, 1.6 s, 2 s, 2.5 s, 3.2 s, 4 s, 5 s, 6 s,
   8 s, 10 s, 13 s, 15 s, 20 s, 25 s, 30 s, 40 s, 50 s,
-  1 min, 1.3 min, 1.6 min, 2 min, 2.5 min, 3.2 min, 4 min, 5 min, 6 min, 8 min
+  1 min, 1.3 min, 1.6 min, 2 min, 2.5 min, 3.2 min, 4 min, 5 min, 6 min,
+  8 min, 10 min, 13 min, 15 min, 20 min, 25 min, 30 min, 40 min, 50 min,
+  1 h, 1.3 h, 1.6 h, 2 h
   """)
 
 const aperture_labels = split_labels("""

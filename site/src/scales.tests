@@ -1,5 +1,5 @@
 test "every mark has a label of its own" {
-  expect [shutter_labels.size, aperture_labels.size, iso_labels.size] == [73, 31, 34]
+  expect [shutter_labels.size, aperture_labels.size, iso_labels.size] == [85, 31, 34]
   for setting in Setting.all {
     for mark in 0..=setting.last_mark { expect setting.mark(setting.label(mark)) == mark }
   }
@@ -17,6 +17,7 @@ test "a mark's true value is a power of two, whatever is printed" {
 fn printed_value(label: Str) -> F64? {
   if label.strip_prefix("1/") is some(divisor) { return 1.0 / (try divisor.to_float()) }
   if label.strip_suffix(" min") is some(minutes) { return 60.0 * (try minutes.to_float()) }
+  if label.strip_suffix(" h") is some(hours) { return 3600.0 * (try hours.to_float()) }
   label.replace("f/", "").replace(" s", "").to_float()
 }
 

@@ -48,7 +48,7 @@ test "each kit sets all six limits" {
   for (kit, limits) in [
     ("Kit lens", "1/4000 to 30 s, f/22 to f/5.6, 100 to 3200"),
     ("Fast prime", "1/8000 to 30 s, f/16 to f/1.4, 100 to 25600"),
-    ("Bulb timer", "1/8000 to 8 min, f/22 to f/4, 50 to 6400"),
+    ("Bulb timer", "1/8000 to 2 h, f/22 to f/4, 50 to 6400"),
     ("ISO 400 film", "1/1000 to 1 s, f/16 to f/2, 400 to 400"),
     ("f/2.8 zoom", "1/8000 to 30 s, f/22 to f/2.8, 100 to 6400"),
   ] {
