@@ -24,6 +24,9 @@ h3 { min-width: 4rem; margin: 0; font-size: 0.9rem; font-weight: 500 }
   text-overflow: ellipsis;
 }
 
+/* The timer's line is kept when it's empty, so that the controls below it can't shift. */
+.timer { min-height: 1lh; margin: 0; font-size: 0.9rem; font-weight: 600; line-height: 1.25 }
+
 .outside {
   display: grid;
   grid-template-columns: repeat(auto-fit, minmax(14rem, 1fr));

@@ -3,7 +3,7 @@ import icons { Icon }
 import ./compensation { Span }
 import ./plan
 import ./ruler { Ruler, Scale }
-import ./scales { Setting }
+import ./scales { Mark, Setting }
 import ./state
 import ./stops
 
@@ -60,7 +60,14 @@ view SettingDial(setting: Setting) {
       is_locked={@is_locked}
       on.move={state.slide(:exposure(:turn(setting, value)))}
     />
+    if setting is :shutter { <Timer shutter={@mark}/> }
   </div>
+}
+
+view Timer(shutter: Mark) {
+  <p class="timer">
+    if scales.timer(shutter) is some(time) { "Set the timer to {time}." }
+  </p>
 }
 
 fn role(setting: Setting) -> Str {

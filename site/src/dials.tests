@@ -1,4 +1,4 @@
-import test_tabs { css, open_tab }
+import test_tabs { BrowserTab, css, open_tab }
 import ./helpers { open_phone, readings, set_filter, set_light, style_of, text_of, turn }
 
 with test_tabs
@@ -140,4 +140,30 @@ test "a finger doesn't move a locked setting, whose keys still work once it's fr
   expect readings(tab) == ["1/60", "f/8", "100"]
   tab.press_in("Shutter", "left")
   expect readings(tab) == ["1/80", "f/7.1", "100"]
+}
+
+test "a small phone shows the timer past 30 s, and no control shifts as it comes and goes" {
+  set_time_limit(120s)
+  tab = open_phone(width: 320)
+  tab.click("Bulb timer")
+  turn(tab, :shutter, "30 s")
+  at_first = tops_of_controls(tab)
+  for (label, timer) in [
+    ("50 s", "Set the timer to 51 s."),
+    ("6 min", "Set the timer to 6 min 46 s."),
+    ("40 min", "Set the timer to 43 min."),
+    ("1.6 h", "Set the timer to 1 h 48 min 22 s."),
+    ("30 s", ""),
+  ] {
+    turn(tab, :shutter, label)
+    expect text_of(tab, "#shutter .timer") == timer
+    expect tops_of_controls(tab) == at_first
+    expect not tab.overflows_horizontally(css("html, .timer, .heading"))
+  }
+}
+
+// These are measured from the top of the page, so scrolling doesn't change them.
+fn tops_of_controls(tab: BrowserTab) -> List<F64> {
+  top = tab.bounding_box(css(".page")).y
+  tab.bounding_boxes(css(".dial button, .dial input")).map(box => (box.y - top).round())
 }

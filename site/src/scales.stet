@@ -16,6 +16,7 @@ pub Setting is Json
 pub type Mark = Int where 0 <= it <= 84
 
 const one_second_mark = 45
+const thirty_seconds_mark = 60
 const f_1_mark = 30
 const iso_100_mark = 3
 
@@ -91,6 +92,16 @@ pub fn Setting.unrounded(self, mark: Mark) -> Text {
 fn three_figures(number: F64) -> Text {
   if number >= 100.0 or number == number.round() { return number.to_fixed(0) }
   number.to_fixed(if number >= 10.0 { 1 } else { 2 })
+}
+
+// The true time of a shutter that's too slow for a camera to time, as in "1 h 8 min 16 s".
+pub fn timer(shutter: Mark) -> Text? {
+  if shutter <= thirty_seconds_mark { return none }
+  total = seconds(shutter).round().to_int() else panic("no shutter is that slow")
+  [(total / 3600, "h"), (total / 60 % 60, "min"), (total % 60, "s")]
+    .filter(((count, _)) => count > 0)
+    .map(((count, unit)) => "{count} {unit}")
+    .join(" ")
 }
 
 // One value for each of the three settings.

@@ -36,3 +36,16 @@ test "every label is within a fifth of a stop of its true value" {
     }
   }
 }
+
+test "just the shutters that are slower than 30 s have a timer, which gives the nearest second" {
+  for mark in 0..=Setting.shutter.last_mark {
+    expect (timer(mark) is none) == (mark <= Setting.shutter.mark("30 s"))
+  }
+
+  expect List.filled_by(85, mark => mark).filter_map(mark => timer(mark)) == [
+    "40 s", "51 s", "1 min 4 s", "1 min 21 s", "1 min 42 s", "2 min 8 s", "2 min 41 s",
+    "3 min 23 s", "4 min 16 s", "5 min 23 s", "6 min 46 s", "8 min 32 s", "10 min 45 s",
+    "13 min 33 s", "17 min 4 s", "21 min 30 s", "27 min 5 s", "34 min 8 s", "43 min",
+    "54 min 11 s", "1 h 8 min 16 s", "1 h 26 min 1 s", "1 h 48 min 22 s", "2 h 16 min 32 s",
+  ]
+}
