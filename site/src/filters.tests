@@ -1,0 +1,35 @@
+import ./stops
+
+fn bag_after(handlings: [Handling]) -> Bag {
+  var bag = Bag()
+  for handling in handlings { bag = bag.after(handling) }
+  bag
+}
+
+const tick_all = RealFilter.all.map(filter => Handling.tick(filter))
+
+test "each filter has the stops that it's sold with" {
+  expect RealFilter.all.map(filter => "{filter.title} {stops.number(filter.thirds)}").join(", ")
+    == "ND2 1, Polarizer 1⅔, ND4 2, ND8 3, ND16 4, ND32 5, ND64 6, ND400 8⅔, ND1000 10, ND32000 15"
+}
+
+test "a stack is darkest first, whichever way it was built, and takes no fourth" {
+  full = bag_after(tick_all + [Handling.fit(:nd64), :fit(:polarizer), :fit(:nd1000)])
+  expect full.fitted == [:nd1000, :nd64, :polarizer] and darkness(full.fitted) == 53
+  expect full.after(:fit(:nd8)) == full
+  expect full.after(:take_off(:nd64)).after(:fit(:nd8)).fitted == [:nd1000, :nd8, :polarizer]
+}
+
+test "a filter is fitted once, and only while it's in the bag" {
+  expect bag_after([:fit(:nd8)]) == Bag()
+  expect bag_after([:tick(:nd8)]).fitted == []
+  expect bag_after([:tick(:nd8), :fit(:nd8), :fit(:nd8), :fit(:nd4)]).fitted == [:nd8]
+  expect bag_after([:tick(:nd8), :tick(:nd8), :fit(:nd8), :untick(:nd8)]) == Bag()
+}
+
+test "a saved bag whose stack couldn't have been fitted is refused" {
+  text = json.encode(bag_after(tick_all[..4] + [Handling.fit(:nd8)]))
+  expect json.try_decode<Bag>(text)?.fitted == [RealFilter.nd8]
+  stack = each(`"nd64"`, `"nd8","nd8"`, `"nd2","nd8"`, `"nd8","nd4","polarizer","nd2"`)
+  expect json.try_decode<Bag>(text.replace(`["nd8"]`, "[{stack}]")) is none
+}
