@@ -68,10 +68,10 @@ fn thirds_in(words: Str) -> Int? {
   }
 }
 
-// The three scales, the filter and the light come to 84 + 30 + 33 + 48 + 24 thirds.
+// The three scales, the filter and the light come to 84 + 30 + 33 + 101 + 24 thirds.
 test "every miss that there can be reads back from its verdict" {
   expect verdict(0) == "Correct exposure"
-  for miss in 1..=219 {
+  for miss in 1..=272 {
     expect thirds_in(verdict(miss)) == miss and thirds_in(verdict(-miss)) == -miss
   }
 }

@@ -17,9 +17,9 @@ fn factor_in(words: Str) -> F64? {
   }
 }
 
-// The three scales, the filter and the light come to 84 + 30 + 33 + 48 + 24 thirds.
+// The three scales, the filter and the light come to 84 + 30 + 33 + 101 + 24 thirds.
 test "every count that there can be reads back from its effect" {
-  for thirds in -219..=219 {
+  for thirds in -272..=272 {
     if thirds == 0 { continue }
     expect factor_in(effect(thirds)) is some(factor)
       and (3.0 * factor.log2()).is_near(F64(thirds), 0.25)

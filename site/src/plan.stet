@@ -2,12 +2,13 @@
 // where that leaves each setting. Every change goes through `Plan.apply`.
 import json { Json }
 import ./compensation { Span, Spans, brightness, compensate, fits }
+import ./filters { Bag, Darkness, Handling, darkness }
 import ./scales { Exposure, Mark, PerSetting, Setting }
 
 pub const max_filter = 48
 pub const max_light_change = 24
 
-// The thirds that a dark filter takes away.
+// The thirds that the filter's slider takes away.
 pub type Filter = Int where 0 <= it <= max_filter
 
 // The thirds by which the scene has brightened since it was metered.
@@ -19,6 +20,7 @@ pub type Change =
   | free(Setting)
   | filter(Filter)
   | filter_only(Filter)  // Unlike `filter`, this leaves a held setting held.
+  | handle(Handling)
   | light(LightChange)
   | meter(Setting, Mark)
   | equip(Spans)
@@ -29,14 +31,29 @@ pub type Control = dial(Setting) | filter | light | equipment
 
 pub Control is Json
 
-spec fn control_for(change: Change) -> Control? {
+spec fn control_for(plan: Plan, change: Change) -> Control? {
   match change {
     :turn(setting, _) => :dial(setting)
     :filter(_) => :filter
+    :handle(handling) if changes_total(plan, handling) => :filter
     :light(_) => :light
     :equip(_) => :equipment
     else => none
   }
+}
+
+spec fn changes_total(plan: Plan, handling: Handling) -> Bool {
+  fitted = plan.bag.fitted
+  match handling {
+    :tick(_) => plan.bag.is_empty() and plan.filter > 0
+    :fit(filter) => plan.bag.has(filter) and not fitted.has(filter) and fitted.size < 3
+    :untick(filter) | :take_off(filter) => fitted.has(filter)
+  }
+}
+
+spec fn differ_only_in_bag(a: Plan, b: Plan) -> Bool {
+  (a.start, a.limits, a.locks, a.filter) == (b.start, b.limits, b.locks, b.filter)
+    and (a.light, a.held, a.chosen, a.run) == (b.light, b.held, b.chosen, b.run)
 }
 
 pub type Plan {
@@ -44,7 +61,8 @@ pub type Plan {
   pub readonly start: Exposure,
   pub readonly limits: Spans,
   pub readonly locks: PerSetting<Bool> = PerSetting { shutter: false, aperture: false, iso: false },
-  pub readonly filter: Filter = 0,
+  pub readonly bag: Bag = Bag(),
+  pub readonly filter: Darkness = 0,
   pub readonly light: LightChange = 0,
 
   // The setting that she has just turned, which mustn't spring back to make up for itself.
@@ -61,6 +79,8 @@ pub type Plan {
   claim every setting in Setting.all {
     if @locks.at(setting) { @limits.at(setting).has(@chosen.at(setting)) }
   }
+  // The filter is the slider's while the bag is empty, and otherwise it's her stack's total.
+  claim if @bag.is_empty() { @filter <= max_filter } else { @filter == darkness(@bag.fitted) }
 
 pub Plan is Json
 
@@ -75,7 +95,7 @@ fn are_on_scales(limits: Spans) -> Bool {
 pub fn Plan.new(start: Exposure, limits: Spans) -> Plan {
   require is_on_scales(start) and are_on_scales(limits)
   claim result.start == start and result.limits == limits
-  claim result.filter == 0 and result.light == 0
+  claim result.bag.is_empty() and result.filter == 0 and result.light == 0
   claim every setting: Setting { result.is_free(setting) }
   claim if fits(start, limits) { result.settings() == start and result.miss() == 0 }
 
@@ -191,10 +211,12 @@ pub fn Plan.lock_outside(self, limits: Spans) -> Setting? {
   )
 }
 
-// The only changes to refuse are those that would move a locked setting, or leave a scale.
+// The only changes to refuse are those that would move a locked setting, leave a scale, or set a
+// filter that she doesn't own.
 spec fn accepts(plan: Plan, change: Change) -> Bool {
   match change {
     :turn(setting, _) => not plan.locks.at(setting)
+    :filter(_) | :filter_only(_) => plan.bag.is_empty()
     :meter(setting, mark) => mark <= setting.last_mark
     :equip(limits) => every setting: Setting {
       limits.at(setting).brightest <= setting.last_mark and not shuts_out(limits, plan, setting)
@@ -243,10 +265,25 @@ pub fn Plan.apply(edit self, change: Change) {
   spec is_taken = accepts(old self, change)
   claim if not is_taken or change == :equip(old @limits) { identical(self, old self) }
 
-  // The filter, the light, the start and the limits each become what's asked for, and otherwise
-  // stay as they were. So a miss is never hidden by shifting one of them.
+  // A tick or a press that leaves the total alone leaves the dials and the run alone too.
+  spec is_bag_only = change is :handle(handling) and not changes_total(old self, handling)
+  claim if is_bag_only {
+    differ_only_in_bag(self, old self) and @settings() == old @settings()
+  }
+
+  claim if change is :handle(_) { is_bag_only == (@filter == old @filter) }
+
+  // The bag, the filter, the light, the start and the limits each become what's asked for, and
+  // otherwise stay as they were. So a miss is never hidden by shifting one of them.
+  claim @bag == match change {
+    :handle(handling) => (old @bag).after(handling)
+    :reset => (old @bag).with_fitted([])
+    else => old @bag
+  }
+
   claim @filter == match change {
-    :filter(thirds) | :filter_only(thirds) => thirds
+    :filter(thirds) | :filter_only(thirds) if is_taken => thirds
+    :handle(_) if not is_bag_only => darkness(@bag.fitted)
     :reset => 0
     else => old @filter
   }
@@ -270,25 +307,30 @@ pub fn Plan.apply(edit self, change: Change) {
   }
 
   // The setting that she has turned is held until she locks or frees it, or makes another trade.
-  claim if is_taken {
+  claim if is_taken and not is_bag_only {
     match change {
       :turn(setting, _) => @held == setting
       :lock(setting) | :free(setting) if old @held == setting => @held is none
       :lock(_) | :free(_) | :filter_only(_) | :equip(_) => @held == old @held
-      :filter(_) | :light(_) | :meter(_, _) | :reset => @held is none
+      :filter(_) | :handle(_) | :light(_) | :meter(_, _) | :reset => @held is none
     }
   }
 
   // Compensation sets out from the dials as she last saw them, or from the start if she goes back
   // there. Through a run of one dial, of the filter or of the light, it keeps the same origin.
+  spec is_trade = is_taken and not is_bag_only and change != :equip(old @limits)
   claim every setting: Setting {
     shown = old @settings().at(setting)
-    kept = origin_for(old self, control_for(change), setting)
-    if is_taken and change != :equip(old @limits) {
+    kept = origin_for(old self, control_for(old self, change), setting)
+    if is_trade {
       @chosen.at(setting) == match change {
         :turn(turned, _) if turned == setting => @settings().at(setting)
         :turn(turned, _) => if old @held == turned { kept } else { shown }
-        :filter(_) | :filter_only(_) | :light(_) => if old @held is none { kept } else { shown }
+        :filter(_) | :filter_only(_) | :handle(_) | :light(_) => if old @held is none {
+          kept
+        } else {
+          shown
+        }
         :lock(_) | :free(_) => shown
         :meter(_, _) | :reset => if @locks.at(setting) { shown } else { @start.at(setting) }
         :equip(_) => kept
@@ -297,8 +339,8 @@ pub fn Plan.apply(edit self, change: Change) {
   }
 
   // A run lasts until she uses another control, a lock or a remedy.
-  claim if is_taken and change != :equip(old @limits) and change is not :meter(_, _) | :reset {
-    @run == control_for(change)
+  claim if is_trade and change is not :meter(_, _) | :reset {
+    @run == control_for(old self, change)
   }
 
   // Going back to the start, or to a new one, puts the dials there unless something is in the way.
@@ -314,16 +356,17 @@ pub fn Plan.apply(edit self, change: Change) {
     :turn(setting, mark) => @turn(setting, mark)
     :lock(setting) => @set_lock(setting, true)
     :free(setting) => @set_lock(setting, false)
-    :filter(thirds) => {
+    :filter(thirds) => if @bag.is_empty() {
       @take_up(:filter)
       @let_go()
       @filter = thirds
     }
-    :filter_only(thirds) => {
+    :filter_only(thirds) => if @bag.is_empty() {
       @end_run()
       if @held is not none { @chosen = @settings() }
       @filter = thirds
     }
+    :handle(handling) => @handle(handling)
     :light(thirds) => {
       @take_up(:light)
       @let_go()
@@ -335,7 +378,7 @@ pub fn Plan.apply(edit self, change: Change) {
     }
     :equip(limits) => @equip(limits)
     :reset => {
-      (@filter, @light) = (0, 0)
+      (@bag, @filter, @light) = (@bag.with_fitted([]), 0, 0)
       @return_to_start()
     }
   }
@@ -361,6 +404,17 @@ fn Plan.set_lock(edit self, setting: Setting, is_locked: Bool) {
   @locks.at(setting) = is_locked
   @run = none
   if @held == setting { @held = none }
+}
+
+fn Plan.handle(edit self, handling: Handling) {
+  bag = @bag.after(handling)
+  total = if @bag.is_empty() and bag.is_empty() { @filter } else { darkness(bag.fitted) }
+  if total != @filter {
+    @take_up(:filter)
+    @let_go()
+  }
+
+  (@bag, @filter) = (bag, total)
 }
 
 fn Plan.equip(edit self, limits: Spans) {
@@ -409,16 +463,23 @@ pub fn after_agrees_with_apply(plan: Plan, change: Change) -> Bool {
   plan.after(change) == applied
 }
 
-spec fn are_one_run(earlier: Change, later: Change) -> Bool {
-  control_for(later) is not none and control_for(later) == control_for(earlier)
+spec fn are_one_run(plan: Plan, earlier: Change, midway: Plan, later: Change) -> Bool {
+  control = control_for(midway, later)
+  control is not none and control == control_for(plan, earlier)
 }
 
 // Measured from the dials that she saw, compensation never quickens the shutter or narrows the
-// aperture while the ISO could come down. Only new limits can force that.
-pub proof fn the_iso_is_seen_to_fall_first(plan: Plan, earlier: Change, change: Change) {
-  require plan.after(earlier) != plan and not are_one_run(earlier, change)
+// aperture while the ISO could come down. Only new limits can force that. Any number of ticks that
+// leave the total alone may come between the two changes.
+pub proof fn the_iso_is_seen_to_fall_first(
+  plan: Plan,
+  earlier: Change,
+  before: Plan,
+  change: Change,
+) {
+  require differ_only_in_bag(before, plan.after(earlier)) and not differ_only_in_bag(before, plan)
+  require not are_one_run(plan, earlier, before, change)
 
-  spec before = plan.after(earlier)
   spec seen = before.settings()
   spec next = before.after(change)
   claim every setting: Setting {
@@ -427,14 +488,15 @@ pub proof fn the_iso_is_seen_to_fall_first(plan: Plan, earlier: Change, change: 
     }
   }
 
-  prove before.run == control_for(earlier)
+  prove before.run == control_for(plan, earlier)
     or before.locks.iso
     or before.chosen.iso == before.start.iso
 }
 
 // A run ends where its last move alone would, so the rule above holds for a whole run too.
 pub proof fn a_run_is_one_move(plan: Plan, earlier: Change, change: Change) {
-  require are_one_run(earlier, change) and accepts(plan, change)
+  require are_one_run(plan, earlier, plan.after(earlier), change) and accepts(plan, change)
+  require earlier is not :handle(_) and change is not :handle(_)
 
   claim plan.after(earlier).after(change).settings() == plan.after(change).settings()
 
@@ -455,5 +517,19 @@ pub proof fn a_run_is_one_move(plan: Plan, earlier: Change, change: Change) {
     prove by_run.chosen == midway.chosen
     prove by_run.settings().shutter == plan.settings().shutter
     prove by_run.settings().aperture == plan.settings().aperture
+  }
+}
+
+// Filters that go on and off by hand keep their run's origin, so the dials depend only on the total
+// that it ends at, however it got there.
+pub proof fn a_run_of_filters_retraces(plan: Plan, earlier: Change, later: Change, direct: Change) {
+  require are_one_run(plan, earlier, plan.after(earlier), later)
+  require control_for(plan, earlier) == :filter and control_for(plan, direct) == :filter
+
+  spec by_run = plan.after(earlier).after(later)
+  spec at_once = plan.after(direct)
+  claim if by_run.filter == at_once.filter { differ_only_in_bag(by_run, at_once) }
+  claim if by_run.filter == plan.filter and plan.miss() == 0 {
+    by_run.settings() == plan.settings()
   }
 }

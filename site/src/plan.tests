@@ -1,3 +1,4 @@
+import ./filters { RealFilter }
 import ./kits { Kit }
 
 fn daylight(changes: [Change]) -> Plan {
@@ -7,6 +8,10 @@ fn daylight(changes: [Change]) -> Plan {
 }
 
 fn turn(setting: Setting, label: Str) -> Change { :turn(setting, setting.mark(label)) }
+
+fn tick(filter: RealFilter) -> Change { :handle(:tick(filter)) }
+
+fn fit(filter: RealFilter) -> Change { :handle(:fit(filter)) }
 
 // The three settings as a camera prints them, and then the miss in thirds.
 fn outcome(changes: [Change]) -> Text {
@@ -125,6 +130,75 @@ test "other equipment and a new start keep the filter and the light, and so the 
   expect outcome(missed + [Change.equip(Kit.prime.limits())]) == "1/60 f/8 100, 2"
   expect outcome(missed + [Change.meter(:iso, Setting.iso.mark("125"))]) == "1/60 f/8 100, 1"
   expect outcome(missed + [Change.reset]) == "1/60 f/8 100, 0"
+}
+
+test "the first tick clears the slider's filter, which can't be set again until the bag is empty" {
+  expect outcome([:filter(6), tick(:nd8)]) == "1/60 f/8 100, 0"
+  bagged = daylight([tick(:nd8), fit(:nd8)])
+  expect bagged.after(:filter(6)) == bagged and bagged.after(:filter_only(6)) == bagged
+  expect outcome([tick(:nd8), :handle(:untick(:nd8)), :filter(6)]) == "1/15 f/8 100, 0"
+  expect outcome([:filter(6), fit(:nd8), :handle(:untick(:nd8))]) == "1/15 f/8 100, 0"
+}
+
+test "a tick or a press frees the held dial just when it changes the total" {
+  held = turn(:shutter, "1/250")
+  expect daylight([held, tick(:nd8)]).held == :shutter
+  expect daylight([:filter(1), held, tick(:nd8)]).held is none
+  plan = daylight([tick(:nd2), tick(:nd8), fit(:nd8), held])
+  for handling in [Handling.tick(:nd4), :untick(:nd2), :fit(:nd4), :take_off(:nd2)] {
+    expect plan.after(:handle(handling)).held == :shutter
+  }
+
+  for handling in [Handling.fit(:nd2), :take_off(:nd8), :untick(:nd8)] {
+    expect plan.after(:handle(handling)).held is none
+  }
+}
+
+test "presses retrace as one run, which a tick between them doesn't end" {
+  raised: List<Change> = [tick(:nd8), turn(:iso, "1600"), fit(:nd8), tick(:nd2)]
+  expect outcome(raised) == "1/125 f/8 1600, 0"
+  expect outcome(raised + [Change.handle(:take_off(:nd8))]) == "1/1000 f/8 1600, 0"
+  expect outcome([turn(:iso, "1600"), :filter(9), tick(:nd8)]) == "1/1000 f/8 1600, 0"
+  expect outcome([turn(:iso, "1600"), :light(-9), tick(:nd8), :light(0)]) == "1/1000 f/8 1600, 0"
+}
+
+test "a stack can be darker than the slider goes" {
+  expect outcome([tick(:nd32000), tick(:nd1000), fit(:nd32000), fit(:nd1000)])
+    == "30 s f/2.8 6400, -15"
+}
+
+// These four can't add up to more than the slider has.
+const light_filters = [RealFilter.nd2, :polarizer, :nd8, :nd1000]
+
+type Step = toggle_tick(u8) | press(u8) | other(Change)
+
+test "whatever she does with her bag, the dials go as if she'd moved the slider" (
+  steps: List<Step>,
+) {
+  var bagged = daylight([tick(:nd32)] + light_filters.map(tick)), slid = daylight([])
+  for step in steps {
+    change: Change = match step {
+      :toggle_tick(drawn) => {
+        filter = light_filters[drawn % 4]
+        :handle(if bagged.bag.has(filter) { :untick(filter) } else { :tick(filter) })
+      }
+      :press(drawn) => {
+        filter = light_filters[drawn % 4]
+        :handle(if bagged.bag.fitted.has(filter) { :take_off(filter) } else { :fit(filter) })
+      }
+      :other(:filter(_) | :filter_only(_) | :handle(_)) => continue
+      :other(other) => other
+    }
+
+    bagged.apply(change)
+    if change is not :handle(_) {
+      slid.apply(change)
+    } else if bagged.filter != slid.filter {
+      slid.apply(:filter(bagged.filter))
+    }
+
+    expect Plan { ..bagged, bag: Bag() } == slid
+  }
 }
 
 test "a setting that's turned and turned back leaves all three as they were" (

@@ -1,5 +1,6 @@
 import json
 import random
+import ./filters { RealFilter }
 import ./kits { Kit }
 
 // A plain model of one scene: every version that it has had, and which of them is showing.
@@ -61,10 +62,11 @@ fn Model.reload(edit self) {
 }
 
 // Generated actions would seldom lock, undo and redo in one scene, so these are weighted.
-fn draw_action(edit rng: random.Rng) -> Action {
+fn draw_action(edit rng: random.Rng, uses_bag: Bool) -> Action {
   setting = Setting.all[rng.below(3)]
   mark = rng.below(setting.last_mark + 1)
-  match rng.below(32) {
+  filter = [RealFilter.polarizer, :nd8, :nd1000, :nd32000][rng.below(4)]
+  match rng.below(if uses_bag { 44 } else { 32 }) {
     0..=5 => :undo
     6..=9 => :redo
     10..=11 => :show(Scene.all[rng.below(Scene.all.size)])
@@ -82,12 +84,19 @@ fn draw_action(edit rng: random.Rng) -> Action {
     28 => :slide(:speed(rng.below(101)))
     29 => :make(:exposure(:filter(rng.below(49))))
     30 => :make(:exposure(:filter_only(rng.below(49))))
-    else => :make(:reset_scene)
+    31 => :make(:reset_scene)
+    32..=36 => :make(:exposure(:handle(:tick(filter))))
+    37..=41 => :make(:exposure(:handle(:fit(filter))))
+    42 => :make(:exposure(:handle(:take_off(filter))))
+    else => :make(:exposure(:handle(:untick(filter))))
   }
 }
 
 // Undo and Redo panic at a step that would move a locked setting, so this finds any such step too.
-test "a long visit with reloads agrees with a plain list of each scene's versions" (seed: u32) {
+test "a long visit with reloads agrees with a plain list of each scene's versions" (
+  seed: u32,
+  uses_bag: Bool,
+) {
   var rng = random.new(seed), session = Session(Notebook {})
   var model = Model { scenes: Scene.all.map(scene => Versions { all: [Shoot(scene)] }) }
   for _ in 0..300 {
@@ -95,7 +104,7 @@ test "a long visit with reloads agrees with a plain list of each scene's version
       session = Session(json.decode<Notebook>(json.encode(session.notebook)))
       model.reload()
     } else {
-      action = draw_action(edit rng)
+      action = draw_action(edit rng, uses_bag)
       session.act(action)
       model.act(action)
     }
