@@ -13,20 +13,18 @@ pub fn entries(plan: Plan) -> List<Entry> {
 
   // Each entry is right by itself, so two mistakes can't cancel in the sum.
   spec now = plan.settings()
-  claim result.size == 5
+  spec fitted = plan.bag.fitted
+  claim result.size == 4 + max(fitted.size, 1)
   claim counts(result[0], "Shutter", now.shutter - plan.start.shutter)
   claim counts(result[1], "Aperture", now.aperture - plan.start.aperture)
   claim counts(result[2], "ISO", now.iso - plan.start.iso)
-  claim counts(result[3], "Dark filter", -plan.filter)
-  claim counts(result[4], "Scene light", plan.light)
+  claim if fitted.is_empty() { counts(result[3], "Dark filter", -plan.filter) }
+  claim every at in 0..fitted.size { counts(result[3 + at], fitted[at].title, -fitted[at].thirds) }
+  claim counts(result[result.size - 1], "Scene light", plan.light)
 
-  [
-    setting_entry(plan, :shutter),
-    setting_entry(plan, :aperture),
-    setting_entry(plan, :iso),
-    Entry { source: "Dark filter", detail: filter_name(plan.filter), thirds: -plan.filter },
-    Entry { source: "Scene light", detail: light_name(plan.light), thirds: plan.light },
-  ]
+  Setting.all.map(setting => setting_entry(plan, setting))
+    + filter_entries(plan)
+    + [Entry { source: "Scene light", detail: light_name(plan.light), thirds: plan.light }]
 }
 
 spec fn counts(entry: Entry, source: Str, thirds: Int) -> Bool {
@@ -38,6 +36,18 @@ fn setting_entry(plan: Plan, setting: Setting) -> Entry {
   to = setting.label(plan.settings().at(setting))
   detail = if from == to { to } else { "{from} → {to}" }
   Entry { source: setting.title, detail, thirds: plan.gain(setting) }
+}
+
+fn filter_entries(plan: Plan) -> List<Entry> {
+  if plan.bag.fitted.is_empty() {
+    return [Entry { source: "Dark filter", detail: filter_name(plan.filter), thirds: -plan.filter }]
+  }
+
+  plan.bag.fitted.map(filter => Entry {
+    source: filter.title,
+    detail: "fitted",
+    thirds: -filter.thirds,
+  })
 }
 
 // Filters are sold by optical density, and each tenth of that is a third of a stop.
