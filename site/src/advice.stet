@@ -1,4 +1,5 @@
 // What to tell a photographer whose picture will be over or under.
+import ./filters { Stack, darkness }
 import ./plan { Change, Filter, Plan, max_filter }
 import ./scales { Setting }
 import ./stops
@@ -45,7 +46,8 @@ spec fn offers_if_helpful(offered: [Remedy], plan: Plan, setting: Setting) -> Bo
 }
 
 spec fn can_filter_help(plan: Plan) -> Bool {
-  (plan.miss() > 0 and plan.filter < max_filter) or (plan.miss() < 0 and plan.filter > 0)
+  plan.bag.is_empty()
+    and ((plan.miss() > 0 and plan.filter < max_filter) or (plan.miss() < 0 and plan.filter > 0))
 }
 
 spec fn is_best_filter(plan: Plan, thirds: Filter) -> Bool {
@@ -59,10 +61,73 @@ spec fn leaves_dials_alone(plan: Plan, change: Change) -> Bool {
   after.settings() == plan.settings() and after.held == plan.held and after.locks == plan.locks
 }
 
+spec fn is_hers(plan: Plan, stack: Stack) -> Bool {
+  not plan.bag.is_empty() and every filter in stack { plan.bag.has(filter) }
+}
+
+spec fn movement(plan: Plan, stack: Stack) -> Int {
+  (from, to) = (plan.settings(), plan.after(:stack(stack)).settings())
+  (to.shutter - from.shutter).abs()
+    + (to.aperture - from.aperture).abs()
+    + (to.iso - from.iso).abs()
+}
+
+spec fn is_as_good(plan: Plan, a: Stack, b: Stack) -> Bool {
+  (with_a, with_b) = (plan.after(:stack(a)), plan.after(:stack(b)))
+  (off_a, off_b) = (with_a.miss().abs(), with_b.miss().abs())
+  (iso_a, iso_b) = (with_a.settings().iso, with_b.settings().iso)
+  if off_a != off_b { return off_a < off_b }
+  if iso_a != iso_b { return iso_a < iso_b }
+  if movement(plan, a) != movement(plan, b) { return movement(plan, a) < movement(plan, b) }
+  if a.size != b.size { return a.size < b.size }
+  if darkness(a) != darkness(b) { return darkness(a) > darkness(b) }
+  every at in 0..a.size {
+    if a[..at] == b[..at] { a[at].thirds >= b[at].thirds }
+  }
+}
+
+spec fn is_best_stack(plan: Plan, stack: Stack) -> Bool {
+  is_hers(plan, stack) and every other: Stack {
+    if is_hers(plan, other) { is_as_good(plan, stack, other) }
+  }
+}
+
+spec fn moves_only_free_dials(plan: Plan, change: Change) -> Bool {
+  after = plan.after(change)
+  after.held == plan.held and after.locks == plan.locks and every setting: Setting {
+    plan.is_free(setting) or after.settings().at(setting) == plan.settings().at(setting)
+  }
+}
+
+spec fn names_stack_and_dials(plan: Plan, stack: Stack, label: Str) -> Bool {
+  filters = match stack {
+    [] => if plan.bag.fitted.size > 1 { "Take the filters off" } else { "Take the filter off" }
+    [a] => "Use {a.title}"
+    [a, b] => "Use {a.title} + {b.title}"
+    [a, b, c, ..] => "Use {a.title} + {b.title} + {c.title}"
+  }
+
+  (from, to) = (plan.settings(), plan.after(:stack(stack)).settings())
+  shutter = Setting.shutter.full_label(to.shutter)
+  aperture = Setting.aperture.full_label(to.aperture)
+  iso = Setting.iso.full_label(to.iso)
+  label == match (to.shutter != from.shutter, to.aperture != from.aperture, to.iso != from.iso) {
+    (false, false, false) => filters
+    (true, false, false) => "{filters}, at {shutter}"
+    (false, true, false) => "{filters}, at {aperture}"
+    (false, false, true) => "{filters}, at {iso}"
+    (true, true, false) => "{filters}, at {shutter} · {aperture}"
+    (true, false, true) => "{filters}, at {shutter} · {iso}"
+    (false, true, true) => "{filters}, at {aperture} · {iso}"
+    (true, true, true) => "{filters}, at {shutter} · {aperture} · {iso}"
+  }
+}
+
 spec fn says_what_it_does(plan: Plan, remedy: Remedy) -> Bool {
   match remedy.change {
     :filter_only(0) => remedy.label == "Take the filter off"
     :filter_only(thirds) => remedy.label == "Use {stops.amount(thirds)} of filter"
+    :stack(stack) => names_stack_and_dials(plan, stack, remedy.label)
     :free(setting) if plan.locks.at(setting) => remedy.label == "Unlock the {setting.noun}"
     :free(setting) => remedy.label == "Let the {setting.noun} compensate"
     else => false
@@ -75,26 +140,50 @@ pub fn remedies(plan: Plan) -> List<Remedy> {
   // Advice never leaves the picture as far off as it was.
   claim every remedy in result { plan.after(remedy.change).miss().abs() < plan.miss().abs() }
 
-  // A remedy that doesn't say that it frees a setting moves no dial, and frees none.
+  // A remedy that doesn't say that it frees a setting frees none. Only a stack moves a dial, and
+  // never a held or locked one.
   claim every remedy in result {
-    remedy.change is :free(_) or leaves_dials_alone(plan, remedy.change)
+    match remedy.change {
+      :free(_) => true
+      :stack(_) => moves_only_free_dials(plan, remedy.change)
+      else => leaves_dials_alone(plan, remedy.change)
+    }
   }
 
   // Every setting that it would help to free is offered.
   claim every setting: Setting { offers_if_helpful(result, plan, setting) }
 
-  // A filter is offered whenever there's a darker one for a picture that's over, or a lighter one
-  // for a picture that's under, and no other filter would do better.
+  // With an empty bag, a filter is offered whenever there's a darker one for a picture that's over,
+  // or a lighter one for a picture that's under, and no other filter would do better.
   claim can_filter_help(plan) == any remedy in result { remedy.change is :filter_only(_) }
   claim every remedy in result {
     if remedy.change is :filter_only(thirds) { is_best_filter(plan, thirds) }
   }
 
+  // Otherwise a stack is offered whenever one of hers would come closer, and it's the best of them.
+  claim every stack: Stack {
+    if is_hers(plan, stack) and off_after(plan, :stack(stack)) < plan.miss().abs() {
+      any remedy in result { remedy.change is :stack(_) }
+    }
+  }
+
+  claim every remedy in result {
+    if remedy.change is :stack(stack) { is_best_stack(plan, stack) }
+  }
+
   claim every remedy in result { says_what_it_does(plan, remedy) }
 
   var found = List<Remedy>()
-  filter = nearest_filter(plan)
-  if filter != plan.filter { found.push(filtering(filter)) }
+  if plan.bag.is_empty() {
+    filter = nearest_filter(plan)
+    if filter != plan.filter { found.push(filtering(filter)) }
+  } else {
+    stack = best_stack(plan)
+    if plan.after(:stack(stack)).miss().abs() < plan.miss().abs() {
+      found.push(stacking(plan, stack))
+    }
+  }
+
   for at, setting in Setting.all {
     invariant every seen in Setting.all[..at] { offers_if_helpful(found, plan, seen) }
 
@@ -108,6 +197,8 @@ pub fn remedies(plan: Plan) -> List<Remedy> {
 
 // The filter that would cancel the miss, or the nearest that there is.
 fn nearest_filter(plan: Plan) -> Filter {
+  require plan.bag.is_empty()
+
   // It never overshoots, so the free settings stay at their limits.
   claim leaves_dials_alone(plan, :filter_only(result))
 
@@ -117,6 +208,56 @@ fn nearest_filter(plan: Plan) -> Filter {
 fn filtering(thirds: Filter) -> Remedy {
   label = if thirds == 0 { "Take the filter off" } else { "Use {stops.amount(thirds)} of filter" }
   Remedy { label, change: :filter_only(thirds) }
+}
+
+fn best_stack(plan: Plan) -> Stack {
+  require not plan.bag.is_empty()
+  claim is_best_stack(plan, result)
+
+  plan.bag.stacks().min_by(stack => rank(plan, stack)) else panic("the empty stack is missing")
+}
+
+// The lower rank is the better stack, and the first field that differs decides.
+type Rank {
+  off: Int,
+  iso: Int,
+  movement: Int,
+  count: Int,
+  lightness: Int,
+  lightness_of_each: List<Int>,
+}
+
+Rank is Ordered
+
+fn rank(plan: Plan, stack: Stack) -> Rank {
+  after = plan.after(:stack(stack))
+  (from, to) = (plan.settings(), after.settings())
+  Rank {
+    off: after.miss().abs(),
+    iso: to.iso,
+    movement: Setting.all.sum(setting => (to.at(setting) - from.at(setting)).abs()),
+    count: stack.size,
+    lightness: -darkness(stack),
+    lightness_of_each: stack.map(filter => -filter.thirds),
+  }
+}
+
+fn stacking(plan: Plan, stack: Stack) -> Remedy {
+  filters = if not stack.is_empty() {
+    "Use {stack.map(filter => filter.title).join(" + ")}"
+  } else if plan.bag.fitted.size > 1 {
+    "Take the filters off"
+  } else {
+    "Take the filter off"
+  }
+
+  (from, to) = (plan.settings(), plan.after(:stack(stack)).settings())
+  moved = Setting.all.filter(setting => to.at(setting) != from.at(setting))
+  marks = moved.map(setting => setting.full_label(to.at(setting))).join(" · ")
+  Remedy {
+    label: if moved.is_empty() { filters } else { "{filters}, at {marks}" },
+    change: :stack(stack),
+  }
 }
 
 fn freeing(plan: Plan, setting: Setting) -> Remedy {

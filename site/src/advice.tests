@@ -1,3 +1,5 @@
+import random
+import ./filters { RealFilter }
 import ./kits { Kit }
 import ./scales
 
@@ -35,6 +37,77 @@ test "a picture that's under isn't offered a darker filter, though its slider fr
 test "the darkest filter is offered when even that isn't enough" {
   expect offers([turn(:iso, "6400"), :lock(:iso), :light(24), turn(:shutter, "30 s")])
     == "Use 16 stops of filter | Let the shutter compensate | Unlock the ISO"
+}
+
+fn ticks(filters: [RealFilter]) -> List<Change> {
+  filters.map(filter => Change.handle(:tick(filter)))
+}
+
+fn fitting(filters: [RealFilter]) -> List<Change> {
+  ticks(filters) + filters.map(filter => Change.handle(:fit(filter)))
+}
+
+fn stack_offer(changes: [Change]) -> Text? {
+  remedies(daylight(changes)).first_where(remedy => remedy.change is :stack(_))?.label
+}
+
+// No dial can move, and the picture is this many thirds over.
+fn offer_when_over(thirds: Int, bag: [RealFilter]) -> Text? {
+  stack_offer(ticks(bag) + [Change.lock(:shutter), :lock(:aperture), :lock(:iso), :light(thirds)])
+}
+
+test "a stack is offered only if it brings the picture closer" {
+  expect offer_when_over(9, [:nd64]) is none and offer_when_over(10, [:nd64]) == "Use ND64"
+  expect offers(fitting([:nd32000])) == ""
+}
+
+test "the closest stack wins, and then the fewest filters, the darker total and the darker filters" {
+  expect offer_when_over(14, [:nd2, :polarizer, :nd4, :nd32]) == "Use ND4 + Polarizer + ND2"
+  expect offer_when_over(12, [:nd4, :nd8]) == "Use ND8"
+  expect offer_when_over(9, [:nd4, :nd16]) == "Use ND16"
+  expect offer_when_over(21, [:nd2, :nd4, :nd8, :nd16, :nd32]) == "Use ND32 + ND4"
+}
+
+test "the lowest ISO counts before the least movement, and that before the fewest filters" {
+  expect stack_offer(fitting([:nd32000, :nd1000])) == "Use ND1000, at 15 s · f/8 · ISO 100"
+  expect stack_offer(ticks([:nd2, :nd4, :nd16]) + [turn(:shutter, "1 s")]) == "Use ND4 + ND2"
+}
+
+test "taking everything off says how many are on, and which dials will move" {
+  fast = turn(:shutter, "1/1000")
+  expect stack_offer(fitting([:nd64]) + [fast]) == "Take the filter off, at ISO 200"
+  expect stack_offer(fitting([:nd64, :nd2]) + [fast]) == "Take the filters off, at ISO 200"
+}
+
+// Generated changes would seldom leave a full bag and a miss, so these are weighted.
+fn draw_change(edit rng: random.Rng) -> Change {
+  (setting, filter) = (Setting.all[rng.below(3)], RealFilter.all[rng.below(10)])
+  mark = rng.below(setting.last_mark + 1)
+  match rng.below(16) {
+    0..=2 => :handle(:tick(filter))
+    3 => :handle(:untick(filter))
+    4..=5 => :handle(:fit(filter))
+    6..=7 => :handle(:take_off(filter))
+    8..=10 => :turn(setting, mark)
+    11 => :lock(setting)
+    12 => :free(setting)
+    13 => :light(rng.below(49) - 24)
+    14 => :meter(setting, mark)
+    else => :equip(Kit.all[rng.below(Kit.all.size)].limits())
+  }
+}
+
+test "once she has taken an offered stack, no other is offered" {
+  var rng = random.new(each(1, 2, 3)), plan = daylight([]), taken = 0
+  for _ in 0..400 {
+    plan.apply(draw_change(edit rng))
+    offer = remedies(plan).first_where(remedy => remedy.change is :stack(_)) else continue
+    plan.apply(offer.change)
+    expect remedies(plan).all(remedy => remedy.change is :free(_))
+    taken += 1
+  }
+
+  expect taken > 30
 }
 
 test "each limit that's in the way is named" {

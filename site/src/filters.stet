@@ -48,8 +48,33 @@ pub fn Bag.has(self, filter: RealFilter) -> Bool { @owned.has(filter) }
 
 pub fn Bag.has_all(self, stack: Stack) -> Bool { stack.all(filter => @has(filter)) }
 
-pub fn Bag.with_fitted(self, stack: Stack) -> Bag {
+// Every stack that she could fit, including the empty one.
+pub fn Bag.stacks(self) -> List<Stack> {
+  claim every stack in result { @has_all(stack) }
+  claim every stack: Stack {
+    if @has_all(stack) { result.has(stack) }
+  }
+
+  var found: List<Stack> = [[]]
+  for first in RealFilter.all {
+    if not @has(first) { continue }
+    found.push([first])
+    for second in @lighter_than(first) {
+      found.push([first, second])
+      for third in @lighter_than(second) { found.push([first, second, third]) }
+    }
+  }
+
+  found
+}
+
+fn Bag.lighter_than(self, darker: RealFilter) -> List<RealFilter> {
+  RealFilter.all.filter(filter => @has(filter) and filter.thirds < darker.thirds)
+}
+
+pub fn Bag.with_fitted(take self, stack: Stack) -> Bag {
   require @has_all(stack)
+  claim result.fitted == stack and every filter: RealFilter { result.has(filter) == @has(filter) }
 
   Bag { ..self, fitted: stack }
 }

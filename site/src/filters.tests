@@ -33,3 +33,10 @@ test "a saved bag whose stack couldn't have been fitted is refused" {
   stack = each(`"nd64"`, `"nd8","nd8"`, `"nd2","nd8"`, `"nd8","nd4","polarizer","nd2"`)
   expect json.try_decode<Bag>(text.replace(`["nd8"]`, "[{stack}]")) is none
 }
+
+// Ten filters make 10 stacks of one, 45 of two and 120 of three.
+test "a bag lists each of its stacks once" {
+  stacks = bag_after(tick_all).stacks()
+  expect stacks.size == 176 and Set.of(stacks).size == 176
+  expect bag_after([:tick(:nd8), :tick(:nd2)]).stacks() == [[], [:nd2], [:nd8], [:nd8, :nd2]]
+}

@@ -2,7 +2,7 @@
 // where that leaves each setting. Every change goes through `Plan.apply`.
 import json { Json }
 import ./compensation { Span, Spans, brightness, compensate, fits }
-import ./filters { Bag, Darkness, Handling, darkness }
+import ./filters { Bag, Darkness, Handling, Stack, darkness }
 import ./scales { Exposure, Mark, PerSetting, Setting }
 
 pub const max_filter = 48
@@ -21,6 +21,7 @@ pub type Change =
   | filter(Filter)
   | filter_only(Filter)  // Unlike `filter`, this leaves a held setting held.
   | handle(Handling)
+  | stack(Stack)  // Fits just these, and leaves a held setting held.
   | light(LightChange)
   | meter(Setting, Mark)
   | equip(Spans)
@@ -217,6 +218,7 @@ spec fn accepts(plan: Plan, change: Change) -> Bool {
   match change {
     :turn(setting, _) => not plan.locks.at(setting)
     :filter(_) | :filter_only(_) => plan.bag.is_empty()
+    :stack(stack) => not plan.bag.is_empty() and plan.bag.has_all(stack)
     :meter(setting, mark) => mark <= setting.last_mark
     :equip(limits) => every setting: Setting {
       limits.at(setting).brightest <= setting.last_mark and not shuts_out(limits, plan, setting)
@@ -277,6 +279,7 @@ pub fn Plan.apply(edit self, change: Change) {
   // otherwise stay as they were. So a miss is never hidden by shifting one of them.
   claim @bag == match change {
     :handle(handling) => (old @bag).after(handling)
+    :stack(stack) if is_taken => (old @bag).with_fitted(stack)
     :reset => (old @bag).with_fitted([])
     else => old @bag
   }
@@ -284,6 +287,7 @@ pub fn Plan.apply(edit self, change: Change) {
   claim @filter == match change {
     :filter(thirds) | :filter_only(thirds) if is_taken => thirds
     :handle(_) if not is_bag_only => darkness(@bag.fitted)
+    :stack(stack) if is_taken => darkness(stack)
     :reset => 0
     else => old @filter
   }
@@ -311,7 +315,7 @@ pub fn Plan.apply(edit self, change: Change) {
     match change {
       :turn(setting, _) => @held == setting
       :lock(setting) | :free(setting) if old @held == setting => @held is none
-      :lock(_) | :free(_) | :filter_only(_) | :equip(_) => @held == old @held
+      :lock(_) | :free(_) | :filter_only(_) | :stack(_) | :equip(_) => @held == old @held
       :filter(_) | :handle(_) | :light(_) | :meter(_, _) | :reset => @held is none
     }
   }
@@ -326,7 +330,7 @@ pub fn Plan.apply(edit self, change: Change) {
       @chosen.at(setting) == match change {
         :turn(turned, _) if turned == setting => @settings().at(setting)
         :turn(turned, _) => if old @held == turned { kept } else { shown }
-        :filter(_) | :filter_only(_) | :handle(_) | :light(_) => if old @held is none {
+        :filter(_) | :filter_only(_) | :handle(_) | :stack(_) | :light(_) => if old @held is none {
           kept
         } else {
           shown
@@ -362,11 +366,14 @@ pub fn Plan.apply(edit self, change: Change) {
       @filter = thirds
     }
     :filter_only(thirds) => if @bag.is_empty() {
-      @end_run()
-      if @held is not none { @chosen = @settings() }
+      @end_run_and_hold()
       @filter = thirds
     }
     :handle(handling) => @handle(handling)
+    :stack(stack) => if not @bag.is_empty() and @bag.has_all(stack) {
+      @end_run_and_hold()
+      (@bag, @filter) = (@bag.with_fitted(stack), darkness(stack))
+    }
     :light(thirds) => {
       @take_up(:light)
       @let_go()
@@ -439,6 +446,11 @@ fn Plan.end_run(edit self) {
   }
 
   @run = none
+}
+
+fn Plan.end_run_and_hold(edit self) {
+  @end_run()
+  if @held is not none { @chosen = @settings() }
 }
 
 fn Plan.let_go(edit self) {

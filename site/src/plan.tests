@@ -186,7 +186,7 @@ test "whatever she does with her bag, the dials go as if she'd moved the slider"
         filter = light_filters[drawn % 4]
         :handle(if bagged.bag.fitted.has(filter) { :take_off(filter) } else { :fit(filter) })
       }
-      :other(:filter(_) | :filter_only(_) | :handle(_)) => continue
+      :other(:filter(_) | :filter_only(_) | :handle(_) | :stack(_)) => continue
       :other(other) => other
     }
 

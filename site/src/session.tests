@@ -66,7 +66,7 @@ fn draw_action(edit rng: random.Rng, uses_bag: Bool) -> Action {
   setting = Setting.all[rng.below(3)]
   mark = rng.below(setting.last_mark + 1)
   filter = [RealFilter.polarizer, :nd8, :nd1000, :nd32000][rng.below(4)]
-  match rng.below(if uses_bag { 44 } else { 32 }) {
+  match rng.below(if uses_bag { 45 } else { 32 }) {
     0..=5 => :undo
     6..=9 => :redo
     10..=11 => :show(Scene.all[rng.below(Scene.all.size)])
@@ -88,6 +88,7 @@ fn draw_action(edit rng: random.Rng, uses_bag: Bool) -> Action {
     32..=36 => :make(:exposure(:handle(:tick(filter))))
     37..=41 => :make(:exposure(:handle(:fit(filter))))
     42 => :make(:exposure(:handle(:take_off(filter))))
+    43 => :make(:exposure(:stack([filter])))
     else => :make(:exposure(:handle(:untick(filter))))
   }
 }
