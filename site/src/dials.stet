@@ -1,5 +1,6 @@
 // The three settings, and the two things outside the camera that they have to make up for.
 import icons { Icon }
+import ./bag { FilterButtons }
 import ./compensation { Span }
 import ./plan
 import ./ruler { Ruler, Scale }
@@ -104,13 +105,17 @@ view FilterDial() {
         if @thirds == 0 { "None" } else { {stops.amount(@thirds)} }
       </strong>
     </div>
-    <Ruler
-      scale={filter_scale}
-      reach={Span { darkest: 0, brightest: plan.max_filter }}
-      start={0}
-      mark={@thirds}
-      on.move={state.slide(:exposure(:filter(value)))}
-    />
+    if state.plan.bag.is_empty() {
+      <Ruler
+        scale={filter_scale}
+        reach={Span { darkest: 0, brightest: plan.max_filter }}
+        start={0}
+        mark={@thirds}
+        on.move={state.slide(:exposure(:filter(value)))}
+      />
+    } else {
+      <FilterButtons/>
+    }
   </div>
 }
 

@@ -1,5 +1,7 @@
 import test_tabs { BrowserTab, css, open_blank_tab }
+import ./filters { RealFilter }
 import ./scales { Setting }
+import ./stops
 
 pub fn open_phone(width: Int = 360) -> BrowserTab {
   tab = open_blank_tab()
@@ -14,6 +16,18 @@ pub fn turn(tab: BrowserTab, setting: Setting, label: Str) {
 }
 
 pub fn set_filter(tab: BrowserTab, thirds: Int) { tab.type("Dark filter, in stops", "{thirds}") }
+
+// Clicks each one's box, which unticks one that's in the bag already.
+pub fn tick(tab: BrowserTab, filters: [RealFilter]) {
+  for filter in filters { tab.click("{filter.title} ({stops.number(filter.thirds)})") }
+}
+
+pub fn press_filters(tab: BrowserTab, filters: [RealFilter]) {
+  for filter in filters { tab.click(filter.title) }
+}
+
+// The filters whose buttons are on.
+pub fn fitted(tab: BrowserTab) -> Text { text_of(tab, "#filter [aria-pressed=true]") }
 
 // The light's slider has "As metered" at its middle, which is 24.
 pub fn set_light(tab: BrowserTab, thirds: Int) {

@@ -1,0 +1,118 @@
+import test_tabs { BrowserTab, css, open_tab, role }
+import ./helpers { fitted, press_filters, readings, set_filter, text_of, tick, turn }
+
+with test_tabs
+
+fn ticked(tab: BrowserTab) -> Text { text_of(tab, ".bag label:has(:checked)") }
+
+test "the bag starts empty, and lists each filter with its stops" {
+  tab = open_tab("/")
+  expect tab.texts(css(".bag label")) == [
+    "ND2 (1)", "Polarizer (1⅔)", "ND4 (2)", "ND8 (3)", "ND16 (4)", "ND32 (5)", "ND64 (6)",
+    "ND400 (8⅔)", "ND1000 (10)", "ND32000 (15)",
+  ]
+  expect ticked(tab) == "" and tab.count(css("#filter input")) == 1
+}
+
+test "three filters stack, a fourth is refused, and they come off the way that they went on" {
+  tab = open_tab("/")
+  tab.click(role(:tab, "Waterfall"))
+  tick(tab, [:nd8, :nd64, :nd1000, :polarizer])
+  expect text_of(tab, "#filter button") == "Polarizer | ND8 | ND64 | ND1000"
+  turn(tab, :aperture, "f/11")
+  tab.click("Lock aperture")
+  shown = ".summary, .verdict, #filter .reading"
+  expect text_of(tab, shown) == "1/30 · f/11 · ISO 100 | Correct exposure | None"
+  press_filters(tab, [:nd64])
+  expect text_of(tab, shown) == "2 s · f/11 · ISO 100 | Correct exposure | 6 stops"
+  press_filters(tab, [:polarizer])
+  expect text_of(tab, shown) == "6 s · f/11 · ISO 100 | Correct exposure | 7⅔ stops"
+  press_filters(tab, [:nd1000])
+  expect text_of(tab, shown) == "30 s · f/11 · ISO 6400 | 1⅔ stops under | 17⅔ stops"
+  expect text_of(tab, "td:nth-child(1)")
+    == "Shutter | Aperture | ISO | ND1000 | ND64 | Polarizer | Scene light | Balance"
+  expect text_of(tab, ".count") == "+13 | −3 | +6 | −10 | −6 | −1⅔ | 0 | −1⅔"
+  expect text_of(tab, ".advice button") == "Use ND1000, at ISO 100 | Unlock the aperture"
+
+  before = text_of(tab, "main")
+  expect not tab.is_visible("Three filters at most. Take one off first.")
+  press_filters(tab, [:nd8])
+  expect tab.is_visible("Three filters at most. Take one off first.")
+  expect text_of(tab, "main") == before and fitted(tab) == "Polarizer | ND64 | ND1000"
+
+  press_filters(tab, [:nd64, :polarizer, :nd1000])
+  expect readings(tab) == ["1/30", "f/11", "100"] and fitted(tab) == ""
+  tab.click("Undo")
+  expect readings(tab) == ["30 s", "f/11", "100"] and fitted(tab) == "ND1000"
+}
+
+test "the slider gives way to the bag and comes back, in that scene alone" {
+  tab = open_tab("/")
+  shown = "#shutter .reading, #filter .reading"
+  set_filter(tab, 6)
+  expect text_of(tab, shown) == "1/15 | 2 stops"
+  tick(tab, [:nd8])
+  expect text_of(tab, shown) == "1/60 | None" and tab.count(css("#filter input")) == 0
+  press_filters(tab, [:nd8])
+  expect text_of(tab, shown) == "1/8 | 3 stops"
+  tab.click(role(:tab, "Waterfall"))
+  expect ticked(tab) == "" and tab.count(css("#filter input")) == 1
+  tab.click(role(:tab, "Runner"))
+  expect ticked(tab) == "ND8 (3)"
+  tick(tab, [:nd8])
+  expect text_of(tab, shown) == "1/60 | None" and tab.value("Dark filter, in stops") == "0"
+  for _ in 0..3 { tab.press("ctrl+z") }
+  expect text_of(tab, shown) == "1/15 | 2 stops" and tab.value("Dark filter, in stops") == "6"
+  expect ticked(tab) == ""
+}
+
+test "a kit keeps the stack, going back to the start keeps the bag, and a reset keeps neither" {
+  tab = open_tab("/")
+  tick(tab, [:nd2, :nd8])
+  press_filters(tab, [:nd8])
+  tab.click("Kit lens")
+  expect ticked(tab) == "ND2 (1) | ND8 (3)" and fitted(tab) == "ND8"
+  tab.click("Back to the start")
+  expect ticked(tab) == "ND2 (1) | ND8 (3)" and fitted(tab) == ""
+  tab.click("Undo")
+  tab.click("Reset scene")
+  expect ticked(tab) == "" and tab.value("Dark filter, in stops") == "0"
+  tab.click("Undo")
+  expect ticked(tab) == "ND2 (1) | ND8 (3)" and fitted(tab) == "ND8"
+}
+
+test "two tabs share a bag and its stack, and can't fit four between them" {
+  (first, second) = (open_tab("/"), open_tab("/"))
+  tick(first, [:nd2, :nd4])
+  tick(second, [:nd8, :nd16])
+  press_filters(first, [:nd8, :nd16])
+  press_filters(second, [:nd2, :nd4])
+  expect fitted(first) == "ND2 | ND8 | ND16" and fitted(second) == fitted(first)
+  tick(first, [:nd8])
+  expect ticked(second) == "ND2 (1) | ND4 (2) | ND16 (4)" and fitted(second) == "ND2 | ND16"
+  expect readings(second) == ["0.5 s", "f/8", "100"]
+}
+
+test "a plan that was saved before there were bags opens as it was" {
+  tab = open_tab("/")
+  text =
+    `{"scene":"runner","shoots":[["runner",{"plan":{"start":{"shutter":27,"aperture":12,"iso":3},`
+      + `"limits":{"shutter":{"darkest":6,"brightest":72},"aperture":{"darkest":3,"brightest":18},`
+      + `"iso":{"darkest":0,"brightest":21}},"locks":{"shutter":false,"aperture":true,"iso":false},`
+      + `"filter":48,"light":0,"chosen":{"shutter":27,"aperture":12,"iso":3},"run":"filter"},`
+      + `"camera":{"sensor":"full_frame","focal_mm":135,"focus_dm":140},"km_per_hour":18}]]}`
+  tab.store(:local, "notebook", text)
+  tab.reload()
+  expect readings(tab) == ["8 min", "f/8", "200"] and tab.is_disabled("Aperture")
+  expect ticked(tab) == "" and tab.value("Dark filter, in stops") == "48"
+}
+
+test "a saved total that isn't its stack's is set aside" {
+  tab = open_tab("/")
+  tick(tab, [:nd8])
+  press_filters(tab, [:nd8])
+  text = tab.stored(:local, "notebook") else panic("nothing was saved")
+  tab.store(:local, "notebook", text.replace(`"filter":9`, `"filter":6`))
+  tab.reload()
+  expect readings(tab) == ["1/60", "f/8", "100"] and ticked(tab) == ""
+}
