@@ -39,7 +39,7 @@ pub view Advice() {
     // the focus could scroll the page from under it.
     if press.click_count > 0 { return }
     if advice.remedies(state.plan).is_empty() {
-      dials.focus_slider(if remedy.change is :free(setting) { setting.name } else { "filter" })
+      dials.focus_dial(if remedy.change is :free(setting) { setting.name } else { "filter" })
     } else {
       Window.focus_match("#remedies button", 0)
     }

@@ -1,5 +1,8 @@
 import test_tabs { BrowserTab, css, open_tab, role }
-import ./helpers { open_phone, readings, set_filter, set_light, text_of, turn }
+import ./filters { RealFilter }
+import ./helpers {
+  fitted, open_phone, press_filters, readings, set_filter, set_light, text_of, tick, turn,
+}
 
 with test_tabs
 
@@ -182,4 +185,108 @@ test "a click or a tap on a remedy doesn't scroll to a slider, though a key does
   expect text_of(tab, ".verdict") == "Correct exposure"
   expect tab.is_focused("Shutter") == (way == "key")
   expect (slider.y + slider.height > 0.0) == (way == "key")
+}
+
+fn waterfall_with(bag: [RealFilter]) -> BrowserTab {
+  tab = open_tab("/")
+  tab.click(role(:tab, "Waterfall"))
+  tick(tab, bag)
+  tab
+}
+
+fn exposure_shown(tab: BrowserTab) -> Text { text_of(tab, ".summary, .verdict, #shutter .role") }
+
+test "an offered stack may overshoot, and names the dial that makes up for it" {
+  tab = waterfall_with([:nd8, :nd64, :nd1000])
+  turn(tab, :shutter, "2 s")
+  expect exposure_shown(tab) == "2 s · f/22 · ISO 100 | 4 stops over | Held"
+  tab.click("Use ND64, at f/11")
+  expect exposure_shown(tab) == "2 s · f/11 · ISO 100 | Correct exposure | Held"
+    and fitted(tab) == "ND64"
+}
+
+test "an offered stack of two names both, and is one step to undo" {
+  tab = waterfall_with([:nd8, :nd64, :nd1000])
+  tab.click("Lock aperture")
+  turn(tab, :shutter, "2 s")
+  tab.click("Use ND64 + ND8")
+  expect exposure_shown(tab) == "2 s · f/4 · ISO 100 | Correct exposure | Held"
+  expect fitted(tab) == "ND8 | ND64"
+  tab.click("Undo")
+  expect exposure_shown(tab) == "2 s · f/4 · ISO 100 | 9 stops over | Held" and fitted(tab) == ""
+}
+
+test "a stack that's taken by keyboard leaves the focus on its button, and outlasts a reload" {
+  tab = waterfall_with([:nd1000])
+  turn(tab, :shutter, "1 s")
+  expect exposure_shown(tab) == "1 s · f/22 · ISO 100 | 3 stops over | Held"
+  tab.press_in("Use ND1000, at f/2.8 · ISO 200", "enter")
+  taken = "1 s · f/2.8 · ISO 200 | Correct exposure | Held"
+  expect exposure_shown(tab) == taken and tab.is_focused("ND1000")
+  tab.reload()
+  expect exposure_shown(tab) == taken and tab.is_checked("ND1000 (10)") and fitted(tab) == "ND1000"
+}
+
+test "the keyboard goes to the first filter button, and stays there as that's pressed" {
+  set_time_limit(120s)
+  tab = waterfall_with([:nd64, :nd2])
+  _ = tab.bounding_box("ISO")  // Asking for layout moves the test to a real browser.
+  turn(tab, :shutter, "2 s")
+  tab.press_in("Use ND64, at f/11", each("enter", "space"))
+  expect tab.is_focused("ND2") and fitted(tab) == "ND64"
+  tab.press("enter")
+  expect tab.is_focused("ND2") and fitted(tab) == "ND2 | ND64"
+}
+
+test "the offer follows the bag as it fills, and the shutter stays held" {
+  tab = waterfall_with([:nd64])
+  tab.click("Lock aperture")
+  tab.click("Lock ISO")
+  turn(tab, :shutter, "1/30")
+  others = "Let the shutter compensate | Unlock the aperture"
+  expect text_of(tab, ".advice button") == others
+  additions: List<(List<RealFilter>, Str)> = [
+    ([:nd4, :nd16], "Use ND16"),
+    ([:nd2], "Use ND4 + ND2"),
+    ([:nd8], "Use ND8"),
+  ]
+  for (added, offer) in additions {
+    tick(tab, added)
+    expect text_of(tab, ".advice button") == "{offer} | {others}"
+    expect exposure_shown(tab) == "1/30 · f/4 · ISO 100 | 3 stops over | Held"
+  }
+
+  turn(tab, :shutter, "0.5 s")
+  expect text_of(tab, ".verdict, .advice button") == "7 stops over | Use ND64 + ND2 | {others}"
+}
+
+test "taking the filters off keeps the shutter that freezes the cyclist" {
+  tab = open_tab("/")
+  tab.click(role(:tab, "Cyclist"))
+  tick(tab, [:nd2, :polarizer])
+  press_filters(tab, [:nd2, :polarizer])
+  expect readings(tab) == ["1/5", "f/2.8", "800"]
+  turn(tab, :shutter, "1/2500")
+  expect exposure_shown(tab) == "1/2500 · f/2.8 · ISO 6400 | 6 stops under | Held"
+  tab.click("Take the filters off")
+  expect exposure_shown(tab) == "1/2500 · f/2.8 · ISO 6400 | 3⅓ stops under | Held"
+    and fitted(tab) == ""
+}
+
+test "a stack that's too dark for even the bulb timer is offered a lighter one" {
+  tab = waterfall_with([:nd8, :nd32000])
+  tab.click("Bulb timer")
+  tab.type("Starting shutter", "1/15")
+  tab.type("Starting aperture", "f/11")
+  tab.click("Lock aperture")
+  tab.click("Lock ISO")
+  shown = ".verdict, #shutter .reading, .timer"
+  press_filters(tab, [:nd32000])
+  expect text_of(tab, shown) == "Correct exposure | 30 min | Set the timer to 34 min 8 s."
+  press_filters(tab, [:nd8])
+  expect text_of(tab, shown) == "1 stop under | 2 h | Set the timer to 2 h 16 min 32 s."
+  expect text_of(tab, ".advice button:first-child") == "Use ND32000, at 30 min"
+  tab.click("Back to the start")
+  expect readings(tab) == ["1/15", "f/11", "100"] and fitted(tab) == ""
+  expect text_of(tab, "#filter button") == "ND8 | ND32000"
 }
