@@ -290,3 +290,14 @@ test "a stack that's too dark for even the bulb timer is offered a lighter one" 
   expect readings(tab) == ["1/15", "f/11", "100"] and fitted(tab) == ""
   expect text_of(tab, "#filter button") == "ND8 | ND32000"
 }
+
+test "a tab that slept through another's save doesn't take a stack whose button has gone stale" {
+  tab = waterfall_with([:nd64])
+  turn(tab, :shutter, "2 s")
+  text = tab.stored(:local, "notebook") else panic("nothing was saved")
+  tab.store(:local, "notebook", text.replace(`"light":0`, `"light":-3`), is_heard: false)
+  tab.click("Use ND64, at f/11")
+  expect readings(tab) == ["2 s", "f/22", "100"] and fitted(tab) == ""
+  tab.click("Use ND64, at f/8")
+  expect readings(tab) == ["2 s", "f/8", "100"]
+}

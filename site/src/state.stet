@@ -19,6 +19,9 @@ pub live can_redo = @visit.can_redo()
 
 fn catch_up() { @visit.catch_up(@saved.value) }
 
+// A tab that the browser had put to sleep may not have heard of the latest save.
+pub fn refresh() { @saved.read_again() }
+
 pub fn apply(change: Change) { make(:exposure(change)) }
 
 pub fn make(wanted: Edit) { act(:make(wanted)) }
@@ -27,8 +30,7 @@ pub fn slide(wanted: Edit) { act(:slide(wanted)) }
 
 // Saves only what has changed, since any more could erase another tab's work.
 pub fn act(action: Action) {
-  // A tab that the browser had put to sleep may not have heard of the latest save.
-  @saved.read_again()
+  refresh()
   before = @shoot
   @visit.act(action)
   (shown, after) = (@scene, @shoot)
