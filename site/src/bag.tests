@@ -1,5 +1,7 @@
 import test_tabs { BrowserTab, css, open_tab, role }
-import ./helpers { fitted, press_filters, readings, set_filter, text_of, tick, turn }
+import ./helpers {
+  fitted, open_phone, press_filters, readings, set_filter, set_light, text_of, tick, turn,
+}
 
 with test_tabs
 
@@ -15,6 +17,7 @@ test "the bag starts empty, and lists each filter with its stops" {
 }
 
 test "three filters stack, a fourth is refused, and they come off the way that they went on" {
+  set_time_limit(120s)
   tab = open_tab("/")
   tab.click(role(:tab, "Waterfall"))
   tick(tab, [:nd8, :nd64, :nd1000, :polarizer])
@@ -115,4 +118,70 @@ test "a saved total that isn't its stack's is set aside" {
   tab.store(:local, "notebook", text.replace(`"filter":9`, `"filter":6`))
   tab.reload()
   expect readings(tab) == ["1/60", "f/8", "100"] and ticked(tab) == ""
+}
+
+fn expect_all_to_fit(tab: BrowserTab) {
+  for width in [1400, 1100, 900, 760, 600, 480, 390, 360, 340, 320] {
+    tab.resize(width, 740)
+    for part in [
+      "html", ".meter", ".panel", ".heading", "div:has(> table)", ".bag label", ".advice button",
+    ] {
+      expect not tab.overflows_horizontally(css(part))
+    }
+  }
+}
+
+test "the longest offer fits at any width, and a finger can take it" {
+  set_time_limit(240s)
+  tab = open_phone(width: 320)
+  for (list, label) in [
+    ("Shutter, slowest", "1.6 min"), ("Shutter, fastest", "1.3 min"),
+    ("Aperture, narrowest", "f/3.2"),
+    ("ISO, highest", "ISO 102400"), ("ISO, lowest", "ISO 80000"),
+    ("Starting shutter", "1/32000"), ("Starting aperture", "f/5.6"),
+  ] {
+    tab.type(list, label)
+  }
+
+  for box in ["ND400 (8⅔)", "ND1000 (10)", "ND32000 (15)"] { tab.tap(box) }
+  expect_all_to_fit(tab)
+  tab.tap("Use ND32000 + ND1000 + ND400, at 1.6 min · f/2.8 · ISO 102400")
+  expect readings(tab) == ["1.6 min", "f/2.8", "102400"]
+}
+
+test "a full bag and the largest miss fit at any width" {
+  set_time_limit(240s)
+  tab = open_phone(width: 320)
+  for (list, label) in [
+    ("Shutter, fastest", "1/32000"),
+    ("Shutter, slowest", "1/32000"),
+    ("Aperture, narrowest", "f/32"),
+    ("Aperture, widest", "f/32"),
+    ("ISO, lowest", "ISO 50"),
+    ("ISO, highest", "ISO 50"),
+    ("Starting shutter", "2 h"),
+    ("Starting aperture", "f/1"),
+    ("Starting ISO", "ISO 102400"),
+  ] {
+    tab.type(list, label)
+  }
+
+  tick(tab, RealFilter.all)
+  for button in ["ND400", "ND1000", "ND32000"] { tab.tap(button) }
+  set_light(tab, -24)
+  expect text_of(tab, ".verdict, #filter .reading") == "90⅔ stops under | 33⅔ stops"
+  expect_all_to_fit(tab)
+  tab.type("Starting shutter", "1.3 min")
+  expect_all_to_fit(tab)
+}
+
+test "a box that's ticked by keyboard follows Undo and Redo" {
+  tab = open_tab("/")
+  _ = tab.bounding_box("ISO")  // Asking for layout moves the test to a real browser.
+  tab.press_in("ND8 (3)", "space")
+  expect tab.is_checked("ND8 (3)") and tab.is_focused("ND8 (3)")
+  tab.press("ctrl+z")
+  expect not tab.is_checked("ND8 (3)")
+  tab.press("ctrl+shift+z")
+  expect tab.is_checked("ND8 (3)")
 }

@@ -22,7 +22,9 @@ p { margin: 0.3rem 0 0; color: var(--muted-foreground); font-size: 0.8rem }
 
 .bar { display: flex; width: 50%; height: 0.8rem; margin-left: 50%; box-shadow: -1px 0 #6b707a }
 .bar.less { flex-direction: row-reverse; margin-left: -1px; box-shadow: 1px 0 #6b707a }
-.bar i { border-inline: 1px solid var(--panel); background: var(--tone) }
+
+/* The gaps shrink with the blocks, since a miss can be 90 stops. */
+.bar i { background: var(--tone); clip-path: inset(0 min(1px, 20%)) }
 
 @container (width < 440px) {
   .ledger :global(:is(th, td)) { padding-inline: 0.25rem; font-size: 0.8rem }

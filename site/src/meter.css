@@ -22,6 +22,15 @@
 .advice .row { --gap: 0.4rem }
 .advice .row:has(button) { margin-top: 0.5rem }
 
+/* A stack's name and its dials can take more than a line. */
+.advice button {
+  max-width: 100%;
+  height: auto;
+  padding-block: 0.2rem;
+  text-align: start;
+  white-space: normal;
+}
+
 @container (width < 540px) {
   .meter { grid-template-columns: 1fr auto; font-size: 0.9rem }
   .bars { display: none }
