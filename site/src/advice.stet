@@ -1,7 +1,7 @@
 // What to tell a photographer whose picture will be over or under.
 import ./filters { Stack, darkness }
 import ./plan { Change, Filter, Plan, max_filter }
-import ./scales { Setting }
+import ./scales { Exposure, Setting }
 import ./stops
 
 pub fn verdict(miss: Int) -> Text {
@@ -51,6 +51,7 @@ spec fn can_filter_help(plan: Plan) -> Bool {
 }
 
 spec fn is_best_filter(plan: Plan, thirds: Filter) -> Bool {
+  opaque
   every other: Filter {
     off_after(plan, :filter_only(thirds)) <= off_after(plan, :filter_only(other))
   }
@@ -73,6 +74,7 @@ spec fn movement(plan: Plan, stack: Stack) -> Int {
 }
 
 spec fn is_as_good(plan: Plan, a: Stack, b: Stack) -> Bool {
+  opaque
   (with_a, with_b) = (plan.after(:stack(a)), plan.after(:stack(b)))
   (off_a, off_b) = (with_a.miss().abs(), with_b.miss().abs())
   (iso_a, iso_b) = (with_a.settings().iso, with_b.settings().iso)
@@ -87,6 +89,7 @@ spec fn is_as_good(plan: Plan, a: Stack, b: Stack) -> Bool {
 }
 
 spec fn is_best_stack(plan: Plan, stack: Stack) -> Bool {
+  opaque
   is_hers(plan, stack) and every other: Stack {
     if is_hers(plan, other) { is_as_good(plan, stack, other) }
   }
@@ -99,27 +102,32 @@ spec fn moves_only_free_dials(plan: Plan, change: Change) -> Bool {
   }
 }
 
-spec fn names_stack_and_dials(plan: Plan, stack: Stack, label: Str) -> Bool {
-  filters = match stack {
-    [] => if plan.bag.fitted.size > 1 { "Take the filters off" } else { "Take the filter off" }
+spec fn words_for_stack(stack: Stack, fitted: Stack) -> Text {
+  opaque
+
+  match stack {
+    [] => if fitted.size > 1 { "Take the filters off" } else { "Take the filter off" }
     [a] => "Use {a.title}"
     [a, b] => "Use {a.title} + {b.title}"
     [a, b, c, ..] => "Use {a.title} + {b.title} + {c.title}"
   }
+}
 
-  (from, to) = (plan.settings(), plan.after(:stack(stack)).settings())
+spec fn words_for_moves(from: Exposure, to: Exposure) -> Text {
+  opaque
+
   shutter = Setting.shutter.full_label(to.shutter)
   aperture = Setting.aperture.full_label(to.aperture)
   iso = Setting.iso.full_label(to.iso)
-  label == match (to.shutter != from.shutter, to.aperture != from.aperture, to.iso != from.iso) {
-    (false, false, false) => filters
-    (true, false, false) => "{filters}, at {shutter}"
-    (false, true, false) => "{filters}, at {aperture}"
-    (false, false, true) => "{filters}, at {iso}"
-    (true, true, false) => "{filters}, at {shutter} · {aperture}"
-    (true, false, true) => "{filters}, at {shutter} · {iso}"
-    (false, true, true) => "{filters}, at {aperture} · {iso}"
-    (true, true, true) => "{filters}, at {shutter} · {aperture} · {iso}"
+  match (to.shutter != from.shutter, to.aperture != from.aperture, to.iso != from.iso) {
+    (false, false, false) => ""
+    (true, false, false) => ", at {shutter}"
+    (false, true, false) => ", at {aperture}"
+    (false, false, true) => ", at {iso}"
+    (true, true, false) => ", at {shutter} · {aperture}"
+    (true, false, true) => ", at {shutter} · {iso}"
+    (false, true, true) => ", at {aperture} · {iso}"
+    (true, true, true) => ", at {shutter} · {aperture} · {iso}"
   }
 }
 
@@ -127,7 +135,9 @@ spec fn says_what_it_does(plan: Plan, remedy: Remedy) -> Bool {
   match remedy.change {
     :filter_only(0) => remedy.label == "Take the filter off"
     :filter_only(thirds) => remedy.label == "Use {stops.amount(thirds)} of filter"
-    :stack(stack) => names_stack_and_dials(plan, stack, remedy.label)
+    :stack(stack) => remedy.label
+      == words_for_stack(stack, plan.bag.fitted)
+        + words_for_moves(plan.settings(), plan.after(remedy.change).settings())
     :free(setting) if plan.locks.at(setting) => remedy.label == "Unlock the {setting.noun}"
     :free(setting) => remedy.label == "Let the {setting.noun} compensate"
     else => false
@@ -186,6 +196,7 @@ pub fn remedies(plan: Plan) -> List<Remedy> {
 
   for at, setting in Setting.all {
     invariant every seen in Setting.all[..at] { offers_if_helpful(found, plan, seen) }
+    invariant every remedy in found { off_after(plan, remedy.change) < plan.miss().abs() }
 
     if not plan.is_free(setting) and plan.after(:free(setting)).miss().abs() < plan.miss().abs() {
       found.push(freeing(plan, setting))
@@ -201,6 +212,9 @@ fn nearest_filter(plan: Plan) -> Filter {
 
   // It never overshoots, so the free settings stay at their limits.
   claim leaves_dials_alone(plan, :filter_only(result))
+  claim (result != plan.filter) == can_filter_help(plan)
+  claim if result != plan.filter { off_after(plan, :filter_only(result)) < plan.miss().abs() }
+  claim is_best_filter(plan, result)
 
   (plan.filter + plan.miss()).clamp(0, max_filter)
 }
@@ -213,18 +227,33 @@ fn filtering(thirds: Filter) -> Remedy {
 fn best_stack(plan: Plan) -> Stack {
   require not plan.bag.is_empty()
   claim is_best_stack(plan, result)
+  claim every other: Stack {
+    if is_hers(plan, other) {
+      off_after(plan, :stack(result)) <= off_after(plan, :stack(other))
+    }
+  }
+
+  prove every a: Stack {
+    every b: Stack {
+      if not (rank(plan, b) < rank(plan, a)) { is_as_good(plan, a, b) }
+    }
+  } by {
+    ranks_in_order(plan, a, b)
+  }
 
   plan.bag.stacks().min_by(stack => rank(plan, stack)) else panic("the empty stack is missing")
 }
 
-// The lower rank is the better stack, and the first field that differs decides.
+// The lower rank is the better stack, and the first field that differs decides. A third filter
+// needs no field, since the total and the other two settle it.
 type Rank {
   off: Int,
   iso: Int,
   movement: Int,
   count: Int,
   lightness: Int,
-  lightness_of_each: List<Int>,
+  first_lightness: Int,
+  second_lightness: Int,
 }
 
 Rank is Ordered
@@ -238,26 +267,48 @@ fn rank(plan: Plan, stack: Stack) -> Rank {
     movement: Setting.all.sum(setting => (to.at(setting) - from.at(setting)).abs()),
     count: stack.size,
     lightness: -darkness(stack),
-    lightness_of_each: stack.map(filter => -filter.thirds),
+    first_lightness: -(stack.get(0)?.thirds else 0),
+    second_lightness: -(stack.get(1)?.thirds else 0),
   }
 }
 
+proof fn ranks_in_order(plan: Plan, a: Stack, b: Stack) {
+  claim if not (rank(plan, b) < rank(plan, a)) { is_as_good(plan, a, b) }
+
+  spec x = rank(plan, a)
+  spec y = rank(plan, b)
+  prove x.movement == movement(plan, a) and y.movement == movement(plan, b)
+  prove if y.off < x.off { y < x }
+  prove if a.size == b.size and a.size > 1 and a[..1] == b[..1] { a[0] == b[0] }
+  prove if a.size == b.size and a.size > 2 and a[..2] == b[..2] { a[0] == b[0] and a[1] == b[1] }
+}
+
 fn stacking(plan: Plan, stack: Stack) -> Remedy {
-  filters = if not stack.is_empty() {
-    "Use {stack.map(filter => filter.title).join(" + ")}"
-  } else if plan.bag.fitted.size > 1 {
-    "Take the filters off"
-  } else {
-    "Take the filter off"
+  claim result.change == :stack(stack) and moves_only_free_dials(plan, :stack(stack))
+  claim says_what_it_does(plan, result)
+
+  moves = name_moves(plan.settings(), plan.after(:stack(stack)).settings())
+  Remedy { label: name_stack(stack, plan.bag.fitted) + moves, change: :stack(stack) }
+}
+
+fn name_stack(stack: Stack, fitted: Stack) -> Text {
+  claim result == words_for_stack(stack, fitted)
+
+  if not stack.is_empty() { return "Use {stack.map(filter => filter.title).join(" + ")}" }
+  if fitted.size > 1 { "Take the filters off" } else { "Take the filter off" }
+}
+
+fn name_moves(from: Exposure, to: Exposure) -> Text {
+  claim result == words_for_moves(from, to)
+
+  var words = ""
+  for setting in Setting.all {
+    if to.at(setting) == from.at(setting) { continue }
+    words.add(if words.is_empty() { ", at " } else { " · " })
+    words.add(setting.full_label(to.at(setting)))
   }
 
-  (from, to) = (plan.settings(), plan.after(:stack(stack)).settings())
-  moved = Setting.all.filter(setting => to.at(setting) != from.at(setting))
-  marks = moved.map(setting => setting.full_label(to.at(setting))).join(" · ")
-  Remedy {
-    label: if moved.is_empty() { filters } else { "{filters}, at {marks}" },
-    change: :stack(stack),
-  }
+  words
 }
 
 fn freeing(plan: Plan, setting: Setting) -> Remedy {

@@ -30,7 +30,9 @@ pub view Dials() {
 }
 
 // The focus goes to the dial's slider, or to the first of the buttons that have replaced it.
-pub fn focus_dial(dial_id: Str) { Window.focus_match("#{dial_id} :is(input, .filter-buttons button)", 0) }
+pub fn focus_dial(dial_id: Str) {
+  Window.focus_match("#{dial_id} :is(input, .filter-buttons button)", 0)
+}
 
 view SettingDial(setting: Setting) {
   live mark = state.settings.at(setting)

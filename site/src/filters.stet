@@ -35,7 +35,7 @@ pub fn darkness(stack: Stack) -> Darkness { stack.sum(filter => Int(filter.third
 // What she does with one filter, by hand.
 pub type Handling = tick(RealFilter) | untick(RealFilter) | fit(RealFilter) | take_off(RealFilter)
 
-pub type Bag { owned: Set<RealFilter> = Set(), pub readonly fitted: Stack = [] }
+pub type Bag { owned: List<RealFilter> = [], pub readonly fitted: Stack = [] }
   claim @fitted.all(filter => @owned.has(filter))
 
 pub Bag is Json
@@ -56,20 +56,37 @@ pub fn Bag.stacks(self) -> List<Stack> {
   }
 
   var found: List<Stack> = [[]]
-  for first in RealFilter.all {
-    if not @has(first) { continue }
+  for i, first in @owned {
+    invariant @has_listed(found, [], @owned[..i])
+
     found.push([first])
-    for second in @lighter_than(first) {
+    for j, second in @owned {
+      invariant @has_listed(found, [], @owned[..i])
+      invariant @has_listed(found, [first], @owned[..j])
+
+      if second.thirds >= first.thirds { continue }
       found.push([first, second])
-      for third in @lighter_than(second) { found.push([first, second, third]) }
+      for k, third in @owned {
+        invariant @has_listed(found, [], @owned[..i])
+        invariant @has_listed(found, [first], @owned[..j])
+        invariant @has_listed(found, [first, second], @owned[..k])
+
+        if third.thirds < second.thirds { found.push([first, second, third]) }
+      }
     }
   }
 
   found
 }
 
-fn Bag.lighter_than(self, darker: RealFilter) -> List<RealFilter> {
-  RealFilter.all.filter(filter => @has(filter) and filter.thirds < darker.thirds)
+// Whether `found` has `front`, and each stack of hers that goes on from that with one of `next`.
+spec fn Bag.has_listed(self, found: [Stack], front: [RealFilter], next: [RealFilter]) -> Bool {
+  every stack: Stack {
+    begins_so = stack.size >= front.size and every at in 0..front.size { stack[at] == front[at] }
+    if @has_all(stack) and begins_so and (stack.size == front.size or next.has(stack[front.size])) {
+      found.has(stack)
+    }
+  }
 }
 
 pub fn Bag.with_fitted(take self, stack: Stack) -> Bag {
@@ -96,18 +113,33 @@ pub fn Bag.after(self, handling: Handling) -> Bag {
       }
   }
 
+  // The total moves by just the filter that goes on or comes off.
+  claim darkness(result.fitted) - darkness(@fitted) == match handling {
+    :fit(filter) if result.fitted.has(filter) and not @fitted.has(filter) => filter.thirds
+    :take_off(filter) | :untick(filter) if @fitted.has(filter) => -filter.thirds
+    else => 0
+  }
+
   var owned = @owned, fitted: List<RealFilter> = @fitted
   match handling {
-    :tick(filter) => owned.add(filter)
+    :tick(filter) => if not owned.has(filter) { owned.push(filter) }
     :untick(filter) => {
-      owned.swap_remove(filter)
-      fitted.retain(other => other != filter)
+      owned.retain(other => other != filter)
+      fitted = without(@fitted, filter)
     }
     :fit(filter) => if owned.has(filter) and not fitted.has(filter) and fitted.size < max_fitted {
       fitted.insert(fitted.count(other => other.thirds > filter.thirds), filter)
     }
-    :take_off(filter) => fitted.retain(other => other != filter)
+    :take_off(filter) => fitted = without(@fitted, filter)
   }
 
   Bag { owned, fitted }
+}
+
+fn without(stack: Stack, filter: RealFilter) -> Stack {
+  claim every other: RealFilter { result.has(other) == (stack.has(other) and other != filter) }
+  claim darkness(result) == darkness(stack) - if stack.has(filter) { filter.thirds } else { 0 }
+
+  at = stack.find(filter) else return stack
+  stack[..at] + stack[at + 1..]
 }

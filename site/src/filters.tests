@@ -38,5 +38,5 @@ test "a saved bag whose stack couldn't have been fitted is refused" {
 test "a bag lists each of its stacks once" {
   stacks = bag_after(tick_all).stacks()
   expect stacks.size == 176 and Set.of(stacks).size == 176
-  expect bag_after([:tick(:nd8), :tick(:nd2)]).stacks() == [[], [:nd2], [:nd8], [:nd8, :nd2]]
+  expect bag_after([:tick(:nd8), :tick(:nd2)]).stacks() == [[], [:nd8], [:nd8, :nd2], [:nd2]]
 }

@@ -35,7 +35,7 @@ pub Control is Json
 spec fn control_for(plan: Plan, change: Change) -> Control? {
   match change {
     :turn(setting, _) => :dial(setting)
-    :filter(_) => :filter
+    :filter(_) if plan.bag.is_empty() => :filter
     :handle(handling) if changes_total(plan, handling) => :filter
     :light(_) => :light
     :equip(_) => :equipment
@@ -416,6 +416,7 @@ fn Plan.set_lock(edit self, setting: Setting, is_locked: Bool) {
 fn Plan.handle(edit self, handling: Handling) {
   bag = @bag.after(handling)
   total = if @bag.is_empty() and bag.is_empty() { @filter } else { darkness(bag.fitted) }
+  prove (total != @filter) == changes_total(self, handling) by { cases handling }
   if total != @filter {
     @take_up(:filter)
     @let_go()
@@ -532,6 +533,22 @@ pub proof fn a_run_is_one_move(plan: Plan, earlier: Change, change: Change) {
   }
 }
 
+proof fn moves_as_the_slider(plan: Plan, change: Change) {
+  require control_for(plan, change) == :filter
+
+  spec next = plan.after(change)
+  claim next.start == plan.start and next.limits == plan.limits and next.locks == plan.locks
+  claim next.light == plan.light and next.held is none and next.run == :filter
+  claim every setting: Setting {
+    next.chosen.at(setting)
+      == if plan.held is none {
+        origin_for(plan, :filter, setting)
+      } else {
+        plan.settings().at(setting)
+      }
+  }
+}
+
 // Filters that go on and off by hand keep their run's origin, so the dials depend only on the total
 // that it ends at, however it got there.
 pub proof fn a_run_of_filters_retraces(plan: Plan, earlier: Change, later: Change, direct: Change) {
@@ -544,4 +561,10 @@ pub proof fn a_run_of_filters_retraces(plan: Plan, earlier: Change, later: Chang
   claim if by_run.filter == plan.filter and plan.miss() == 0 {
     by_run.settings() == plan.settings()
   }
+
+  spec midway = plan.after(earlier)
+  moves_as_the_slider(plan, earlier)
+  moves_as_the_slider(midway, later)
+  moves_as_the_slider(plan, direct)
+  prove by_run.chosen == midway.chosen and midway.chosen == at_once.chosen
 }
