@@ -61,14 +61,11 @@ pub fn Bag.stacks(self) -> List<Stack> {
 
     found.push([first])
     for j, second in @owned {
-      invariant @has_listed(found, [], @owned[..i])
       invariant @has_listed(found, [first], @owned[..j])
 
       if second.thirds >= first.thirds { continue }
       found.push([first, second])
       for k, third in @owned {
-        invariant @has_listed(found, [], @owned[..i])
-        invariant @has_listed(found, [first], @owned[..j])
         invariant @has_listed(found, [first, second], @owned[..k])
 
         if third.thirds < second.thirds { found.push([first, second, third]) }

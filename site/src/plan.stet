@@ -416,7 +416,7 @@ fn Plan.set_lock(edit self, setting: Setting, is_locked: Bool) {
 fn Plan.handle(edit self, handling: Handling) {
   bag = @bag.after(handling)
   total = if @bag.is_empty() and bag.is_empty() { @filter } else { darkness(bag.fitted) }
-  prove (total != @filter) == changes_total(self, handling) by { cases handling }
+  prove (total != @filter) == changes_total(self, handling)
   if total != @filter {
     @take_up(:filter)
     @let_go()
@@ -506,7 +506,8 @@ pub proof fn the_iso_is_seen_to_fall_first(
     or before.chosen.iso == before.start.iso
 }
 
-// A run ends where its last move alone would, so the rule above holds for a whole run too.
+// A run ends where its last move alone would, so the rule above holds for a whole run too. A
+// press depends on those before it, so `a_run_of_filters_retraces` says this of presses.
 pub proof fn a_run_is_one_move(plan: Plan, earlier: Change, change: Change) {
   require are_one_run(plan, earlier, plan.after(earlier), change) and accepts(plan, change)
   require earlier is not :handle(_) and change is not :handle(_)
@@ -523,9 +524,7 @@ pub proof fn a_run_is_one_move(plan: Plan, earlier: Change, change: Change) {
   prove by_run.filter == at_once.filter and by_run.light == at_once.light
   prove by_run.held == at_once.held
 
-  if change != :equip(plan.limits) {
-    prove by_run.chosen == at_once.chosen
-  } else {
+  if change == :equip(plan.limits) {
     // The run may have moved the origin, but only to one that gives the same settings.
     prove by_run.chosen == midway.chosen
     prove by_run.settings().shutter == plan.settings().shutter
