@@ -25,9 +25,8 @@ scene keeps its own work in the browser, and Ctrl+Z or ⌘Z undoes a change.
   Undo can take back a lock.
 - **"Reset scene" frees the locks and puts everything back.** Undo restores the settings and locks.
 - **Free settings compensate in order:** the shutter, then the aperture, then the ISO. The one that
-  you've just turned stays put until you free it, turn another, move the filter's slider or its
-  arrows, or change the light or the start. Equipment that can't reach it moves it too. To keep it
-  for longer, lock it.
+  you've just turned stays put until you free it, turn another, change the filter by hand, or change
+  the light or the start. Equipment that can't reach it moves it too. To keep it for longer, lock it.
 - **But a raised ISO is the first to come down.** When light has to be taken away, a free ISO that's
   above the start's falls as far as is needed, down to the start's ISO, or to the equipment's lowest
   if that's higher. The rest is taken in the order above. That goes for an ISO that you raised
@@ -107,15 +106,26 @@ That isn't proved of the views.
   Closing a lock moves nothing, and nor does opening one while the picture is correct.
 - Every setting stays within the equipment's limits, and an unlocked one goes where it's turned, as
   far as they allow. It stays yours for just as long as the rule above says.
-- A new filter, light, start or equipment takes effect, unless it's off a scale or can't reach a
-  lock, and then nothing changes. None of those four changes another, and nor does a dial or a lock.
-- "Back to the start" clears the filter and the light. It and a new start put the dials at the
-  start, unless a lock, a limit, the filter or the light is in the way, and then compensation sets
-  out from there.
+- A new filter, light, start or equipment takes effect, unless it's off a scale, can't reach a lock
+  or breaks the bag's rules below, and then nothing changes. None of those four changes another, and
+  nor does a dial or a lock.
+- "Back to the start" clears the filter and the light, and keeps the bag. It and a new start put the
+  dials at the start, unless a lock, a limit, the filter or the light is in the way, and then
+  compensation sets out from there.
 - The lens and the subject never change the exposure. No control changes a scene that isn't showing,
   and each scene begins correctly exposed.
 - A tab that takes in another's save gets every scene that's in it, loses none that isn't, and
   forgets its steps for just the scenes that changed. That it does so in time is only tested.
+
+**The bag** (filters.stet and plan.stet)
+
+- While the bag has anything in it, only its filters are fitted, each once and three at most, and
+  the dark filter is their total.
+- A tick changes only that filter's place in the bag. A press fits a filter just when it's in the
+  bag and there's room. It stays on until it's taken off or unticked, you take an offered stack, or
+  you go back to the start, apart from Undo, Redo and "Reset scene".
+- A press or a tick that changes the total frees the held dial and carries on the filter's run, so
+  the dials depend only on the total that the run ends at. Any other changes nothing but the bag.
 
 **The settings that are shown** (plan.stet and compensation.stet)
 
@@ -131,12 +141,15 @@ That isn't proved of the views.
 
 **The ledger and the advice** (ledger.stet and advice.stet)
 
-- Each of the ledger's five entries has the right name and the right count of thirds, and they add
-  up to the number of thirds over or under.
-- Every remedy brings the picture closer, and its label names the filter that it sets or the setting
-  that it frees. An offered filter moves no dial and frees none.
-- Every setting that it would help to free is offered. So is a filter, whenever there's one that
-  goes the right way, and no other filter would do better without freeing a dial.
+- Each of the ledger's entries has the right name and the right count of thirds, with one for each
+  fitted filter, darkest first. They add up to the number of thirds over or under.
+- Every remedy brings the picture closer, and its label names the filters that it sets or the setting
+  that it frees. Every setting that it would help to free is offered.
+- With an empty bag, a filter is offered whenever there's one that goes the right way. It moves no
+  dial and frees none, and no other filter would do better without freeing a dial.
+- Otherwise a stack is offered whenever one from the bag would come closer, and it's the best of
+  them by the six rules above. Taking it moves exactly the dials that its label names, to the marks
+  named. It never moves or frees a held or locked one.
 - If a setting isn't locked and freeing it wouldn't help, the reason that's given is its limit.
 
 The proofs stop at values. Putting a count or a mark into words, drawing it and saving it are only
@@ -148,17 +161,21 @@ tested.
   broke it would be refused with a panic. It's proved that no one change makes such a step, and that
   no slider opens or closes a lock. It's only tested that a step joins nothing but one slider's
   moves, and that extra/undo, which keeps its steps private, gives them back in order.
-- A saved plan is on the scales, with its locks within its limits. That's checked when it's read.
+- A saved plan is on the scales, with its locks within its limits, and a stack that's from its bag
+  and adds up to its filter. That's checked when it's read.
 
 ## What's only tested
 
 - That Undo and Redo bring back the right step, that the lens and the subject take their new values,
   and that "Reset scene" puts the whole scene back. Long random visits, with changes of scene, new
   starts and reloads, are compared with a plain list of each scene's versions.
-- Saving: that a notebook reads back as it was, and reloads, two tabs, and full or damaged storage.
+- Saving: that a notebook reads back as it was, and reloads, two tabs, older saves, and full or
+  damaged storage. If a tab has missed another's change, a press on a stack that's no longer the
+  offer only brings that tab up to date.
 - The labels and true values of the marks, that a count of thirds agrees with the physics, and that
   every possible miss reads back from its verdict and from the ledger's effect.
-- Each kit's limits, and each sensor's width and circle of confusion, against a second list.
+- Each kit's limits, each filter's stops, each long shutter's timer, and each sensor's width and
+  circle of confusion, against a second list.
 - Depth of field, defocus and motion blur, against figures that were worked out by hand, and against
   rays that are traced through generated lenses.
 - The page itself: that each control makes the change that it names, and the words, figures and
@@ -166,8 +183,8 @@ tested.
   goals.
 - Where the focus goes after a remedy, by key, click and tap.
 - That the subject's face stays in the frame, that a finger can scroll past a slider without moving
-  it, that the motion report doesn't shift the dials, and that the figures fit windows from 320
-  pixels wide.
+  it, that neither the motion report nor the timer shifts the dials, and that the figures, the bag
+  and the offers fit windows from 320 pixels wide.
 
 ## What the picture leaves out
 
