@@ -275,35 +275,39 @@ test "no button moves a setting that stays locked, not even Undo" {
   expect locks_checked > 50
 }
 
-// Uses a control at random, and returns what that should do. It's none for a reload.
-fn use_a_control(tab: BrowserTab, edit rng: random.Rng, locks: PerSetting<Bool>) -> Action? {
+type Effect = act(Action) | reload | nothing
+
+// Uses a control at random, and returns what that should do.
+fn use_a_control(tab: BrowserTab, edit rng: random.Rng, locks: PerSetting<Bool>) -> Effect {
   setting = Setting.all[rng.below(3)]
   mark = rng.below(setting.last_mark + 1)
   match rng.below(16) {
     0..=3 => {
       tab.press("ctrl+z")
-      :undo
+      :act(:undo)
     }
     4..=6 => {
       tab.press("ctrl+shift+z")
-      :redo
+      :act(:redo)
     }
     7..=8 => {
       shown = Scene.all[rng.below(Scene.all.size)]
       tab.click(role(:tab, shown.title))
-      :show(shown)
+      :act(:show(shown))
     }
     9..=12 => {
       tab.click("Lock {setting.noun}")
-      :make(:exposure(if locks.at(setting) { :free(setting) } else { :lock(setting) }))
+      :act(:make(:exposure(if locks.at(setting) { :free(setting) } else { :lock(setting) })))
     }
     13..=14 => {
+      // A browser sends no event if she picks what a list already shows.
+      is_new = tab.value("Starting {setting.noun}") != "{mark}"
       tab.type("Starting {setting.noun}", setting.full_label(mark))
-      :make(:exposure(:meter(setting, mark)))
+      if is_new { :act(:make(:exposure(:meter(setting, mark)))) } else { :nothing }
     }
     else => {
       tab.reload()
-      none
+      :reload
     }
   }
 }
@@ -322,8 +326,9 @@ test "the page follows a Session through scenes, starts, locks, Undo and reloads
   var rng = random.new(each(1, 2, 3)), expected = Session(Notebook {}), locks_checked = 0
   for _ in 0..60 {
     match use_a_control(tab, edit rng, expected.notebook.shoot().plan.locks) {
-      some(action) => expected.act(action)
-      none => expected = Session(expected.notebook)
+      :act(action) => expected.act(action)
+      :reload => expected = Session(expected.notebook)
+      :nothing => {}
     }
 
     now = expected.notebook.shoot().plan
@@ -359,9 +364,9 @@ test "whatever two tabs do in turn, each builds on all that both have done" {
     edit work = works[Int(scene_in(tabs[at]))]
     if work.last_tab == 1 - at { handovers += 1 }
     match use_a_control(tabs[at], edit rng, work.session.notebook.shoot().plan.locks) {
-      some(:show(_)) => {}
-      some(action) => work.act(at, action)
-      none => for edit forgotten in works {
+      :act(:show(_)) | :nothing => {}
+      :act(action) => work.act(at, action)
+      :reload => for edit forgotten in works {
         if forgotten.last_tab == at { forgotten.last_tab = none }
       }
     }
