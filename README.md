@@ -121,7 +121,7 @@ That isn't proved of the views.
 
 - While the bag has anything in it, only its filters are fitted, each once and three at most, and
   the dark filter is their total.
-- A tick changes only that filter's place in the bag. A press fits a filter just when it's in the
+- A box adds or removes its own filter, and no other. A press fits a filter just when it's in the
   bag and there's room. It stays on until it's taken off or unticked, you take an offered stack, or
   you go back to the start, apart from Undo, Redo and "Reset scene".
 - A press or a tick that changes the total frees the held dial and carries on the filter's run, so
