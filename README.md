@@ -86,6 +86,26 @@ scene keeps its own work in the browser, and Ctrl+Z or ⌘Z undoes a change.
   steps, while a held dial stays held. Its button names the whole stack, darkest first, and then
   just the dials that will move: "Use ND1000, at f/2.8 · ISO 200". Taking it is one step to undo.
 
+### One set of equipment
+
+- **"Use in all scenes" gives the other two scenes this one's limits and bag,** in place of their
+  own. It's a copy, made once, so later changes stay in the scene where you make them. The scene
+  that's showing is left just as it was, and no other control changes a scene that isn't showing.
+- **Each scene takes the limits first and then the bag,** and its dials compensate as if you'd
+  entered them there. It keeps its own start, light, locks, lens, sensor and subject.
+- **A fitted filter stays on if it's in the new bag,** and otherwise comes off. None goes on. What
+  the slider had set is cleared, unless the new bag is empty. As with a tick, a change in the total
+  frees the held dial.
+- **A scene with a lock that the new limits can't reach is left as it was,** bag and all, since a
+  locked setting never moves. The other scene still gets its copy. A warning names the scene and
+  its first such lock: "This equipment can't reach f/2.8 in Cyclist. Unlock the aperture there
+  first."
+- **A message names the scenes that changed,** in the tabs' order: "Equipment copied to Waterfall and
+  Cyclist." If both have the same limits and filters already, whichever are fitted and in whatever
+  order they were ticked, it says "The other scenes already have this equipment."
+- **In each scene that changed, the copy is one step to undo,** from that scene, on top of its
+  earlier steps. No other scene gains a step. The copy is saved, and shared between tabs.
+
 ### Long exposures
 
 - **The shutter's scale runs to 2 h,** and so does "Bulb timer". A scene that was saved with its
