@@ -32,10 +32,15 @@ fn is_darkest_first(stack: [RealFilter]) -> Bool {
 
 pub fn darkness(stack: Stack) -> Darkness { stack.sum(filter => Int(filter.thirds)) }
 
-// What she does with one filter, by hand.
-pub type Handling = tick(RealFilter) | untick(RealFilter) | fit(RealFilter) | take_off(RealFilter)
+// What she does with her filters, by hand.
+pub type Handling =
+  | tick(RealFilter)
+  | untick(RealFilter)
+  | fit(RealFilter)
+  | take_off(RealFilter)
+  | restock(List<RealFilter>)  // Ticks these and unticks the rest, all at once.
 
-pub type Bag { owned: List<RealFilter> = [], pub readonly fitted: Stack = [] }
+pub type Bag { pub readonly owned: List<RealFilter> = [], pub readonly fitted: Stack = [] }
   claim @fitted.all(filter => @owned.has(filter))
 
 pub Bag is Json
@@ -95,25 +100,28 @@ pub fn Bag.with_fitted(take self, stack: Stack) -> Bag {
 
 pub fn Bag.after(self, handling: Handling) -> Bag {
   claim every filter: RealFilter {
-    result.has(filter)
-      == (handling == :tick(filter) or (@has(filter) and handling != :untick(filter)))
+    result.has(filter) == match handling {
+      :restock(stock) => stock.has(filter)
+      else => handling == :tick(filter) or (@has(filter) and handling != :untick(filter))
+    }
   }
 
   // A filter goes on only if she owns it and there's room. It stays until she takes it off or
-  // unticks it.
+  // it leaves the bag.
   claim every filter: RealFilter {
     result.fitted.has(filter)
       == if @fitted.has(filter) {
-        handling != :take_off(filter) and handling != :untick(filter)
+        handling != :take_off(filter) and result.has(filter)
       } else {
         handling == :fit(filter) and @has(filter) and @fitted.size < 3
       }
   }
 
-  // The total moves by just the filter that goes on or comes off.
+  // The total moves by just the filters that go on or come off.
   claim darkness(result.fitted) - darkness(@fitted) == match handling {
     :fit(filter) if result.fitted.has(filter) and not @fitted.has(filter) => filter.thirds
     :take_off(filter) | :untick(filter) if @fitted.has(filter) => -filter.thirds
+    :restock(stock) => -@fitted.sum(filter => if stock.has(filter) { 0 } else { filter.thirds })
     else => 0
   }
 
@@ -128,6 +136,12 @@ pub fn Bag.after(self, handling: Handling) -> Bag {
       fitted.insert(fitted.count(other => other.thirds > filter.thirds), filter)
     }
     :take_off(filter) => fitted = without(@fitted, filter)
+    :restock(stock) => {
+      // Those that she has stay in their order, so the same filters change nothing.
+      owned.retain(filter => stock.has(filter))
+      owned += RealFilter.all.filter(filter => stock.has(filter) and not @has(filter))
+      fitted.retain(filter => stock.has(filter))
+    }
   }
 
   Bag { owned, fitted }

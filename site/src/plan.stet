@@ -49,6 +49,11 @@ spec fn changes_total(plan: Plan, handling: Handling) -> Bool {
     :tick(_) => plan.bag.is_empty() and plan.filter > 0
     :fit(filter) => plan.bag.has(filter) and not fitted.has(filter) and fitted.size < 3
     :untick(filter) | :take_off(filter) => fitted.has(filter)
+    :restock(stock) => if plan.bag.is_empty() {
+      plan.filter > 0 and not stock.is_empty()
+    } else {
+      fitted.any(filter => not stock.has(filter))
+    }
   }
 }
 

@@ -162,6 +162,20 @@ test "presses retrace as one run, which a tick between them doesn't end" {
   expect outcome([turn(:iso, "1600"), :light(-9), tick(:nd8), :light(0)]) == "1/1000 f/8 1600, 0"
 }
 
+fn restock(filters: [RealFilter]) -> Change { :handle(:restock(filters)) }
+
+test "a new bag clears the slider unless it's empty, and an empty one leaves no stack's total" {
+  expect outcome([:filter(6), restock([:nd8])]) == "1/60 f/8 100, 0"
+  expect outcome([:filter(6), restock([])]) == "1/15 f/8 100, 0"
+  expect outcome([tick(:nd8), fit(:nd8), restock([])]) == "1/60 f/8 100, 0"
+}
+
+test "a new bag frees the held dial just when it changes the total" {
+  plan = daylight([tick(:nd2), tick(:nd8), fit(:nd8), turn(:shutter, "1/250")])
+  expect plan.after(restock([:nd8, :nd64])).held == :shutter
+  expect plan.after(restock([:nd2, :nd64])).held is none
+}
+
 test "a stack can be darker than the slider goes" {
   expect outcome([tick(:nd32000), tick(:nd1000), fit(:nd32000), fit(:nd1000)])
     == "30 s f/2.8 6400, -15"
