@@ -403,6 +403,13 @@ pub fn Plan.after(self, change: Change) -> Plan {
   changed
 }
 
+// The plan as it would be with another's limits, and then its bag. If those limits can't reach a
+// lock it takes neither, since half of her equipment would be no equipment that she has.
+pub fn Plan.equipped_like(self, source: Plan) -> Plan {
+  if @lock_outside(source.limits) is not none { return self }
+  @after(:equip(source.limits)).after(:handle(:restock(source.bag.owned)))
+}
+
 fn Plan.turn(edit self, setting: Setting, mark: Mark) {
   if @locks.at(setting) { return }
   @take_up(:dial(setting))

@@ -176,6 +176,22 @@ test "a new bag frees the held dial just when it changes the total" {
   expect plan.after(restock([:nd2, :nd64])).held is none
 }
 
+// The prime opens the aperture to f/1.4 first. Had the filter come off first, it would be at f/2.8.
+test "another plan's equipment is taken limits first, and then the bag" {
+  source = daylight([:equip(Kit.prime.limits()), tick(:nd2)])
+  equipped = daylight([:filter(6), turn(:shutter, "1/500")]).equipped_like(source)
+  expect scales.describe(equipped.settings()) == "1/2000 · f/1.4 · ISO 100"
+}
+
+test "a plan takes no part of equipment that can't reach one of its locks" {
+  source = daylight([:equip(Kit.kit_lens.limits()), tick(:nd2)])
+  beyond = daylight([:filter(6), turn(:aperture, "f/5"), :lock(:aperture)])
+  expect beyond.equipped_like(source) == beyond
+  within = daylight([:filter(6), turn(:aperture, "f/5.6"), :lock(:aperture)]).equipped_like(source)
+  expect within.limits == source.limits and within.bag == source.bag and within.locks.aperture
+  expect scales.describe(within.settings()) == "1/125 · f/5.6 · ISO 100"
+}
+
 test "a stack can be darker than the slider goes" {
   expect outcome([tick(:nd32000), tick(:nd1000), fit(:nd32000), fit(:nd1000)])
     == "30 s f/2.8 6400, -15"

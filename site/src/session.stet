@@ -17,7 +17,7 @@ pub type Edit =
   | reset_scene
 
 // An edit that's made is always a step of its own. One that's slid may join the last.
-pub type Action = show(Scene) | make(Edit) | slide(Edit) | undo | redo
+pub type Action = show(Scene) | make(Edit) | slide(Edit) | copy_equipment | undo | redo
 
 type Slider = dial(Setting) | filter | light | distance | focal_length | speed
 
@@ -47,12 +47,17 @@ pub fn Session.act(edit self, action: Action) {
     keeps_locked_settings((old @notebook).shoot_of(scene).plan, @notebook.shoot_of(scene).plan)
   }
 
-  // Only the scene that's showing can change, and looking at another one changes none.
+  // A copy of the equipment leaves the scene that's showing alone. Otherwise only that scene can
+  // change, and looking at another one changes none.
   claim @notebook.scene == if action is :show(scene) { scene } else { old @notebook.scene }
   claim every scene: Scene {
-    if action is :show(_) or scene != @notebook.scene {
-      @notebook.shoot_of(scene) == (old @notebook).shoot_of(scene)
+    is_out_of_reach = match action {
+      :show(_) => true
+      :copy_equipment => scene == @notebook.scene
+      else => scene != @notebook.scene
     }
+
+    if is_out_of_reach { @notebook.shoot_of(scene) == (old @notebook).shoot_of(scene) }
   }
 
   claim if action is :make(wanted) | :slide(wanted) {
@@ -72,6 +77,7 @@ pub fn Session.act(edit self, action: Action) {
     :make(wanted) => @take_step(edited(@notebook.shoot(), @notebook.scene, wanted), none)
     :slide(wanted) =>
       @take_step(edited(@notebook.shoot(), @notebook.scene, wanted), slider_for(wanted))
+    :copy_equipment => @copy_equipment()
     :undo => @move_in_history((edit history, edit shoot) => _ = history.undo(edit shoot))
     :redo => @move_in_history((edit history, edit shoot) => _ = history.redo(edit shoot))
   }
@@ -149,14 +155,26 @@ fn slider_for(wanted: Edit) -> Slider? {
 }
 
 fn Session.take_step(edit self, take changed: Shoot, slider: Slider?) {
-  before = @notebook.shoot()
-  if changed == before { return }
-  if slider is none or slider != @last_slider {
-    @histories.get_or_insert(@notebook.scene, History<Shoot>.new()).record(before)
-  }
-
+  if changed == @notebook.shoot() { return }
+  if slider is none or slider != @last_slider { @begin_step(@notebook.scene) }
   @notebook.shoots[@notebook.scene] = changed
   @last_slider = slider
+}
+
+fn Session.begin_step(edit self, scene: Scene) {
+  @histories.get_or_insert(scene, History<Shoot>.new()).record(@notebook.shoot_of(scene))
+}
+
+fn Session.copy_equipment(edit self) {
+  source = @notebook.shoot().plan
+  for scene in Scene.all {
+    if scene == @notebook.scene { continue }
+    before = @notebook.shoot_of(scene)
+    changed = Shoot { ..before, plan: before.plan.equipped_like(source) }
+    if changed == before { continue }
+    @begin_step(scene)
+    @notebook.shoots[scene] = changed
+  }
 }
 
 fn Session.move_in_history(edit self, move: fn(edit History<Shoot>, edit Shoot)) {

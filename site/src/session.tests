@@ -32,12 +32,38 @@ fn make_plainly(edit shoot: Shoot, scene: Scene, wanted: Edit) -> Text? {
   }
 }
 
+// Enters the equipment as she would have without the button: the limits, and then box by box.
+fn enter_by_hand(edit plan: Plan, source: Plan) {
+  plan.apply(:equip(source.limits))
+  if plan.limits != source.limits { return }
+  for filter in RealFilter.all {
+    plan.apply(:handle(if source.bag.has(filter) { :tick(filter) } else { :untick(filter) }))
+  }
+}
+
+fn Model.copy_equipment(edit self) {
+  source = @shoot_of(@scene).plan
+  for scene in Scene.all.filter(other => other != @scene) {
+    var shoot = @shoot_of(scene)
+    enter_by_hand(edit shoot.plan, source)
+    if shoot == @shoot_of(scene) { continue }
+    edit versions = @scenes[Int(scene)]
+    versions.at += 1
+    versions.all.truncate(versions.at)
+    versions.all.push(shoot)
+  }
+}
+
 fn Model.act(edit self, action: Action) {
   last_run = @run.take()
   if action is :show(scene) { @scene = scene }
   edit versions = @scenes[Int(@scene)]
   match action {
     :show(_) => {}
+    :copy_equipment => {
+      @copy_equipment()
+      @run = last_run
+    }
     :undo => versions.at = max(versions.at - 1, 0)
     :redo => versions.at = min(versions.at + 1, versions.all.size - 1)
     :make(wanted) | :slide(wanted) => {
@@ -66,7 +92,7 @@ fn draw_action(edit rng: random.Rng, uses_bag: Bool) -> Action {
   setting = Setting.all[rng.below(3)]
   mark = rng.below(setting.last_mark + 1)
   filter = [RealFilter.polarizer, :nd8, :nd1000, :nd32000][rng.below(4)]
-  match rng.below(if uses_bag { 45 } else { 32 }) {
+  match rng.below(if uses_bag { 47 } else { 34 }) {
     0..=5 => :undo
     6..=9 => :redo
     10..=11 => :show(Scene.all[rng.below(Scene.all.size)])
@@ -85,10 +111,11 @@ fn draw_action(edit rng: random.Rng, uses_bag: Bool) -> Action {
     29 => :make(:exposure(:filter(rng.below(49))))
     30 => :make(:exposure(:filter_only(rng.below(49))))
     31 => :make(:reset_scene)
-    32..=36 => :make(:exposure(:handle(:tick(filter))))
-    37..=41 => :make(:exposure(:handle(:fit(filter))))
-    42 => :make(:exposure(:handle(:take_off(filter))))
-    43 => :make(:exposure(:stack([filter])))
+    32..=33 => :copy_equipment
+    34..=38 => :make(:exposure(:handle(:tick(filter))))
+    39..=43 => :make(:exposure(:handle(:fit(filter))))
+    44 => :make(:exposure(:handle(:take_off(filter))))
+    45 => :make(:exposure(:stack([filter])))
     else => :make(:exposure(:handle(:untick(filter))))
   }
 }
@@ -119,6 +146,20 @@ test "a long visit with reloads agrees with a plain list of each scene's version
     expect session.can_undo() == (versions.at > 0)
     expect session.can_redo() == (versions.at < versions.all.size - 1)
   }
+}
+
+test "a copy leaves the steps of the scene that's showing alone, even a run that's under way" {
+  var session = Session(Notebook {})
+  session.act(:make(:exposure(:equip(Kit.prime.limits()))))
+  equipped = session.notebook.shoot()
+  for action in [Action.slide(:speed(30)), :copy_equipment, :slide(:speed(40)), :undo] {
+    session.act(action)
+  }
+
+  expect session.notebook.shoot() == equipped
+  session.act(:undo)
+  session.act(:copy_equipment)
+  expect session.can_redo() and not session.can_undo()
 }
 
 test "any notebook reads back as it was saved" (notebook: Notebook) {
