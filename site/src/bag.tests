@@ -1,11 +1,9 @@
 import test_tabs { BrowserTab, css, open_tab, role }
 import ./helpers {
-  fitted, open_phone, press_filters, readings, set_filter, set_light, text_of, tick, turn,
+  fitted, open_phone, press_filters, readings, set_filter, set_light, text_of, tick, ticked, turn,
 }
 
 with test_tabs
-
-fn ticked(tab: BrowserTab) -> Text { text_of(tab, ".bag label:has(:checked)") }
 
 test "the bag starts empty, and lists each filter with its stops" {
   tab = open_tab("/")

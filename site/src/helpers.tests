@@ -22,6 +22,8 @@ pub fn tick(tab: BrowserTab, filters: [RealFilter]) {
   for filter in filters { tab.click("{filter.title} ({stops.number(filter.thirds)})") }
 }
 
+pub fn ticked(tab: BrowserTab) -> Text { text_of(tab, ".bag label:has(:checked)") }
+
 pub fn press_filters(tab: BrowserTab, filters: [RealFilter]) {
   for filter in filters { tab.click(filter.title) }
 }

@@ -1,5 +1,6 @@
 // What a plan is built on: the correct exposure that it starts from, and the equipment's limits.
 import widgets/toasts
+import ./all_scenes { UseInAllScenes }
 import ./bag { BagChecklist }
 import ./compensation { Span }
 import ./kits { Kit }
@@ -42,6 +43,7 @@ pub view Equipment() {
     </div>
     for setting in Setting.all { <Limits setting={setting}/> }
     <BagChecklist/>
+    <UseInAllScenes/>
   </section>
 }
 

@@ -1,13 +1,14 @@
 // All that the page knows, and the only ways to change it.
 import storage
 import ./plan { Change }
-import ./scenes { Notebook }
+import ./scenes { Notebook, Scene }
 import ./session { Action, Edit, Session }
 
 // A tab saves whole scenes, so it has to keep up with the others, or it would erase their work.
 live saved = storage.slot("notebook", Notebook {}, on.outside_change: catch_up())
 var visit = Session(@saved.value)
 
+pub live notebook = @visit.notebook
 pub live scene = @visit.notebook.scene
 pub live shoot = @visit.notebook.shoot()
 pub live plan = @shoot.plan
@@ -28,18 +29,20 @@ pub fn make(wanted: Edit) { act(:make(wanted)) }
 
 pub fn slide(wanted: Edit) { act(:slide(wanted)) }
 
-// Saves only what has changed, since any more could erase another tab's work.
-pub fn act(action: Action) {
+// Returns the scenes that have changed. It saves only those, since any more could erase another
+// tab's work.
+pub fn act(action: Action) -> ignorable List<Scene> {
   refresh()
-  before = @shoot
+  before = @notebook
   @visit.act(action)
-  (shown, after) = (@scene, @shoot)
-  if action is :show(_) {
-    @saved.change(it => it.scene = shown)
-  } else if after != before {
+  after = @notebook
+  changed = Scene.all.filter(other => after.shoot_of(other) != before.shoot_of(other))
+  if action is :show(_) or not changed.is_empty() {
     @saved.change(it => {
-      it.scene = shown
-      it.shoots[shown] = copy after
+      it.scene = after.scene
+      for other in changed { it.shoots[other] = after.shoot_of(other) }
     })
   }
+
+  changed
 }

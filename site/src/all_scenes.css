@@ -1,0 +1,1 @@
+button { margin-top: 0.6rem }
