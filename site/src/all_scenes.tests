@@ -1,4 +1,5 @@
 import test_tabs { BrowserTab, css, open_tab, role, wait }
+import ./filters { RealFilter }
 import ./helpers {
   fitted, open_phone, press_filters, readings, set_filter, set_light, text_of, tick, ticked, turn,
 }
@@ -138,4 +139,115 @@ test "another tab gets the copy, and stays at its own scene" {
   first.click(button)
   expect text_of(second, "[role=tab][aria-selected=true]") == "Cyclist"
   expect exposure_and_kit(second) == "1/15 · f/4 · ISO 800 | Correct exposure | Bulb timer"
+}
+
+test "a scene whose lock is out of reach is left as it was, and the other gets its copy" {
+  set_time_limit(120s)
+  tab = open_tab("/")
+  show(tab, :cyclist)
+  set_filter(tab, 6)
+  tab.click("Lock aperture")
+  cyclist = text_of(tab, "main")
+  show(tab, :runner)
+  tab.click("Kit lens")
+  tick(tab, [:nd8])
+  warning = "This equipment can't reach f/2.8 in Cyclist. Unlock the aperture there first."
+  expect use_in_all(tab) == "{warning} | Equipment copied to Waterfall."
+  expect use_in_all(tab) == warning
+  show(tab, :cyclist)
+  expect text_of(tab, "main") == cyclist
+
+  // The lock is still the last step there.
+  tab.click("Undo")
+  show(tab, :runner)
+  expect use_in_all(tab) == "Equipment copied to Cyclist."
+}
+
+test "each scene that refuses has its own warning, and a lock that's within reach stays put" {
+  set_time_limit(120s)
+  tab = open_tab("/")
+  tab.click("Lock ISO")
+  show(tab, :cyclist)
+  tab.click("Lock ISO")
+  show(tab, :waterfall)
+  tab.click("ISO 400 film")
+  expect use_in_all(tab)
+    == "This equipment can't reach ISO 800 in Cyclist. Unlock the ISO there first. | "
+      + "This equipment can't reach ISO 100 in Runner. Unlock the ISO there first."
+  tab.click("Kit lens")
+  expect use_in_all(tab) == "Equipment copied to Runner and Cyclist."
+  show(tab, :cyclist)
+  expect readings(tab) == ["1/8", "f/5.6", "800"] and tab.is_disabled("ISO")
+}
+
+test "the same filters are the same equipment, whichever are on and however they were ticked" {
+  set_time_limit(120s)
+  tab = open_tab("/")
+  expect use_in_all(tab) == "The other scenes already have this equipment."
+  expect tab.stored(:local, "notebook") is none
+  tick(tab, [:nd64, :nd2])
+  press_filters(tab, [:nd2])
+  show(tab, :waterfall)
+  tick(tab, [:nd2, :nd64])
+  press_filters(tab, [:nd64])
+  expect use_in_all(tab) == "Equipment copied to Cyclist."
+  show(tab, :runner)
+  expect fitted(tab) == "ND2"
+  tab.click("Undo")
+  expect fitted(tab) == "" and ticked(tab) == "ND2 (1) | ND64 (6)"
+}
+
+test "a tab that slept through another's lock doesn't move it, or erase the other's work" {
+  (first, second) = (open_tab("/"), open_tab("/", browser: "other"))
+  first.click("Kit lens")
+  second.click("Kit lens")
+  show(second, :waterfall)
+  second.type("Speed", "40")
+  show(second, :cyclist)
+  second.click("Lock aperture")
+  first.store(:local, "notebook", second.stored(:local, "notebook"), is_heard: false)
+  expect use_in_all(first)
+    == "This equipment can't reach f/2.8 in Cyclist. Unlock the aperture there first. | "
+      + "Equipment copied to Waterfall."
+  first.reload()
+  show(first, :cyclist)
+  expect readings(first) == ["1/30", "f/2.8", "800"] and first.is_disabled("Aperture")
+  show(first, :waterfall)
+  expect readings(first) == ["1/125", "f/5.6", "100"] and first.value("Speed") == "40"
+}
+
+test "a copy clears another tab's steps in just the scenes that it changes" {
+  (first, second) = (open_tab("/"), open_tab("/"))
+  first.click("Kit lens")
+  show(second, :waterfall)
+  second.click("Kit lens")
+  show(second, :cyclist)
+  set_filter(second, 3)
+  expect use_in_all(first) == "Equipment copied to Cyclist."
+  expect readings(second) == ["1/4", "f/5.6", "800"] and second.is_disabled("Undo")
+  show(second, :waterfall)
+  expect second.is_enabled("Undo")
+  show(first, :cyclist)
+  first.click("Undo")
+  show(second, :cyclist)
+  expect readings(second) == ["1/15", "f/2.8", "800"]
+}
+
+test "the button and its messages fit a small phone, and a finger can copy a full bag" {
+  set_time_limit(240s)
+  tab = open_phone(width: 320)
+  show(tab, :cyclist)
+  tab.click("Lock aperture")
+  show(tab, :runner)
+  tab.click("Kit lens")
+  tick(tab, RealFilter.all)
+  tab.tap(button)
+  boxes = tab.bounding_boxes(css(".toast")) + [tab.bounding_box(button)]
+  expect boxes.size == 3 and boxes.all(box => box.x >= 0.0 and box.x + box.width <= 320.0)
+  for part in [css("html"), css(".panel"), css(".toast"), role(:button, button)] {
+    expect not tab.overflows_horizontally(part)
+  }
+
+  show(tab, :waterfall)
+  expect tab.count(css(".bag :checked")) == 10
 }
