@@ -125,6 +125,12 @@ pub fn Bag.after(self, handling: Handling) -> Bag {
     else => 0
   }
 
+  // The same filters, in any order, change nothing.
+  claim if handling is :restock(stock)
+      and every filter: RealFilter { stock.has(filter) == @has(filter) } {
+    result == self
+  }
+
   var owned = @owned, fitted: List<RealFilter> = @fitted
   match handling {
     :tick(filter) => if not owned.has(filter) { owned.push(filter) }
@@ -137,7 +143,6 @@ pub fn Bag.after(self, handling: Handling) -> Bag {
     }
     :take_off(filter) => fitted = without(@fitted, filter)
     :restock(stock) => {
-      // Those that she has stay in their order, so the same filters change nothing.
       owned.retain(filter => stock.has(filter))
       owned += RealFilter.all.filter(filter => stock.has(filter) and not @has(filter))
       fitted.retain(filter => stock.has(filter))

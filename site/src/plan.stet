@@ -2,7 +2,7 @@
 // where that leaves each setting. Every change goes through `Plan.apply`.
 import json { Json }
 import ./compensation { Span, Spans, brightness, compensate, fits }
-import ./filters { Bag, Darkness, Handling, Stack, darkness }
+import ./filters { Bag, Darkness, Handling, RealFilter, Stack, darkness }
 import ./scales { Exposure, Mark, PerSetting, Setting }
 
 pub const max_filter = 48
@@ -403,9 +403,34 @@ pub fn Plan.after(self, change: Change) -> Plan {
   changed
 }
 
+spec fn have_same_equipment(a: Plan, b: Plan) -> Bool {
+  a.limits == b.limits and every filter: RealFilter { a.bag.has(filter) == b.bag.has(filter) }
+}
+
 // The plan as it would be with another's limits, and then its bag. If those limits can't reach a
 // lock it takes neither, since half of her equipment would be no equipment that she has.
 pub fn Plan.equipped_like(self, source: Plan) -> Plan {
+  spec is_refused = any setting: Setting { shuts_out(source.limits, self, setting) }
+  claim (result == self) == (is_refused or have_same_equipment(self, source))
+  claim is_refused or have_same_equipment(result, source)
+  claim is_refused
+    or result == @after(:equip(source.limits)).after(:handle(:restock(source.bag.owned)))
+
+  // She loses no work of her own, and no filter goes on.
+  claim result.start == @start and result.light == @light and result.locks == @locks
+  claim every setting: Setting {
+    if @locks.at(setting) { result.settings().at(setting) == @settings().at(setting) }
+  }
+
+  claim every filter: RealFilter {
+    result.bag.fitted.has(filter) == (@bag.fitted.has(filter) and result.bag.has(filter))
+  }
+
+  // The slider's filter outlasts only an empty bag, and a stack's total never becomes the slider's.
+  claim result.filter
+    == if @bag.is_empty() and result.bag.is_empty() { @filter } else { darkness(result.bag.fitted) }
+  claim result.held == if result.filter == @filter { @held } else { none }
+
   if @lock_outside(source.limits) is not none { return self }
   @after(:equip(source.limits)).after(:handle(:restock(source.bag.owned)))
 }

@@ -39,6 +39,20 @@ pub fn Session.can_undo(self) -> Bool { @histories.get(@notebook.scene)?.can_und
 
 pub fn Session.can_redo(self) -> Bool { @histories.get(@notebook.scene)?.can_redo() else false }
 
+// Whether a scene has the same work as before, and the same steps to undo and redo.
+spec fn is_untouched(before: Session, after: Session, scene: Scene) -> Bool {
+  after.notebook.shoot_of(scene) == before.notebook.shoot_of(scene)
+    and identical(after.histories.get(scene), before.histories.get(scene))
+}
+
+// A copy changes only a scene's plan, moves no locked setting, and is a step only if it's a change.
+spec fn has_copy(before: Session, after: Session, scene: Scene) -> Bool {
+  (was, now) = (before.notebook.shoot_of(scene), after.notebook.shoot_of(scene))
+  now == Shoot { ..was, plan: was.plan.equipped_like(before.notebook.shoot().plan) }
+    and keeps_locked_settings(was.plan, now.plan)
+    and (now != was or is_untouched(before, after, scene))
+}
+
 pub fn Session.act(edit self, action: Action) {
   claim never panics except [Session.move_in_history]
 
@@ -57,7 +71,11 @@ pub fn Session.act(edit self, action: Action) {
       else => scene != @notebook.scene
     }
 
-    if is_out_of_reach { @notebook.shoot_of(scene) == (old @notebook).shoot_of(scene) }
+    if is_out_of_reach { is_untouched(old self, self, scene) }
+  }
+
+  claim every scene: Scene {
+    if action is :copy_equipment and scene != @notebook.scene { has_copy(old self, self, scene) }
   }
 
   claim if action is :make(wanted) | :slide(wanted) {
@@ -166,8 +184,20 @@ fn Session.begin_step(edit self, scene: Scene) {
 }
 
 fn Session.copy_equipment(edit self) {
+  claim @notebook.scene == old @notebook.scene and is_untouched(old self, self, @notebook.scene)
+  claim every scene: Scene { scene == @notebook.scene or has_copy(old self, self, scene) }
+
   source = @notebook.shoot().plan
-  for scene in Scene.all {
+  for at, scene in Scene.all {
+    invariant @notebook.scene == old @notebook.scene
+    invariant every other: Scene {
+      if Int(other) < at and other != @notebook.scene {
+        has_copy(old self, self, other)
+      } else {
+        is_untouched(old self, self, other)
+      }
+    }
+
     if scene == @notebook.scene { continue }
     before = @notebook.shoot_of(scene)
     changed = Shoot { ..before, plan: before.plan.equipped_like(source) }
