@@ -146,6 +146,9 @@ pub fn Bag.after(self, handling: Handling) -> Bag {
       owned.retain(filter => stock.has(filter))
       owned += RealFilter.all.filter(filter => stock.has(filter) and not @has(filter))
       fitted.retain(filter => stock.has(filter))
+
+      // Without this step, the proof that her stack is from her bag needs a long search.
+      prove every filter in fitted { @has(filter) and stock.has(filter) and owned.has(filter) }
     }
   }
 

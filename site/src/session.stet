@@ -189,7 +189,6 @@ fn Session.copy_equipment(edit self) {
 
   source = @notebook.shoot().plan
   for at, scene in Scene.all {
-    invariant @notebook.scene == old @notebook.scene
     invariant every other: Scene {
       if Int(other) < at and other != @notebook.scene {
         has_copy(old self, self, other)
