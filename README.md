@@ -15,7 +15,8 @@ Pick the runner, the waterfall or the cyclist. Follow its task, or enter a corre
 equipment of your own, with the filters that you own. Turn a dial or add a dark filter, lock what
 must stay, and the free settings compensate. The ledger counts the stops, the side view shows what's
 sharp, and the subject streaks by its calculated blur. Zoom in on the picture to see fine blur. Each
-scene keeps its own work in the browser, and Ctrl+Z or ⌘Z undoes a change.
+scene keeps its own work in the browser, and Ctrl+Z or ⌘Z undoes a change. To enter your equipment
+just once, press "Use in all scenes" below it.
 
 ## Its rules
 
@@ -126,14 +127,14 @@ That isn't proved of the views.
   Closing a lock moves nothing, and nor does opening one while the picture is correct.
 - Every setting stays within the equipment's limits, and an unlocked one goes where it's turned, as
   far as they allow. It stays yours for just as long as the rule above says.
-- A new filter, light, start or equipment takes effect, unless it's off a scale, can't reach a lock
-  or breaks the bag's rules below, and then nothing changes. None of those four changes another, and
-  nor does a dial or a lock.
+- A new filter, light, start or set of limits takes effect, unless it's off a scale, can't reach a
+  lock or breaks the bag's rules below, and then nothing changes. None of those four changes another,
+  and nor does a dial or a lock.
 - "Back to the start" clears the filter and the light, and keeps the bag. It and a new start put the
   dials at the start, unless a lock, a limit, the filter or the light is in the way, and then
   compensation sets out from there.
-- The lens and the subject never change the exposure. No control changes a scene that isn't showing,
-  and each scene begins correctly exposed.
+- The lens and the subject never change the exposure. No control but "Use in all scenes" changes a
+  scene that isn't showing, or its steps to undo. Each scene begins correctly exposed.
 - A tab that takes in another's save gets every scene that's in it, loses none that isn't, and
   forgets its steps for just the scenes that changed. That it does so in time is only tested.
 
@@ -143,9 +144,20 @@ That isn't proved of the views.
   the dark filter is their total.
 - A box adds or removes its own filter, and no other. A press fits a filter just when it's in the
   bag and there's room. It stays on until it's taken off or unticked, you take an offered stack, or
-  you go back to the start, apart from Undo, Redo and "Reset scene".
+  you go back to the start, apart from Undo, Redo, "Reset scene" and a copied bag that lacks it.
 - A press or a tick that changes the total frees the held dial and carries on the filter's run, so
   the dials depend only on the total that the run ends at. Any other changes nothing but the bag.
+
+**"Use in all scenes"** (plan.stet and session.stet)
+
+- It leaves the scene that's showing as it was, with its steps to undo.
+- Each other scene ends with this one's limits and just its filters, unless those limits can't reach
+  one of its locks. It stays as it was, and gains no step, just when that's so or it had that
+  equipment already. That a changed scene gains exactly one step is only tested.
+- A scene keeps its start, light, lens, sensor, subject, locks and locked settings. A filter stays on
+  just when it's still in the bag, and none goes on. The slider's filter is kept just when the bag
+  stays empty, and a held dial is freed just when the total changes.
+- The copy is two changes, the limits and then the bag, and the other rules here hold for each.
 
 **The settings that are shown** (plan.stet and compensation.stet)
 
@@ -188,7 +200,8 @@ tested.
 
 - That Undo and Redo bring back the right step, that the lens and the subject take their new values,
   and that "Reset scene" puts the whole scene back. Long random visits, with changes of scene, new
-  starts and reloads, are compared with a plain list of each scene's versions.
+  starts and reloads, are compared with a plain list of each scene's versions. In that list, a copy
+  of the equipment is entered box by box.
 - Saving: that a notebook reads back as it was, and reloads, two tabs, older saves, and full or
   damaged storage. If a tab has missed another's change, a press on a stack that's no longer the
   offer only brings that tab up to date.
@@ -202,6 +215,8 @@ tested.
   drawings that come of it, including the other reasons for a miss, the freezing shutter and the
   goals.
 - Where the focus goes after a remedy, by key, click and tap.
+- What "Use in all scenes" says, that its copy is saved and reaches other tabs, and that it keeps the
+  focus and fits a window 320 pixels wide.
 - That the subject's face stays in the frame, that a finger can scroll past a slider without moving
   it, that neither the motion report nor the timer shifts the dials, and that the figures, the bag
   and the offers fit windows from 320 pixels wide.
