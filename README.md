@@ -117,22 +117,26 @@ just once, press "Use in all scenes" below it.
 
 ## What's proved
 
-These hold for every plan and every change. It's also proved that making a change, and working out
-the settings, the ledger's entries and the advice, never panics, apart from the check on Undo below.
-That isn't proved of the views.
+These hold for any scene and any change that you make to it, apart from Undo and Redo, which are
+covered further down. It's also proved that making a change, and working out the settings, the
+ledger's entries and the advice, never crashes.
+
+The proofs stop at the calculation. It's only tested that each control makes the change that it
+names, and that the answer is worded, drawn and saved correctly.
 
 **Locks and changes** (plan.stet and session.stet)
 
 - No change moves a locked setting or opens its lock, except for unlocking it and "Reset scene".
   Closing a lock moves nothing, and nor does opening one while the picture is correct.
 - Every setting stays within the equipment's limits, and an unlocked one goes where it's turned, as
-  far as they allow. It stays yours for just as long as the rule above says.
+  far as they allow. It's then held for as long as the rule above says, and only new limits move it.
+  Narrower ones push it in, and wider ones can send it back toward where you'd turned it.
 - A new filter, light, start or set of limits takes effect, unless it's off a scale, can't reach a
   lock or breaks the bag's rules below, and then nothing changes. None of those four changes another,
   and nor does a dial or a lock.
 - "Back to the start" clears the filter and the light, and keeps the bag. It and a new start put the
-  dials at the start, unless a lock, a limit, the filter or the light is in the way, and then
-  compensation sets out from there.
+  dials at the start, unless a lock, a limit, the filter or the light is in the way. Then the free
+  ones compensate from the start.
 - The lens and the subject never change the exposure. No control but "Use in all scenes" changes a
   scene that isn't showing, or its steps to undo. Each scene begins correctly exposed.
 - A tab that takes in another's save gets every scene that's in it, loses none that isn't, and
@@ -151,25 +155,26 @@ That isn't proved of the views.
 **"Use in all scenes"** (plan.stet and session.stet)
 
 - It leaves the scene that's showing as it was, with its steps to undo.
-- Each other scene ends with this one's limits and just its filters, unless those limits can't reach
-  one of its locks. It stays as it was, and gains no step, just when that's so or it had that
-  equipment already. That a changed scene gains exactly one step is only tested.
+- Each other scene ends with this one's limits and bag, unless those limits can't reach one of its
+  locks. Then it stays as it was and gains no step to undo, and so does one that had this equipment
+  already. That a changed scene gains one step, and keeps its earlier ones, is only tested.
 - A scene keeps its start, light, lens, sensor, subject, locks and locked settings. A filter stays on
   just when it's still in the bag, and none goes on. The slider's filter is kept just when the bag
   stays empty, and a held dial is freed just when the total changes.
-- The copy is two changes, the limits and then the bag, and the other rules here hold for each.
+- The copy is two changes, the limits and then the bag. The other rules here hold for each, but not
+  always for the two together: the limits can quicken the shutter while a raised ISO is held, and
+  the bag can then free that ISO and leave it raised.
 
 **The settings that are shown** (plan.stet and compensation.stet)
 
 - No other marks for the free settings would come closer to a correct exposure, so the picture is
   over or under only when each is at the limit that helps most.
-- Measured from where compensation sets out, they keep to the order above, a raised ISO comes down
-  first, and no two move against each other. Where it sets out after each kind of change is proved
-  too.
-- Measured from the dials that you saw before a run of one control, or before any other change,
-  compensation never quickens the shutter or narrows the aperture while a free ISO could still come
-  down toward the start's. A run ends where its last move alone would, so going back within one can
-  quicken a shutter that it had slowed.
+- Free settings compensate in the order above, a raised ISO comes down first, and no two move
+  against each other. That's measured from the settings before any compensation, and what each
+  change does to those is proved too.
+- While a free ISO could still come down toward the start's, a change never quickens a free shutter
+  or narrows a free aperture, unless new limits force it. Several moves of one control in a row count
+  as one change here, so moving it back can quicken a shutter that it had just slowed.
 
 **The ledger and the advice** (ledger.stet and advice.stet)
 
@@ -184,8 +189,8 @@ That isn't proved of the views.
   named. It never moves or frees a held or locked one.
 - If a setting isn't locked and freeing it wouldn't help, the reason that's given is its limit.
 
-The proofs stop at values. Putting a count or a mark into words, drawing it and saving it are only
-tested.
+All that holds for the scene as it stood when the remedy was offered. In a tab that has missed
+another's change, an offered filter may be out of date, and move a dial.
 
 ## What's checked as the page runs
 
