@@ -45,3 +45,54 @@ first, and each begins on a fresh page.
    "Use 3 stops of filter" then moves the aperture from f/22 to f/8. Choosing one limit in such a tab
    also puts the other five back as that tab last saw them. I could only cause this by writing to the
    storage by hand, since Chromium caught up after a freeze and after Back.
+
+## 2027-01-08, at 948151d
+
+**One bug found.** The five cases above are still open.
+
+I looked where the last review didn't, on the released page in Chromium. Touch and high contrast
+were emulated, with no real phone or screen reader. Apart from what's listed below, these were right:
+
+- The sharp zone, the hyperfocal distance, the travel and the freezing shutter, for 1,500 random
+  lenses and exposures, against formulas of my own. The runner's streak, measured in screenshots at
+  two pixel densities and zoomed in. Each scene's picture through eight lenses.
+- A click or a tap on each whole stop of the five rulers, at four widths. Straight, slanted and curved
+  swipes, and pinches. Tablet and short laptop windows.
+- Back to a page that has to load again, after another tab's change. Blocked storage, and full storage
+  that's then freed, with one tab and with two. Ctrl+Z with Caps Lock and with a Russian layout.
+
+### The bug
+
+**A swipe that scrolls the page can also throw a slider to where the finger landed.**
+
+- **Input:** a fresh page, in a touch window of 390 by 844. Turn the runner's shutter to 1/2000. Put a
+  finger on the shutter's ruler at "1 s", move it 7 pixels left and 3 up, then 150 straight up, and
+  lift it. A smooth curve that drifts 12 pixels sideways as it sets off, like a thumb's, does it too.
+- **Right answer:** the page scrolls, and the runner stays at 1/2000, f/2.8, ISO 400. README.md says
+  that "a finger can scroll past a slider without moving it".
+- **What it did:** the page scrolled 146 pixels, and the runner went to 1 s, f/22, ISO 100, 3 stops
+  over. Undo then gives 1/60, so her 1/2000 is gone, as the swipe joined her own run on that slider.
+
+The same swipe from "+4" on the light's ruler sets "4 stops brighter", frees the held shutter and
+takes it to 1/8000, under "Correct exposure". If she doesn't notice, she's given settings that are 4
+stops under for the real light. It also moves the aperture and the distance. With 6 pixels in place
+of 7, or on a straight slant, the page only scrolls.
+
+### For the owner to decide
+
+Each begins on a fresh page.
+
+1. **A pinch that starts on a ruler turns it, and doesn't zoom.** On a phone, put one finger on the
+   aperture's "f/4" and another just above the ruler, and spread them up and down, as if to read its
+   small labels. The runner goes to 1/250 at f/4 (Held). The same pinch on the ledger zooms the page.
+2. **In high contrast (forced colors), the rulers seem to point at the wrong marks.** The needles,
+   ticks and hatching vanish, with the meter's and the ledger's bars, and the start's marker becomes a
+   block like a slider's thumb. Turn the runner's shutter to 1/2000: the figures are right, but the
+   blocks stand at 1/60, f/8 and ISO 100.
+3. **"Your equipment" jumps under the pointer.** At 1280 by 720, turn the cyclist's shutter to 1/125,
+   scroll down to the kits and choose "Kit lens". The advice appears above, and the panel drops 115
+   pixels. Ticking ND2 through ND16 drops it 26, most of a row of boxes, so a quick next click can miss.
+4. **Only README.md says what the calculation leaves out.** At the waterfall, choose "ISO 400 film",
+   set the slowest shutter to 2 h, and tick and fit ND32000: "Correct exposure" at 30 s, where most
+   film would be well under. Or choose Micro Four Thirds and f/22: "Sharp from 4.06 m to infinity",
+   though diffraction's disc is twice that sensor's circle of confusion. Should the page warn her?
