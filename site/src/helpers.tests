@@ -3,10 +3,10 @@ import ./filters { RealFilter }
 import ./scales { Setting }
 import ./stops
 
-pub fn open_phone(width: Int = 360) -> BrowserTab {
+pub fn open_phone(width: Int = 360, height: Int = 740) -> BrowserTab {
   tab = open_blank_tab()
   tab.add_touch_screen()
-  tab.resize(width, 740)
+  tab.resize(width, height)
   tab.visit("/")
   tab
 }
