@@ -70,3 +70,26 @@ test "a swipe that drifts as it sets off scrolls the page from every slider, and
     expect tab.value(slider) == at_first and tab.stored(:local, "notebook") == saved
   }
 }
+
+test "a pinch from a ruler leaves it alone, whichever finger lands first" {
+  set_time_limit(120s)
+  tab = open_phone(width: 390, height: 844)
+  bring_into_view(tab, "Aperture")
+  page = css(".page")
+  ruler = tab.bounding_box(css("#aperture .track"))
+
+  // f/4 is 18 marks along a scale of 30.
+  (x, y) = (ruler.x + ruler.width * 18.0 / 30.0, ruler.y + 30.0 - page_top(tab))
+  on_ruler = (1, y, 1.0)
+  above = (2, y - 40.0, -1.0)
+  fingers = each([on_ruler, above], [above, on_ruler])
+  slant = each(0.0, 45.0)
+  for (finger, from, _) in fingers { tab.finger_down(page, x, from, finger: finger) }
+  for (finger, from, away) in fingers {
+    tab.finger_move(page, x + away * slant, from + away * 60.0, finger: finger)
+  }
+
+  for (finger, _, _) in fingers { tab.finger_up(finger: finger) }
+  expect readings(tab) == ["1/60", "f/8", "100"] and text_of(tab, ".role") == "Free | Free | Free"
+  expect tab.is_disabled("Undo")
+}
