@@ -1,3 +1,4 @@
+import random
 import test_tabs { BrowserTab, css }
 import ./helpers { open_phone, readings, text_of, turn }
 
@@ -92,4 +93,76 @@ test "a pinch from a ruler leaves it alone, whichever finger lands first" {
   for (finger, _, _) in fingers { tab.finger_up(finger: finger) }
   expect readings(tab) == ["1/60", "f/8", "100"] and text_of(tab, ".role") == "Free | Free | Free"
   expect tab.is_disabled("Undo")
+}
+
+// A finger that's down, and where it is in the window.
+type Finger { number: Int, x: F64, y: F64 }
+
+fn Finger.land(self, tab: BrowserTab) {
+  tab.finger_down(css(".page"), @x, @y - page_top(tab), finger: @number)
+}
+
+// Many moves are short, since those decide what a touch is.
+fn Finger.wander(edit self, tab: BrowserTab, edit rng: random.Rng) {
+  (across, down) = [(12, 4), (12, 12), (60, 10), (10, 90), (60, 60)][rng.below(5)]
+  @x = (@x + F64(rng.below(2 * across + 1) - across)).clamp(5.0, 385.0)
+  @y = (@y + F64(rng.below(2 * down + 1) - down)).clamp(5.0, 839.0)
+  tab.finger_move(css(".page"), @x, @y - page_top(tab), finger: @number)
+}
+
+// Touches a slider at random. Returns whether a second finger landed before anything had changed.
+fn touch_at_random(tab: BrowserTab, slider: Str, edit rng: random.Rng) -> Bool {
+  (box, saved) = (tab.bounding_box(slider), tab.stored(:local, "notebook"))
+  var first = Finger { number: 1, x: box.x + box.width * rng.float(), y: box.y + 12.0 }
+  first.land(tab)
+  if rng.below(3) > 0 {
+    for _ in 0..3 { first.wander(tab, edit rng) }
+    tab.finger_up()
+    return false
+  }
+
+  if rng.below(2) == 0 { first.wander(tab, edit rng) }
+  is_early = tab.stored(:local, "notebook") == saved
+  y = box.y + [12.0, -28.0][rng.below(2)]
+  var second = Finger { number: 2, x: box.x + box.width * rng.float(), y }
+  second.land(tab)
+  for _ in 0..rng.below(3) { second.wander(tab, edit rng) }
+  is_lifted_soon = rng.below(2) == 0
+  if is_lifted_soon { tab.finger_up(finger: 2) }
+  for _ in 0..rng.below(3) { first.wander(tab, edit rng) }
+  tab.finger_up()
+  if not is_lifted_soon { tab.finger_up(finger: 2) }
+  is_early
+}
+
+test "no touch changes a scene if it scrolls the page, or if a second finger lands before a drag" {
+  set_time_limit(240s)
+  tab = open_phone(width: 390, height: 844)
+
+  // The scene has a held dial, a step to undo and one to redo.
+  turn(tab, :shutter, "1/2000")
+  tab.type("Speed", "30")
+  tab.press("ctrl+z")
+  saved = tab.stored(:local, "notebook")
+  var rng = random.new(each(1, 2)), scrolls = 0, pinches = 0, slides = 0
+  for round in 0..32 {
+    slider = sliders[round % sliders.size]
+    bring_into_view(tab, slider)
+    top = page_top(tab)
+    is_pinch = touch_at_random(tab, slider, edit rng)
+    if is_pinch or page_top(tab) != top {
+      if is_pinch { pinches += 1 } else { scrolls += 1 }
+      expect tab.stored(:local, "notebook") == saved and tab.is_enabled("Redo")
+    } else if tab.is_disabled("Redo") {
+      slides += 1
+      tab.press("ctrl+z")
+    }
+
+    expect text_of(tab, ".reading") == "1/2000 | f/2.8 | 400 | None | As metered"
+    expect text_of(tab, ".role") == "Held | Free | Free"
+  }
+
+  expect scrolls >= 4 and pinches >= 4 and slides >= 4
+  tab.click("Undo")
+  expect readings(tab) == ["1/60", "f/8", "100"] and tab.is_disabled("Undo")
 }
