@@ -6,6 +6,7 @@ experimental, and this one has been tried only in Chromium.
 
     stet run --watch    # serves the page, and needs Node 22.15 or later
     stet test           # runs the tests, some of them in Chromium
+    stet test --scripts # runs those in test/ too, which need Python 3
     stet prove          # proves the claims
     stet release        # writes the site to site/dist
 
@@ -56,6 +57,15 @@ just once, press "Use in all scenes" below it.
   in one tab clears the others' steps to undo for that scene.
 - **A reload brings back what was saved last.** If the browser can't save, the page says so, and a
   reload loses the changes. If any of what's saved is damaged, all three scenes start afresh.
+
+### Touch
+
+- **A touch that scrolls or zooms the page changes no scene,** nor its save or its steps to undo.
+- **A tap sets a slider as the finger lifts, and a drag along one shows its effect as it goes.** A
+  swipe is a drag once it's more than 16 pixels to the side of where it landed, and from then on the
+  page won't scroll or zoom. If it gets as far up or down as sideways before that, it's a scroll.
+- **If a second finger lands before a drag has begun, no slider moves,** wherever that finger is. A
+  pinch from a slider zooms the page.
 
 ### Real filters
 
@@ -222,9 +232,10 @@ another's change, an offered filter may be out of date, and move a dial.
 - Where the focus goes after a remedy, by key, click and tap.
 - What "Use in all scenes" says, that its copy is saved and reaches other tabs, and that it keeps the
   focus and fits a window 320 pixels wide.
-- That the subject's face stays in the frame, that a finger can scroll past a slider without moving
-  it, that neither the motion report nor the timer shifts the dials, and that the figures, the bag
-  and the offers fit windows from 320 pixels wide.
+- The rules for touch, with set and random touches of one or two fingers on all eight sliders. The
+  touch screen is Chromium's emulated one, and no real phone has been tried.
+- That the subject's face stays in the frame, that neither the motion report nor the timer shifts
+  the dials, and that the figures, the bag and the offers fit windows from 320 pixels wide.
 
 ## What the picture leaves out
 

@@ -1,41 +1,112 @@
-// The browser's own slider, which jumps as soon as a finger lands on it. That finger may only be
-// scrolling the page, so here the jump counts once it lifts or moves along the slider.
+// The browser's own slider, for the mouse and the keys. It would jump as soon as a finger landed,
+// though that finger may only be scrolling or zooming, so a finger is followed here instead. It
+// moves the slider only if the browser has had no chance to scroll or zoom by it.
+import browser
 
-// A finger that hasn't yet shown what it's doing, and the number that's under it.
-type Touch { x: F64, y: F64, number: Int? = none }
+// What a touch has turned out to be. One that lifts while it's undecided is a tap.
+type Intent = undecided | drag | scroll_or_zoom
 
-const least_drag_pixels = 6.0
+// A touch that began on a slider: where it landed, and how far across the window it is now.
+type Gesture {
+  slider: HTMLElement,
+  id: Int,
+  landed_x: F64,
+  landed_y: F64,
+  x: F64,
+  intent: Intent = :undecided,
+}
 
-fn Touch.is_drag_to(self, x: F64, y: F64) -> Bool {
-  (x - @x).abs() > max(least_drag_pixels, (y - @y).abs())
+const tremor_pixels = 3.0
+const least_drag_pixels = 16.0
+const thumb_pixels = 16.0
+
+fn Gesture.touch_in(self, event: TouchEvent) -> Touch? {
+  event.touches.first_where(touch => touch.identifier == @id)
+}
+
+fn Gesture.give_way(edit self) {
+  if @intent is :undecided { @intent = :scroll_or_zoom }
+}
+
+// The browser is kept waiting while a touch drifts sideways, since that may yet be a drag.
+fn Gesture.follow(edit self, move: TouchEvent) {
+  touch = @touch_in(move) else return
+  @x = touch.client_x
+  (across, down) = ((@x - @landed_x).abs(), (touch.client_y - @landed_y).abs())
+  if @intent is :undecided and max(across, down) < tremor_pixels { return }
+  if down >= across or not move.cancelable { @give_way() }
+  if @intent is :undecided and across > least_drag_pixels { @intent = :drag }
+  if @intent is not :scroll_or_zoom { move.prevent_default() }
+}
+
+// The thumb's middle stops half a thumb short of each end.
+fn Gesture.number_between(self, least: Int, most: Int) -> Int {
+  box = @slider.get_bounding_client_rect()
+  share = (@x - box.left - thumb_pixels / 2.0) / (box.width - thumb_pixels)
+  (F64(least) + share * F64(most - least)).round().to_int_clamped(least, most)
 }
 
 pub view RangeInput(least: Int, most: Int, number: Int, on.slide: Int, ...input) {
-  var touch: Touch? = none
-  live shown = @touch?.number else number
+  var gesture: Gesture? = none
+  var is_under_mouse = false
 
-  fn hear(moved_to: Int) {
-    if edit @touch is some(touch) { touch.number = moved_to } else { on.slide(moved_to) }
+  fn give_way() {
+    if edit @gesture is some(gesture) { gesture.give_way() }
   }
 
-  fn accept_touch() {
-    if @touch.take()?.number is some(moved_to) { on.slide(moved_to) }
+  fn slide_if(intent: Intent) {
+    if @gesture is some(gesture) and gesture.intent == intent {
+      on.slide(gesture.number_between(least, most))
+    }
+  }
+
+  fn land(slider: HTMLElement, event: TouchEvent) {
+    touch = event.changed_touches[0]
+    (id, x, y) = (touch.identifier, touch.client_x, touch.client_y)
+    if @gesture is none {
+      @gesture = Gesture { slider, id, landed_x: x, landed_y: y, x }
+    }
+
+    if event.touches.size > 1 { give_way() }
+  }
+
+  fn move(event: TouchEvent) {
+    if edit @gesture is some(gesture) { gesture.follow(event) }
+    slide_if(:drag)
+  }
+
+  fn lift(event: TouchEvent) {
+    if @gesture is some(gesture) and gesture.touch_in(event) is not none { return }
+    slide_if(:undecided)
+    @gesture = none
+  }
+
+  fn listen(slider: HTMLElement) {
+    slider.on_touchstart(event => land(slider, event), passive: false)
+    slider.on_touchend(event => lift(event))
+    slider.on_touchcancel(_ => @gesture = none)
+  }
+
+  // A second finger can land and move anywhere. Listening to the whole window holds up scrolling,
+  // so it lasts only as long as the touch.
+  task watch_every_finger {
+    run while @gesture is not none
+
+    window.on_touchstart(event => if event.touches.size > 1 { give_way() })
+    window.on_touchmove(event => move(event), passive: false)
   }
 
   <input
     type="range"
     min={least}
     max={most}
-    value={@shown}
-    on.input={hear(value)}
-    on.pointerdown={if event.touch { @touch = Touch { x: event.client_x, y: event.client_y } }}
-    on.pointermove={
-      if @touch is some(touch) and touch.is_drag_to(event.client_x, event.client_y) {
-        accept_touch()
-      }
-    }
-    on.pointerup={accept_touch()}
-    on.pointercancel={@touch = none}
+    value={number}
+    class.under-mouse={@is_under_mouse}
+    on.pointerenter={@is_under_mouse = not event.touch}
+    on.pointerleave={@is_under_mouse = false}
+    on.mount={listen(element)}
+    on.input={if @gesture is none { on.slide(value) }}
+    on.pointercancel={give_way()}
     ...
   />
 }

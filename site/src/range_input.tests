@@ -1,5 +1,5 @@
 import random
-import test_tabs { BrowserTab, css }
+import test_tabs { BrowserTab, css, open_tab }
 import ./helpers { open_phone, readings, text_of, turn }
 
 with test_tabs
@@ -25,6 +25,7 @@ fn page_top(tab: BrowserTab) -> F64 { tab.bounding_box(css(".page")).y }
 // Leaves the page room to scroll either way, even from the last slider.
 fn bring_into_view(tab: BrowserTab, slider: Str) {
   tab.focus(slider)
+  tab.scroll_by(slider, 0.0, tab.bounding_box(slider).y - 600.0)
   tab.scroll_by(slider, 0.0, -40.0)
 }
 
@@ -70,6 +71,45 @@ test "a swipe that drifts as it sets off scrolls the page from every slider, and
     expect swipe(tab, slider, 0.8 * tab.bounding_box(slider).width, path)
     expect tab.value(slider) == at_first and tab.stored(:local, "notebook") == saved
   }
+}
+
+test "a drag shows the mark that a click there would set, on a ruler whose limits have changed too" {
+  set_time_limit(120s)
+  tab = open_phone(width: 390, height: 844)
+  tab.click("Bulb timer")
+  for slider in ["Shutter", "Focal length"] {
+    bring_into_view(tab, slider)
+    width = tab.bounding_box(slider).width
+    for x in [2.0, (0.2 * width).round(), (0.9 * width).round(), width - 2.0] {
+      tab.point_at(slider, x, 12.0)
+      tab.pointer_down()
+      tab.pointer_up()
+      clicked = tab.value(slider)
+      tab.press("ctrl+z")
+      tab.finger_down(slider, width / 2.0, 12.0)
+      tab.finger_move(slider, x, 12.0)
+      expect tab.value(slider) == clicked
+      tab.finger_up()
+      tab.press("ctrl+z")
+    }
+  }
+}
+
+test "a swipe is a drag once it's more than 16 pixels to the side, and then it never scrolls" {
+  tab = open_phone(width: 390, height: 844)
+  bring_into_view(tab, "Shutter")
+  across = each(15.5, 17.0)
+  has_scrolled = swipe(tab, "Shutter", 120.0, [(across, 0.0), (across, -150.0)])
+  expect has_scrolled == (across < 16.0) and tab.is_enabled("Undo") == (across > 16.0)
+}
+
+// 14 m is 125 steps along a slider of 285.
+test "a mouse takes hold of a thumb by its edge without moving it" {
+  tab = open_tab("/")
+  tab.point_at("Distance", 13.0 + (tab.bounding_box("Distance").width - 16.0) * 125.0 / 285.0, 12.0)
+  tab.pointer_down()
+  tab.pointer_up()
+  expect tab.is_focused("Distance") and tab.value("Distance") == "140"
 }
 
 test "a pinch from a ruler leaves it alone, whichever finger lands first" {
