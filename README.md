@@ -28,7 +28,8 @@ just once, press "Use in all scenes" below it.
 - **"Reset scene" frees the locks and puts everything back.** Undo restores the settings and locks.
 - **Free settings compensate in order:** the shutter, then the aperture, then the ISO. The one that
   you've just turned stays put until you free it, turn another, change the filter by hand, or change
-  the light or the start. Equipment that can't reach it moves it too. To keep it for longer, lock it.
+  the light or the start. Equipment that can't reach it moves it too, and wider limits may then send
+  it back toward where you turned it. To keep it for longer, lock it.
 - **But a raised ISO is the first to come down.** When light has to be taken away, a free ISO that's
   above the start's falls as far as is needed, down to the start's ISO, or to the equipment's lowest
   if that's higher. The rest is taken in the order above. That goes for an ISO that you raised
@@ -102,11 +103,13 @@ just once, press "Use in all scenes" below it.
 - **"Use in all scenes" gives the other two scenes this one's limits and bag,** in place of their
   own. It's a copy, made once, so later changes stay in the scene where you make them. The scene
   that's showing is left just as it was, and no other control changes a scene that isn't showing.
-- **Each scene takes the limits first and then the bag,** and its dials compensate as if you'd
-  entered them there. It keeps its own start, light, locks, lens, sensor and subject.
+- **Each scene takes the limits first and then the bag.** With no held dial, its dials compensate as
+  if you'd entered them there. It keeps its own start, light, locks, lens, sensor and subject.
 - **A fitted filter stays on if it's in the new bag,** and otherwise comes off. None goes on. What
-  the slider had set is cleared, unless the new bag is empty. As with a tick, a change in the total
-  frees the held dial.
+  the slider had set is cleared, unless the new bag is empty.
+- **A copy never frees a held dial,** even if it clears the slider or takes a filter off. The dial
+  stays where it is, unless the new limits move it, and the free ones compensate as they do for an
+  offered stack. If the picture is then off, that scene gives its usual advice.
 - **A scene with a lock that the new limits can't reach is left as it was,** bag and all, since a
   locked setting never moves. The other scene still gets its copy. A warning names the scene and
   its first such lock: "This equipment can't reach f/2.8 in Cyclist. Unlock the aperture there
