@@ -113,6 +113,60 @@ test "new limits move a held dial and keep it held, and a scene keeps its own li
   expect exposure_and_kit(tab) == "1 s · f/2 · ISO 400 | 3 stops under | ISO 400 film"
 }
 
+fn exposure_and_roles(tab: BrowserTab) -> Text { text_of(tab, ".summary, .verdict, .role") }
+
+test "a copy that clears the slider keeps a held shutter, which a tick by hand would free" {
+  set_time_limit(120s)
+  tab = open_tab("/")
+  show(tab, :cyclist)
+  set_filter(tab, 3)
+  turn(tab, :shutter, "1/2500")
+  show(tab, :runner)
+  tick(tab, [:nd8])
+  tab.click(button)
+  show(tab, :cyclist)
+  expect exposure_and_roles(tab)
+    == "1/2500 · f/2.8 · ISO 6400 | 3⅓ stops under | Held | Free | Free"
+  expect text_of(tab, ".met b, #filter .reading") == "Frozen | None" and fitted(tab) == ""
+  tab.click("Undo")
+  tick(tab, [:nd8])
+  expect exposure_and_roles(tab)
+    == "1/250 · f/2.8 · ISO 6400 | Correct exposure | Free | Free | Free"
+}
+
+test "a scene that a copy leaves over gives its usual advice, and one Undo there puts it back" {
+  set_time_limit(120s)
+  tab = open_tab("/")
+  show(tab, :waterfall)
+  set_filter(tab, 18)
+  turn(tab, :shutter, "1 s")
+  show(tab, :runner)
+  tick(tab, [:nd64])
+  tab.click(button)
+  show(tab, :waterfall)
+  expect exposure_and_roles(tab) == "1 s · f/22 · ISO 100 | 3 stops over | Held | Free | Free"
+  expect tab.is_visible("Use ND64, at f/8")
+  tab.click("Undo")
+  expect exposure_and_roles(tab) == "1 s · f/8 · ISO 100 | Correct exposure | Held | Free | Free"
+  expect ticked(tab) == "" and tab.value("Dark filter, in stops") == "18"
+}
+
+test "a held ISO stays raised through new limits and a new bag, and the shutter makes up for both" {
+  set_time_limit(120s)
+  tab = open_tab("/")
+  turn(tab, :aperture, "f/22")
+  set_filter(tab, 3)
+  turn(tab, :iso, "1600")
+  expect readings(tab) == ["1/60", "f/22", "1600"]
+  show(tab, :waterfall)
+  tab.click("Fast prime")
+  tick(tab, [:nd8])
+  tab.click(button)
+  show(tab, :runner)
+  expect exposure_and_roles(tab)
+    == "1/250 · f/16 · ISO 1600 | Correct exposure | Free | Free | Held"
+}
+
 test "a key presses the button and stays on it, and only a scene that changes gains a step" {
   set_time_limit(120s)
   tab = open_tab("/")

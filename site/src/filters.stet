@@ -32,7 +32,7 @@ fn is_darkest_first(stack: [RealFilter]) -> Bool {
 
 pub fn darkness(stack: Stack) -> Darkness { stack.sum(filter => Int(filter.thirds)) }
 
-// What she does with her filters, by hand.
+// What she does with her filters.
 pub type Handling =
   | tick(RealFilter)
   | untick(RealFilter)

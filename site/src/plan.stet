@@ -36,6 +36,7 @@ spec fn control_for(plan: Plan, change: Change) -> Control? {
   match change {
     :turn(setting, _) => :dial(setting)
     :filter(_) if plan.bag.is_empty() => :filter
+    :handle(:restock(_)) if plan.held is not none => none
     :handle(handling) if changes_total(plan, handling) => :filter
     :light(_) => :light
     :equip(_) => :equipment
@@ -321,6 +322,7 @@ pub fn Plan.apply(edit self, change: Change) {
       :turn(setting, _) => @held == setting
       :lock(setting) | :free(setting) if old @held == setting => @held is none
       :lock(_) | :free(_) | :filter_only(_) | :stack(_) | :equip(_) => @held == old @held
+      :handle(:restock(_)) => @held == old @held
       :filter(_) | :handle(_) | :light(_) | :meter(_, _) | :reset => @held is none
     }
   }
@@ -347,7 +349,7 @@ pub fn Plan.apply(edit self, change: Change) {
     }
   }
 
-  // A run lasts until she uses another control, a lock or a remedy.
+  // A run lasts until she uses another control, a lock or a remedy, or a new bag meets a held dial.
   claim if is_trade and change is not :meter(_, _) | :reset {
     @run == control_for(old self, change)
   }
@@ -429,7 +431,19 @@ pub fn Plan.equipped_like(self, source: Plan) -> Plan {
   // The slider's filter outlasts only an empty bag, and a stack's total never becomes the slider's.
   claim result.filter
     == if @bag.is_empty() and result.bag.is_empty() { @filter } else { darkness(result.bag.fitted) }
-  claim result.held == if result.filter == @filter { @held } else { none }
+
+  // A held dial stays held, and only the new limits can move it.
+  claim result.held == @held
+  claim if @held is some(setting) {
+    result.settings().at(setting) == @after(:equip(result.limits)).settings().at(setting)
+  }
+
+  // If it's where she turned it, and they reach that, then it doesn't move at all.
+  claim if @held is some(setting)
+      and @settings().at(setting) == @chosen.at(setting)
+      and source.limits.at(setting).has(@chosen.at(setting)) {
+    result.settings().at(setting) == @settings().at(setting)
+  }
 
   if @lock_outside(source.limits) is not none { return self }
   @after(:equip(source.limits)).after(:handle(:restock(source.bag.owned)))
@@ -455,8 +469,13 @@ fn Plan.handle(edit self, handling: Handling) {
   total = if @bag.is_empty() and bag.is_empty() { @filter } else { darkness(bag.fitted) }
   prove (total != @filter) == changes_total(self, handling)
   if total != @filter {
-    @take_up(:filter)
-    @let_go()
+    // A whole new bag comes from another scene, where she can't see a held dial spring back.
+    if handling is :restock(_) and @held is not none {
+      @end_run_and_hold()
+    } else {
+      @take_up(:filter)
+      @let_go()
+    }
   }
 
   (@bag, @filter) = (bag, total)

@@ -170,17 +170,20 @@ test "a new bag clears the slider unless it's empty, and an empty one leaves no 
   expect outcome([tick(:nd8), fit(:nd8), restock([])]) == "1/60 f/8 100, 0"
 }
 
-test "a new bag frees the held dial just when it changes the total" {
+test "a new bag leaves a held dial where it is, and the free ones make up for a filter that it lacks" {
   plan = daylight([tick(:nd2), tick(:nd8), fit(:nd8), turn(:shutter, "1/250")])
   expect plan.after(restock([:nd8, :nd64])).held == :shutter
-  expect plan.after(restock([:nd2, :nd64])).held is none
+  lighter = plan.after(restock([:nd2, :nd64]))
+  expect lighter.held == :shutter and scales.describe(plan.settings()) == "1/250 · f/2.8 · ISO 400"
+  expect scales.describe(lighter.settings()) == "1/250 · f/4 · ISO 100"
 }
 
-// The prime opens the aperture to f/1.4 first. Had the filter come off first, it would be at f/2.8.
+// The prime lets the aperture open to f/1.4 first, which takes the place of a raised ISO. Had the
+// filter come off first, the aperture would be at f/2.8, and the ISO at 200.
 test "another plan's equipment is taken limits first, and then the bag" {
   source = daylight([:equip(Kit.prime.limits()), tick(:nd2)])
-  equipped = daylight([:filter(6), turn(:shutter, "1/500")]).equipped_like(source)
-  expect scales.describe(equipped.settings()) == "1/2000 · f/1.4 · ISO 100"
+  equipped = daylight([:filter(3), turn(:shutter, "1/1000")]).equipped_like(source)
+  expect scales.describe(equipped.settings()) == "1/1000 · f/2 · ISO 100"
 }
 
 test "a plan takes no part of equipment that can't reach one of its locks" {

@@ -45,10 +45,12 @@ spec fn is_untouched(before: Session, after: Session, scene: Scene) -> Bool {
     and identical(after.histories.get(scene), before.histories.get(scene))
 }
 
-// A copy changes only a scene's plan, moves no locked setting, and is a step only if it's a change.
+// A copy changes only a scene's plan, frees no held setting, moves no locked one, and is a step
+// only if it's a change.
 spec fn has_copy(before: Session, after: Session, scene: Scene) -> Bool {
   (was, now) = (before.notebook.shoot_of(scene), after.notebook.shoot_of(scene))
   now == Shoot { ..was, plan: was.plan.equipped_like(before.notebook.shoot().plan) }
+    and now.plan.held == was.plan.held
     and keeps_locked_settings(was.plan, now.plan)
     and (now != was or is_untouched(before, after, scene))
 }

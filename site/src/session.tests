@@ -36,6 +36,14 @@ fn make_plainly(edit shoot: Shoot, scene: Scene, wanted: Edit) -> Text? {
 fn enter_by_hand(edit plan: Plan, source: Plan) {
   plan.apply(:equip(source.limits))
   if plan.limits != source.limits { return }
+
+  // To keep a held dial, she first takes off what the boxes would, in the way that an offer does.
+  kept = plan.bag.fitted.filter(filter => source.bag.has(filter))
+  if plan.held is not none and kept != plan.bag.fitted { plan.apply(:stack(kept)) }
+  if plan.held is not none and plan.filter > 0 and not source.bag.is_empty() {
+    plan.apply(:filter_only(0))  // This is refused unless the slider is in use.
+  }
+
   for filter in RealFilter.all {
     plan.apply(:handle(if source.bag.has(filter) { :tick(filter) } else { :untick(filter) }))
   }
