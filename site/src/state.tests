@@ -184,6 +184,39 @@ test "an open tab keeps its work when what's saved is cleared or damaged" {
   expect readings(tab) == ["1/30", "f/8", "100"] and not tab.is_disabled("Undo")
 }
 
+fn kit_in(tab: BrowserTab) -> Text { text_of(tab, ".kits [aria-pressed=true]") }
+
+test "the next save puts back a scene that the storage has lost, whether worked on or loaded" {
+  set_time_limit(120s)
+  tab = open_tab("/")
+  tab.click("Kit lens")
+  tab.click(role(:tab, "Waterfall"))
+  if each(false, true) { tab.reload() }
+  tab.store(:local, "notebook", each(none, some("junk")), is_heard: each(true, false))
+  tab.click("Lock ISO")
+  expect tab.count(css(".toast")) == 0
+  tab.reload()
+  expect tab.is_disabled("ISO") and tab.count(css(".toast")) == 0
+  tab.click(role(:tab, "Runner"))
+  expect kit_in(tab) == "Kit lens"
+}
+
+test "putting lost scenes back doesn't overwrite what another tab has saved since" {
+  set_time_limit(120s)
+  (first, second) = (open_tab("/"), open_tab("/", browser: "other"))
+  first.click("Kit lens")
+  first.click(role(:tab, "Cyclist"))
+  first.click("Bulb timer")
+  second.click("Fast prime")
+  first.store(:local, "notebook", second.stored(:local, "notebook"), is_heard: false)
+  first.click(role(:tab, "Waterfall"))
+  first.reload()
+  for (title, kit) in [("Runner", "Fast prime"), ("Cyclist", "Bulb timer")] {
+    first.click(role(:tab, title))
+    expect kit_in(first) == kit
+  }
+}
+
 test "a tab that couldn't save keeps its work when another tab saves" {
   tab = open_tab("/")
   set_filter(tab, 3)
