@@ -63,3 +63,28 @@ pub Notebook is Json
 pub fn Notebook.shoot_of(self, scene: Scene) -> Shoot { @shoots.get(scene) else Shoot(scene) }
 
 pub fn Notebook.shoot(self) -> Shoot { @shoot_of(@scene) }
+
+// Brings the saved notebook up to date from a tab's own, in which these scenes have just changed.
+pub fn Notebook.save_from(edit self, own: Notebook, changed: [Scene]) {
+  claim never panics
+  claim @scene == own.scene
+
+  // A saved scene that this tab hasn't just changed may be another tab's newer work, so it stays.
+  claim every scene: Scene {
+    if (old @shoots).has(scene) and not changed.has(scene) {
+      @shoots.get(scene) == (old @shoots).get(scene)
+    }
+  }
+
+  // A reload would bring back any other scene just as this tab has it.
+  claim every scene: Scene {
+    if not (old @shoots).has(scene) or changed.has(scene) {
+      @shoot_of(scene) == own.shoot_of(scene)
+    }
+  }
+
+  @scene = own.scene
+  for scene in Scene.all {
+    if changed.has(scene) { @shoots[scene] = own.shoot_of(scene) }
+  }
+}

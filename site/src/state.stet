@@ -38,10 +38,7 @@ pub fn act(action: Action) -> ignorable List<Scene> {
   after = @notebook
   changed = Scene.all.filter(other => after.shoot_of(other) != before.shoot_of(other))
   if action is :show(_) or not changed.is_empty() {
-    @saved.change(it => {
-      it.scene = after.scene
-      for other in changed { it.shoots[other] = after.shoot_of(other) }
-    })
+    @saved.change(it => it.save_from(after, changed))
   }
 
   changed
