@@ -58,6 +58,10 @@ just once, press "Use in all scenes" below it.
   in one tab clears the others' steps to undo for that scene.
 - **A reload brings back what was saved last.** If the browser can't save, the page says so, and a
   reload loses the changes. If any of what's saved is damaged, all three scenes start afresh.
+- **A tab's next save puts back each scene that the storage has lost,** if that tab has worked on it
+  or loaded it. A scene that another tab has saved since is left alone. A tab puts back the last
+  version that it knew, so if it slept through both another's change and the loss, that's an older
+  one, and the other open tabs take it too.
 
 ### Touch
 
@@ -154,6 +158,8 @@ names, and that the answer is worded, drawn and saved correctly.
   scene that isn't showing, or its steps to undo. Each scene begins correctly exposed.
 - A tab that takes in another's save gets every scene that's in it, loses none that isn't, and
   forgets its steps for just the scenes that changed. That it does so in time is only tested.
+- A save leaves alone each saved scene that the tab hasn't just changed, and every other scene then
+  reads as the tab has it (scenes.stet). Finding which have changed, and when to save, is only tested.
 
 **The bag** (filters.stet and plan.stet)
 
@@ -173,10 +179,11 @@ names, and that the answer is worded, drawn and saved correctly.
   already. That a changed scene gains one step, and keeps its earlier ones, is only tested.
 - A scene keeps its start, light, lens, sensor, subject, locks and locked settings. A filter stays on
   just when it's still in the bag, and none goes on. The slider's filter is kept just when the bag
-  stays empty, and a held dial is freed just when the total changes.
-- The copy is two changes, the limits and then the bag. The other rules here hold for each, but not
-  always for the two together: the limits can quicken the shutter while a raised ISO is held, and
-  the bag can then free that ISO and leave it raised.
+  stays empty.
+- A held dial stays held, and ends where the new limits alone would put it. If it's where you turned
+  it and they reach that, it doesn't move.
+- The copy is two changes, the limits and then the bag. The other rules here are proved for each,
+  and not for the two taken as one.
 
 **The settings that are shown** (plan.stet and compensation.stet)
 
@@ -220,9 +227,9 @@ another's change, an offered filter may be out of date, and move a dial.
   and that "Reset scene" puts the whole scene back. Long random visits, with changes of scene, new
   starts and reloads, are compared with a plain list of each scene's versions. In that list, a copy
   of the equipment is entered box by box.
-- Saving: that a notebook reads back as it was, and reloads, two tabs, older saves, and full or
-  damaged storage. If a tab has missed another's change, a press on a stack that's no longer the
-  offer only brings that tab up to date.
+- Saving: that a notebook reads back as it was, and reloads, two tabs, older saves, and full,
+  cleared or damaged storage. If a tab has missed another's change, a press on a stack that's no
+  longer the offer only brings that tab up to date.
 - The labels and true values of the marks, that a count of thirds agrees with the physics, and that
   every possible miss reads back from its verdict and from the ledger's effect.
 - Each kit's limits, each filter's stops, each long shutter's timer, and each sensor's width and

@@ -85,6 +85,7 @@ pub fn Notebook.save_from(edit self, own: Notebook, changed: [Scene]) {
 
   @scene = own.scene
   for scene in Scene.all {
-    if changed.has(scene) { @shoots[scene] = own.shoot_of(scene) }
+    is_lost = own.shoots.has(scene) and not @shoots.has(scene)
+    if changed.has(scene) or is_lost { @shoots[scene] = own.shoot_of(scene) }
   }
 }

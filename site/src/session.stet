@@ -217,6 +217,7 @@ fn Session.move_in_history(edit self, move: fn(edit History<Shoot>, edit Shoot))
     panic("that step would move a locked setting")
   }
 
-  @notebook.shoots[@notebook.scene] = reached
+  // A scene that she hasn't worked on stays out of the notebook, or a save would put it back too.
+  if reached != @notebook.shoot() { @notebook.shoots[@notebook.scene] = reached }
   @last_slider = none
 }

@@ -170,6 +170,13 @@ test "a copy leaves the steps of the scene that's showing alone, even a run that
   expect session.can_redo() and not session.can_undo()
 }
 
+test "a save leaves out a scene that she has only looked at, even if she pressed Undo there" {
+  var session = Session(Notebook {}), saved = Notebook {}
+  for action in [Action.undo, :redo, :show(:cyclist)] { session.act(action) }
+  saved.save_from(session.notebook, [])
+  expect saved == Notebook { scene: :cyclist }
+}
+
 test "any notebook reads back as it was saved" (notebook: Notebook) {
   expect json.decode<Notebook>(json.encode(notebook)) == notebook
 }

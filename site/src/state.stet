@@ -29,8 +29,7 @@ pub fn make(wanted: Edit) { act(:make(wanted)) }
 
 pub fn slide(wanted: Edit) { act(:slide(wanted)) }
 
-// Returns the scenes that have changed. It saves only those, since any more could erase another
-// tab's work.
+// Returns the scenes that have changed.
 pub fn act(action: Action) -> ignorable List<Scene> {
   refresh()
   before = @notebook
