@@ -1,5 +1,5 @@
 import random
-import test_tabs { BrowserTab, css, open_tab, role }
+import test_tabs { BrowserTab, css, open_blank_tab, open_tab, role, wait }
 import ./advice
 import ./helpers { readings, set_filter, text_of, turn }
 import ./plan { Plan }
@@ -252,6 +252,48 @@ test "damage to one saved scene starts the others afresh too" {
   expect readings(tab) == ["1/60", "f/8", "100"]
 }
 
+const warning = "Your saved work couldn't be read, so all three scenes start afresh."
+
+fn open_on(save: Str?) -> BrowserTab {
+  tab = open_blank_tab()
+  tab.store(:local, "notebook", save)
+  tab.visit("/")
+  tab
+}
+
+test "a page that opens on a damaged save warns of it, and the next save mends it" {
+  tab = open_on("junk")
+  wait(1m)
+  expect tab.has_text(css(".toast[data-kind=warning]"), warning)
+  expect readings(tab) == ["1/60", "f/8", "100"]
+  tab.click("Lock ISO")
+  expect tab.count(css(".toast")) == 1
+  tab.reload()
+  expect tab.is_disabled("ISO") and tab.count(css(".toast")) == 0
+}
+
+test "any kind of damage is warned of, but not a first visit or a whole save" {
+  set_time_limit(120s)
+  tab = open_on(none)
+  expect tab.count(css(".toast")) == 0
+  set_filter(tab, 3)
+  whole = tab.stored(:local, "notebook") else panic("nothing was saved")
+  for save in [
+    "",
+    "null",
+    "[]",
+    whole.first_bytes(whole.size - 1),
+    whole.replace("runner", "walker"),
+    whole.replace(`"filter":3`, `"filter":99`),
+    whole,
+  ] {
+    tab.store(:local, "notebook", save)
+    tab.reload()
+    expect tab.is_visible(warning) == (save != whole)
+    expect readings(tab)[0] == if save == whole { "1/30" } else { "1/60" }
+  }
+}
+
 test "a plan that was saved with no run still opens, with its locks" {
   tab = open_tab("/")
   text =
@@ -263,6 +305,7 @@ test "a plan that was saved with no run still opens, with its locks" {
   tab.store(:local, "notebook", text)
   tab.reload()
   expect readings(tab) == ["1/60", "f/22", "800"] and tab.is_disabled("Shutter")
+  expect tab.count(css(".toast")) == 0
   tab.click("Brighter light")
   expect readings(tab) == ["1/60", "f/22", "640"]
 }
