@@ -57,7 +57,9 @@ just once, press "Use in all scenes" below it.
 - **Open tabs share each scene's work and locks,** though each can show a different scene. A change
   in one tab clears the others' steps to undo for that scene.
 - **A reload brings back what was saved last.** If the browser can't save, the page says so, and a
-  reload loses the changes. If any of what's saved is damaged, all three scenes start afresh.
+  reload loses the changes.
+- **A page that opens on a damaged save warns,** until you dismiss it: "Your saved work couldn't be
+  read, so all three scenes start afresh." A first visit and an older save get no warning.
 - **A tab's next save puts back each scene that the storage has lost,** if that tab has worked on it
   or loaded it. A scene that another tab has saved since is left alone. A tab puts back the last
   version that it knew, so if it slept through both another's change and the loss, that's an older
@@ -228,8 +230,8 @@ another's change, an offered filter may be out of date, and move a dial.
   starts and reloads, are compared with a plain list of each scene's versions. In that list, a copy
   of the equipment is entered box by box.
 - Saving: that a notebook reads back as it was, and reloads, two tabs, older saves, and full,
-  cleared or damaged storage. If a tab has missed another's change, a press on a stack that's no
-  longer the offer only brings that tab up to date.
+  cleared or damaged storage, with its warning. If a tab has missed another's change, a press on a
+  stack that's no longer the offer only brings that tab up to date.
 - The labels and true values of the marks, that a count of thirds agrees with the physics, and that
   every possible miss reads back from its verdict and from the ledger's effect.
 - Each kit's limits, each filter's stops, each long shutter's timer, and each sensor's width and

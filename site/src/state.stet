@@ -1,5 +1,6 @@
 // All that the page knows, and the only ways to change it.
 import storage
+import widgets/toasts
 import ./plan { Change }
 import ./scenes { Notebook, Scene }
 import ./session { Action, Edit, Session }
@@ -17,6 +18,14 @@ pub live settings = @plan.settings()
 pub live shot = @shoot.shot(@scene)
 pub live can_undo = @visit.can_undo()
 pub live can_redo = @visit.can_redo()
+
+// The page may have opened out of sight, so the warning stays until it's dismissed.
+task warn_of_damage {
+  if @saved.is_unreadable {
+    warning = "Your saved work couldn't be read, so all three scenes start afresh."
+    toasts.show(warning, kind: :warning, duration: 0s)
+  }
+}
 
 fn catch_up() { @visit.catch_up(@saved.value) }
 
