@@ -67,13 +67,25 @@ class Browser:
         }}""")
         self.wait_for_frames()
 
-    def texts(self, selector):
-        return self.evaluate(f"[...document.querySelectorAll('{selector}')].map(it => it.textContent)")
-
     def boxes(self, selector):
         return self.evaluate(
-            f"[...document.querySelectorAll('{selector}')].map(it => it.getBoundingClientRect().toJSON())"
+            f"[...document.querySelectorAll('{selector}')]"
+            ".map(it => it.getBoundingClientRect().toJSON())"
         )
+
+    def lightness(self, x, y, width, height):
+        """How light each pixel of a part of the window is, from 0 to 255, in rows."""
+        x, y, width, height = (round(number) for number in (x, y, width, height))
+        clip = {"x": x, "y": y, "width": width, "height": height, "scale": 1}
+        png = self.send("Page.captureScreenshot", clip=clip)["data"]
+        pixels = self.evaluate(f"""(async () => {{
+          const png = Uint8Array.from(atob('{png}'), it => it.charCodeAt(0))
+          const pen = new OffscreenCanvas({width}, {height}).getContext('2d')
+          pen.filter = 'grayscale()'
+          pen.drawImage(await createImageBitmap(new Blob([png])), 0, 0)
+          return [...pen.getImageData(0, 0, {width}, {height}).data.filter((_, at) => at % 4 == 0)]
+        }})()""")
+        return [pixels[row * width : (row + 1) * width] for row in range(height)]
 
 
 @contextlib.contextmanager
