@@ -10,17 +10,21 @@ from lib import chromium
 CONTRAST = 80
 
 
-def open_runner(browser, forced_colors, theme):
+def open_runner(browser):
     """Opens the runner at 1/2000, in a window that's tall enough for the whole page."""
     browser.visit_afresh(1280, 1600)
+    browser.set_slider("Shutter", 12)
+
+
+def force_colors(browser, theme):
     media = {
-        "forced-colors": forced_colors,
+        "forced-colors": "active",
         "prefers-color-scheme": theme,
         "prefers-reduced-motion": "reduce",
     }
     features = [{"name": name, "value": value} for name, value in media.items()]
     browser.send("Emulation.setEmulatedMedia", features=features)
-    browser.set_slider("Shutter", 12)
+    browser.evaluate("document.getAnimations().forEach(it => it.finish())")
 
 
 def marks_along(browser, selector, down):
@@ -78,9 +82,46 @@ def check_meter(browser):
     assert all(abs(shade - lit) >= CONTRAST for shade in shades), "which bar is lit"
 
 
+# An element with nothing in it says all that it has to say by its paint. One of each kind is found.
+FIND_MARKS = """{
+  const marks = new Map()
+  for (const it of document.querySelectorAll('main :empty:not(input, svg *)')) {
+    const [box, style] = [it.getBoundingClientRect(), getComputedStyle(it)]
+    const has_paint = style.backgroundColor != 'rgba(0, 0, 0, 0)' || style.backgroundImage != 'none'
+      || style.boxShadow != 'none' || style.borderWidth != '0px'
+    const kind = `<${it.localName} class="${it.className}"> in "${it.parentNode.className}"`
+    if (has_paint && box.width && box.height && it.checkVisibility()) marks.set(kind, it)
+  }
+  window.marks = marks;
+  [...marks.keys()]
+}"""
+
+
+def find_vanished(browser, kinds):
+    """The kinds of mark that make no clear difference to the screen when they're hidden."""
+    vanished = []
+    for kind in kinds:
+        mark = f"marks.get('{kind}')"
+        box = browser.evaluate(f"{mark}.getBoundingClientRect().toJSON()")
+        around = (box["x"] - 2, box["y"] - 2, box["width"] + 4, box["height"] + 4)
+        shown = sum(browser.lightness(*around), [])
+        browser.evaluate(f"{mark}.style.visibility = 'hidden'")
+        hidden = sum(browser.lightness(*around), [])
+        browser.evaluate(f"{mark}.style.visibility = ''")
+
+        # Some marks are only tints, even in the ordinary look.
+        if max(abs(a - b) for a, b in zip(shown, hidden)) < CONTRAST / 2:
+            vanished.append(kind)
+    return vanished
+
+
 with chromium.start() as browser:
     for theme in ["dark", "light"]:
-        open_runner(browser, "active", theme)
+        open_runner(browser)
+        kinds = browser.evaluate(FIND_MARKS)
+        force_colors(browser, theme)
+        vanished = find_vanished(browser, kinds)
+        assert len(kinds) >= 10 and not vanished, f"of {len(kinds)} marks, these vanish: {vanished}"
         check_rulers(browser)
         check_ledger(browser)
         check_meter(browser)
