@@ -65,6 +65,12 @@ just once, press "Use in all scenes" below it.
   version that it knew, so if it slept through both another's change and the loss, that's an older
   one, and the other open tabs take it too.
 
+### High contrast
+
+- **With forced colors, the rulers, the meter and the ledger are drawn in the theme's own colors,**
+  dark or light. The start's marker is still a small triangle, and the meter's lit bars are stronger
+  and wider than the rest.
+
 ### Touch
 
 - **A touch that scrolls or zooms the page changes no scene,** nor its save or its steps to undo.
@@ -246,6 +252,8 @@ another's change, an offered filter may be out of date, and move a dial.
   focus and fits a window 320 pixels wide.
 - The rules for touch, with set and random touches of one or two fingers on all eight sliders. The
   touch screen is Chromium's emulated one, and no real phone has been tried.
+- That the rulers, the meter and the ledger show in high contrast, by the screen's pixels in
+  Chromium's emulated dark and light themes.
 - That the subject's face stays in the frame, that neither the motion report nor the timer shifts
   the dials, and that the figures, the bag and the offers fit windows from 320 pixels wide.
 

@@ -52,6 +52,10 @@ h2 {
 
 button[aria-pressed="true"] { background: #e9eaee; color: #111 }
 
+@media (forced-colors: active) {
+  button[aria-pressed="true"] { background: Highlight; color: HighlightText }
+}
+
 /* Amber always means more light, and blue less. */
 .more { --tone: var(--more) }
 .less { --tone: var(--less) }

@@ -34,3 +34,9 @@ p { margin: 0.3rem 0 0; color: var(--muted-foreground); font-size: 0.8rem }
 @container (width < 305px) {
   .ledger :global(:is(th, td):nth-child(4)) { display: none }
 }
+
+@media (forced-colors: active) {
+  .bar { forced-color-adjust: none; box-shadow: -1px 0 CanvasText }
+  .bar.less { box-shadow: 1px 0 CanvasText }
+  .bar i { background: CanvasText }
+}

@@ -39,3 +39,8 @@
 @container (width < 335px) {
   .meter { padding-inline: 0.5rem; font-size: 0.8rem }
 }
+
+@media (forced-colors: active) {
+  .bars i { forced-color-adjust: none; background: color-mix(in srgb, CanvasText 50%, Canvas) }
+  .bars .lit { background: CanvasText; box-shadow: 0 0 0 1px CanvasText }
+}

@@ -73,3 +73,16 @@
 @container (width < 520px) {
   .minor { display: none }
 }
+
+/* High contrast would wipe out the backgrounds, and fill in the clear sides of the start's marker. */
+@media (forced-colors: active) {
+  .tick, .beyond, .moved, .origin, .needle { forced-color-adjust: none }
+  .tick, .tick.whole, .needle { background: CanvasText }
+  .tick span { color: CanvasText }
+  .beyond { background: repeating-linear-gradient(135deg, CanvasText 0 1px, transparent 1px 6px) }
+  .moved { background: Highlight }
+  .origin { border-top-color: CanvasText }
+  .needle { box-shadow: 0 0 0 2px Canvas }
+  .locked .needle { background: GrayText }
+  .reach:has(:global(:focus-visible)) + .needle { outline-color: Highlight }
+}

@@ -54,3 +54,11 @@
   .figure :global(svg) { width: 24px; height: 24px }
   .figure .subject { width: 58px; height: 55px }
 }
+
+@media (forced-colors: active) {
+  .milestone {
+    forced-color-adjust: none;
+    background-image: linear-gradient(CanvasText 0 0);
+    color: CanvasText;
+  }
+}
