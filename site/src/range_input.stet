@@ -41,6 +41,7 @@ fn Gesture.follow(edit self, move: TouchEvent) {
 
 // The thumb's middle stops half a thumb short of each end.
 fn Gesture.number_between(self, least: Int, most: Int) -> Int {
+  if least == most { return least }
   box = @slider.get_bounding_client_rect()
   share = (@x - box.left - thumb_pixels / 2.0) / (box.width - thumb_pixels)
   (F64(least) + share * F64(most - least)).round().to_int_clamped(least, most)
@@ -56,7 +57,8 @@ pub view RangeInput(least: Int, most: Int, number: Int, on.slide: Int, ...input)
 
   fn slide_if(intent: Intent) {
     if @gesture is some(gesture) and gesture.intent == intent {
-      on.slide(gesture.number_between(least, most))
+      reached = gesture.number_between(least, most)
+      if reached != number { on.slide(reached) }
     }
   }
 
@@ -67,7 +69,8 @@ pub view RangeInput(least: Int, most: Int, number: Int, on.slide: Int, ...input)
       @gesture = Gesture { slider, id, landed_x: x, landed_y: y, x }
     }
 
-    if event.touches.size > 1 { give_way() }
+    // A finger that lands on a page that's still coasting is the browser's already.
+    if event.touches.size > 1 or not event.cancelable { give_way() }
   }
 
   fn move(event: TouchEvent) {

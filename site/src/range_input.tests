@@ -73,7 +73,7 @@ test "a swipe that drifts as it sets off scrolls the page from every slider, and
   }
 }
 
-test "a drag shows the mark that a click there would set, on a ruler whose limits have changed too" {
+test "a drag shows the mark that a click there would set, even after the limits have changed" {
   set_time_limit(120s)
   tab = open_phone(width: 390, height: 844)
   tab.click("Bulb timer")
@@ -101,6 +101,19 @@ test "a swipe is a drag once it's more than 16 pixels to the side, and then it n
   across = each(15.5, 17.0)
   has_scrolled = swipe(tab, "Shutter", 120.0, [(across, 0.0), (across, -150.0)])
   expect has_scrolled == (across < 16.0) and tab.is_enabled("Undo") == (across > 16.0)
+}
+
+test "a tap on the mark that's set changes nothing, even on a ruler that has no other" {
+  set_time_limit(120s)
+  tab = open_phone(width: 390, height: 844)
+  tab.click("ISO 400 film")
+  turn(tab, :shutter, "1/1000")
+  saved = tab.stored(:local, "notebook")
+  for slider in ["Dark filter, in stops", "ISO"] {
+    bring_into_view(tab, slider)
+    expect not swipe(tab, slider, 8.0, [])
+    expect text_of(tab, ".role") == "Held | Free | Free" and tab.stored(:local, "notebook") == saved
+  }
 }
 
 // 14 m is 125 steps along a slider of 285.
