@@ -73,7 +73,8 @@ just once, press "Use in all scenes" below it.
 
 ### Touch
 
-- **A touch that scrolls or zooms the page changes no scene,** nor its save or its steps to undo.
+- **A touch that scrolls or zooms the page changes no scene,** nor its save or its steps to undo. Nor
+  does one that just stops the page as it coasts.
 - **A tap sets a slider as the finger lifts, and a drag along one shows its effect as it goes.** A
   swipe is a drag once it's more than 16 pixels to the side of where it landed, and from then on the
   page won't scroll or zoom. If it gets as far up or down as sideways before that, it's a scroll.
@@ -167,7 +168,7 @@ names, and that the answer is worded, drawn and saved correctly.
 - A tab that takes in another's save gets every scene that's in it, loses none that isn't, and
   forgets its steps for just the scenes that changed. That it does so in time is only tested.
 - A save leaves alone each saved scene that the tab hasn't just changed, and every other scene then
-  reads as the tab has it (scenes.stet). Finding which have changed, and when to save, is only tested.
+  reads as the tab has it (scenes.stet). Finding the changed ones, and when to save, is only tested.
 
 **The bag** (filters.stet and plan.stet)
 
@@ -188,8 +189,8 @@ names, and that the answer is worded, drawn and saved correctly.
 - A scene keeps its start, light, lens, sensor, subject, locks and locked settings. A filter stays on
   just when it's still in the bag, and none goes on. The slider's filter is kept just when the bag
   stays empty.
-- A held dial stays held, and ends where the new limits alone would put it. If it's where you turned
-  it and they reach that, it doesn't move.
+- A held dial stays held, and ends where the new limits alone would put it. If no earlier limit has
+  pushed it, and the new ones reach it, it doesn't move.
 - The copy is two changes, the limits and then the bag. The other rules here are proved for each,
   and not for the two taken as one.
 
@@ -234,7 +235,8 @@ another's change, an offered filter may be out of date, and move a dial.
 - That Undo and Redo bring back the right step, that the lens and the subject take their new values,
   and that "Reset scene" puts the whole scene back. Long random visits, with changes of scene, new
   starts and reloads, are compared with a plain list of each scene's versions. In that list, a copy
-  of the equipment is entered box by box.
+  of the equipment is entered box by box, and under a held dial the filters first come off as they
+  would for an offer.
 - Saving: that a notebook reads back as it was, and reloads, two tabs, older saves, and full,
   cleared or damaged storage, with its warning. If a tab has missed another's change, a press on a
   stack that's no longer the offer only brings that tab up to date.
@@ -251,7 +253,8 @@ another's change, an offered filter may be out of date, and move a dial.
 - What "Use in all scenes" says, that its copy is saved and reaches other tabs, and that it keeps the
   focus and fits a window 320 pixels wide.
 - The rules for touch, with set and random touches of one or two fingers on all eight sliders. The
-  touch screen is Chromium's emulated one, and no real phone has been tried.
+  touch screen is Chromium's emulated one, and no real phone has been tried. A finger that stops a
+  coasting page was only tried by hand.
 - That the rulers, the meter and the ledger show in high contrast, by the screen's pixels in
   Chromium's emulated dark and light themes.
 - That the subject's face stays in the frame, that neither the motion report nor the timer shifts

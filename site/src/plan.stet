@@ -438,7 +438,7 @@ pub fn Plan.equipped_like(self, source: Plan) -> Plan {
     result.settings().at(setting) == @after(:equip(result.limits)).settings().at(setting)
   }
 
-  // If it's where she turned it, and they reach that, then it doesn't move at all.
+  // If no earlier limit has pushed it, and the new ones reach it, then it doesn't move at all.
   claim if @held is some(setting)
       and @settings().at(setting) == @chosen.at(setting)
       and source.limits.at(setting).has(@chosen.at(setting)) {

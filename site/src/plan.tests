@@ -170,7 +170,7 @@ test "a new bag clears the slider unless it's empty, and an empty one leaves no 
   expect outcome([tick(:nd8), fit(:nd8), restock([])]) == "1/60 f/8 100, 0"
 }
 
-test "a new bag leaves a held dial where it is, and the free ones make up for a filter that it lacks" {
+test "a new bag leaves a held dial alone, and the free ones make up for a filter that it lacks" {
   plan = daylight([tick(:nd2), tick(:nd8), fit(:nd8), turn(:shutter, "1/250")])
   expect plan.after(restock([:nd8, :nd64])).held == :shutter
   lighter = plan.after(restock([:nd2, :nd64]))

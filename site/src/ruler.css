@@ -74,7 +74,7 @@
   .minor { display: none }
 }
 
-/* High contrast would wipe out the backgrounds, and fill in the clear sides of the start's marker. */
+/* High contrast would wipe out the backgrounds, and square off the start's marker. */
 @media (forced-colors: active) {
   .tick, .beyond, .moved, .origin, .needle { forced-color-adjust: none }
   .tick, .tick.whole, .needle { background: CanvasText }

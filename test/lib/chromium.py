@@ -38,12 +38,14 @@ class Browser:
                 return reply["result"]
 
     def evaluate(self, code):
-        reply = self.send("Runtime.evaluate", expression=code, awaitPromise=True, returnByValue=True)
+        options = {"awaitPromise": True, "returnByValue": True}
+        reply = self.send("Runtime.evaluate", expression=code, **options)
         assert "exceptionDetails" not in reply, reply
         return reply["result"].get("value")
 
     def wait_for_frames(self):
-        self.evaluate("new Promise(done => requestAnimationFrame(() => requestAnimationFrame(done)))")
+        for _ in range(2):
+            self.evaluate("new Promise(requestAnimationFrame)")
 
     def visit_afresh(self, width, height, is_phone=False):
         """Opens the page in a new tab that has nothing saved, and turns to that tab."""
