@@ -1,14 +1,13 @@
 import test_tabs { BrowserTab, css, open_tab, role, wait }
 import ./filters { RealFilter }
 import ./helpers {
-  fitted, open_phone, press_filters, readings, set_filter, set_light, text_of, tick, ticked, turn,
+  fitted, move_to_real_browser, open_phone, press_filters, readings, set_filter, set_light, show,
+  text_of, tick, ticked, turn,
 }
 
 with test_tabs
 
 const button = "Use in all scenes"
-
-fn show(tab: BrowserTab, scene: Scene) { tab.click(role(:tab, scene.title)) }
 
 // Each toast ends with the button that dismisses it.
 fn messages(tab: BrowserTab) -> Text { text_of(tab, ".toast").replace(" ×", "") }
@@ -170,7 +169,7 @@ test "a held ISO stays raised through new limits and a new bag, and the shutter 
 test "a key presses the button and stays on it, and only a scene that changes gains a step" {
   set_time_limit(120s)
   tab = open_tab("/")
-  _ = tab.bounding_box("ISO")  // Asking for layout moves the test to a real browser.
+  move_to_real_browser(tab)
   show(tab, :waterfall)
   tick(tab, [:nd1000])
   press_filters(tab, [:nd1000])

@@ -1,5 +1,5 @@
-import test_tabs { css, open_tab, role }
-import ./helpers { open_phone, readings, set_filter, text_of, turn }
+import test_tabs { css, open_tab }
+import ./helpers { open_phone, readings, set_filter, show, sliders, text_of, turn }
 
 with test_tabs
 
@@ -7,12 +7,12 @@ test "each scene keeps its own settings and locks" {
   tab = open_tab("/")
   turn(tab, :shutter, "1/500")
   tab.click("Lock shutter")
-  tab.click(role(:tab, "Waterfall"))
+  show(tab, :waterfall)
   expect readings(tab) == ["1/250", "f/4", "100"]
   expect text_of(tab, ".thing") == "Ferns out of focus | Waterfall in focus | Pines out of focus"
   set_filter(tab, 30)
   expect readings(tab) == ["4 s", "f/4", "100"]
-  tab.click(role(:tab, "Runner"))
+  show(tab, :runner)
   expect readings(tab) == ["1/500", "f/2.8", "100"] and tab.is_disabled("Shutter")
 }
 
@@ -37,7 +37,7 @@ test "a goal isn't met by a third of a stop too much or too little" {
 // The ferns are at 4.5 m. The zone begins at 4.84 m for f/8, 4.58 m for f/9 and 4.32 m for f/10.
 test "the waterfall's brief can be met by doing what it says" {
   tab = open_tab("/")
-  tab.click(role(:tab, "Waterfall"))
+  show(tab, :waterfall)
   turn(tab, :aperture, "f/9")
   expect text_of(tab, ".met b") == "Well exposed"
   tab.click("Narrower aperture")
@@ -51,7 +51,7 @@ test "the waterfall's brief can be met by doing what it says" {
 
 test "the cyclist's brief can be met with a fast prime, but not with the zoom" {
   tab = open_tab("/")
-  tab.click(role(:tab, "Cyclist"))
+  show(tab, :cyclist)
   turn(tab, :shutter, "1/2500")
   expect text_of(tab, ".met b, .verdict") == "Frozen | 3⅓ stops under"
   tab.click("Fast prime")
@@ -141,8 +141,6 @@ test "no run of clicks and typing breaks the page" {
 test "a finger moves every slider by a tap or a drag along it, and none by scrolling" {
   set_time_limit(240s)
   tab = open_phone()
-  sliders = ["shutter", "aperture", "iso", "filter", "light"].map(id => css("#{id} input"))
-    + [1, 2, 3].map(place => css(".slider:nth-child({place}) input"))
   expect sliders.size == tab.count(css("[type=range]"))
   for slider in sliders {
     at_first = tab.value(slider)

@@ -1,6 +1,7 @@
-import test_tabs { BrowserTab, css, open_tab, role }
+import test_tabs { BrowserTab, css, open_tab }
 import ./helpers {
-  fitted, open_phone, press_filters, readings, set_filter, set_light, text_of, tick, ticked, turn,
+  fitted, move_to_real_browser, open_phone, press_filters, readings, set_filter, set_light, show,
+  text_of, tick, ticked, turn,
 }
 
 with test_tabs
@@ -17,7 +18,7 @@ test "the bag starts empty, and lists each filter with its stops" {
 test "three filters stack, a fourth is refused, and they come off the way that they went on" {
   set_time_limit(120s)
   tab = open_tab("/")
-  tab.click(role(:tab, "Waterfall"))
+  show(tab, :waterfall)
   tick(tab, [:nd8, :nd64, :nd1000, :polarizer])
   expect text_of(tab, "#filter button") == "Polarizer | ND8 | ND64 | ND1000"
   turn(tab, :aperture, "f/11")
@@ -56,9 +57,9 @@ test "the slider gives way to the bag and comes back, in that scene alone" {
   expect text_of(tab, shown) == "1/60 | None" and tab.count(css("#filter input")) == 0
   press_filters(tab, [:nd8])
   expect text_of(tab, shown) == "1/8 | 3 stops"
-  tab.click(role(:tab, "Waterfall"))
+  show(tab, :waterfall)
   expect ticked(tab) == "" and tab.count(css("#filter input")) == 1
-  tab.click(role(:tab, "Runner"))
+  show(tab, :runner)
   expect ticked(tab) == "ND8 (3)"
   tick(tab, [:nd8])
   expect text_of(tab, shown) == "1/60 | None" and tab.value("Dark filter, in stops") == "0"
@@ -175,7 +176,7 @@ test "a full bag and the largest miss fit at any width" {
 
 test "a box that's ticked by keyboard follows Undo and Redo" {
   tab = open_tab("/")
-  _ = tab.bounding_box("ISO")  // Asking for layout moves the test to a real browser.
+  move_to_real_browser(tab)
   tab.press_in("ND8 (3)", "space")
   expect tab.is_checked("ND8 (3)") and tab.is_focused("ND8 (3)")
   tab.press("ctrl+z")

@@ -1,5 +1,5 @@
 import test_tabs { BrowserTab, css, open_tab }
-import ./helpers { open_phone, readings, set_filter, set_light, style_of, text_of, turn }
+import ./helpers { open_phone, readings, set_filter, set_light, show, style_of, text_of, turn }
 
 with test_tabs
 
@@ -106,7 +106,7 @@ test "brighter light brings a raised ISO down first, and dimming it again retrac
 
 test "the start's own ISO isn't a raised one" {
   tab = open_tab("/")
-  tab.click(test_tabs.role(:tab, "Cyclist"))
+  show(tab, :cyclist)
   set_light(tab, 6)
   expect readings(tab) == ["1/125", "f/2.8", "800"]
 }

@@ -1,7 +1,14 @@
-import test_tabs { BrowserTab, css, open_blank_tab }
+import test_tabs { BrowserTab, css, open_blank_tab, role }
 import ./filters { RealFilter }
 import ./scales { Setting }
+import ./scenes { Scene }
 import ./stops
+
+// The name of every slider on the page.
+pub const sliders: List<Text> = [
+  "Shutter", "Aperture", "ISO", "Dark filter, in stops", "Change of light, in stops", "Distance",
+  "Speed", "Focal length",
+]
 
 pub fn open_phone(width: Int = 360, height: Int = 740) -> BrowserTab {
   tab = open_blank_tab()
@@ -10,6 +17,11 @@ pub fn open_phone(width: Int = 360, height: Int = 740) -> BrowserTab {
   tab.visit("/")
   tab
 }
+
+// A test runs in a simulated browser unless it asks for layout, which only a real one has.
+pub fn move_to_real_browser(tab: BrowserTab) { _ = tab.bounding_box("ISO") }
+
+pub fn show(tab: BrowserTab, scene: Scene) { tab.click(role(:tab, scene.title)) }
 
 pub fn turn(tab: BrowserTab, setting: Setting, label: Str) {
   tab.type(setting.title, "{setting.mark(label)}")

@@ -1,7 +1,8 @@
-import test_tabs { BrowserTab, css, open_tab, role }
+import test_tabs { BrowserTab, css, open_tab }
 import ./filters { RealFilter }
 import ./helpers {
-  fitted, open_phone, press_filters, readings, set_filter, set_light, text_of, tick, turn,
+  fitted, move_to_real_browser, open_phone, press_filters, readings, set_filter, set_light, show,
+  text_of, tick, turn,
 }
 
 with test_tabs
@@ -80,7 +81,7 @@ test "undoing a suggested filter brings back the filter that she had chosen" {
 }
 
 fn freeze_cyclist_through_filter(tab: BrowserTab) {
-  tab.click(role(:tab, "Cyclist"))
+  show(tab, :cyclist)
   set_filter(tab, 3)
   turn(tab, :shutter, "1/2500")
 }
@@ -99,7 +100,7 @@ test "taking the filter off keeps the shutter that freezes the cyclist" {
 
 test "an offered filter leaves the shutter held, and the filter's slider frees it" {
   tab = open_tab("/")
-  tab.click(role(:tab, "Waterfall"))
+  show(tab, :waterfall)
   turn(tab, :shutter, "1 s")
   shown = ".summary, .verdict, #shutter .role"
   expect text_of(tab, shown) == "1 s · f/22 · ISO 100 | 3 stops over | Held"
@@ -122,7 +123,7 @@ test "the keyboard goes from a remedy to the next one, and from the last to its 
 test "any remedy that ends the miss leaves the keyboard on the slider that it named" {
   set_time_limit(120s)
   tab = open_tab("/")
-  _ = tab.bounding_box("ISO")  // Asking for layout moves the test to a real browser.
+  move_to_real_browser(tab)
   key = each("enter", "space")
   tab.click("Lock shutter")
   tab.click("Lock aperture")
@@ -189,7 +190,7 @@ test "a click or a tap on a remedy doesn't scroll to a slider, though a key does
 
 fn waterfall_with(bag: [RealFilter]) -> BrowserTab {
   tab = open_tab("/")
-  tab.click(role(:tab, "Waterfall"))
+  show(tab, :waterfall)
   tick(tab, bag)
   tab
 }
@@ -230,7 +231,7 @@ test "a stack that's taken by keyboard leaves the focus on its button, and outla
 test "the keyboard goes to the first filter button, and stays there as that's pressed" {
   set_time_limit(120s)
   tab = waterfall_with([:nd64, :nd2])
-  _ = tab.bounding_box("ISO")  // Asking for layout moves the test to a real browser.
+  move_to_real_browser(tab)
   turn(tab, :shutter, "2 s")
   tab.press_in("Use ND64, at f/11", each("enter", "space"))
   expect tab.is_focused("ND2") and fitted(tab) == "ND64"
@@ -262,7 +263,7 @@ test "the offer follows the bag as it fills, and the shutter stays held" {
 
 test "taking the filters off keeps the shutter that freezes the cyclist" {
   tab = open_tab("/")
-  tab.click(role(:tab, "Cyclist"))
+  show(tab, :cyclist)
   tick(tab, [:nd2, :polarizer])
   press_filters(tab, [:nd2, :polarizer])
   expect readings(tab) == ["1/5", "f/2.8", "800"]

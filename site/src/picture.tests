@@ -1,5 +1,6 @@
-import test_tabs { BrowserTab, css, open_tab, role, wait }
-import ./helpers { attribute_of, number_of, set_filter, turn }
+import test_tabs { BrowserTab, css, open_tab, wait }
+import ./helpers { attribute_of, number_of, set_filter, show, turn }
+import ./scenes { Scene }
 
 with test_tabs
 
@@ -57,10 +58,10 @@ test "the scenery blurs by its distance and the aperture" {
 // 0.2147 mm for the cones and 0.2908 mm for the railing. The cyclist's streak is 2.277 mm.
 test "the waterfall's and the cyclist's scenes blur by their own distances" {
   tab = open_tab("/")
-  tab.click(role(:tab, "Waterfall"))
+  show(tab, :waterfall)
   expect number_of(tab, "#defocus-4500 > *", "stdDeviation").is_near(0.436, 0.001)
   expect number_of(tab, "#defocus-23000 > *", "stdDeviation").is_near(0.266, 0.001)
-  tab.click(role(:tab, "Cyclist"))
+  show(tab, :cyclist)
   expect number_of(tab, "#defocus-9100 > *", "stdDeviation").is_near(1.342, 0.001)
   expect number_of(tab, "#defocus-31000 > *", "stdDeviation").is_near(1.818, 0.001)
   expect drawn_streak(tab).is_near(56.93, 0.01)
@@ -79,7 +80,7 @@ test "the picture's brightness follows the miss, and its grain follows the ISO" 
 // Water at 18 km/h falls 500 cm in a second.
 test "each drop of the waterfall is as long as its travel" {
   tab = open_tab("/")
-  tab.click(role(:tab, "Waterfall"))
+  show(tab, :waterfall)
   tab.type("Speed", "18")
   turn(tab, :shutter, "1/30")
   expect attribute_of(tab, ".water :first-child", "stroke-dasharray").starts_with("15.625 ")
@@ -88,7 +89,7 @@ test "each drop of the waterfall is as long as its travel" {
 // At 25 km/h, the cyclist covers 21.7 cm in 1/32 s.
 test "the cyclist's lamps leave trails as long as her travel" {
   tab = open_tab("/")
-  tab.click(role(:tab, "Cyclist"))
+  show(tab, :cyclist)
   trail = number_of(tab, ".trail:last-child", "x2") - number_of(tab, ".trail:last-child", "x1")
   expect trail.is_near(21.7, 0.01)
 }
@@ -113,7 +114,7 @@ test "the runner is drawn at the size that the lens gives her" {
 // cm.
 test "a lamp in the background spreads into a disc" {
   tab = open_tab("/")
-  tab.click(role(:tab, "Cyclist"))
+  show(tab, :cyclist)
   expect number_of(tab, "g[transform='translate(0)'] > circle[cx='20']", "r").is_near(5.8, 0.01)
 }
 
@@ -123,7 +124,7 @@ fn shows_her_face(tab: BrowserTab) -> Bool {
 
 test "the cyclist is still in the picture at two meters" {
   tab = open_tab("/")
-  tab.click(role(:tab, "Cyclist"))
+  show(tab, :cyclist)
   expect shows_her_face(tab)
   tab.type("Distance", "20")
   expect shows_her_face(tab)
@@ -132,7 +133,7 @@ test "the cyclist is still in the picture at two meters" {
 test "the subject's face is in the picture, from the widest frame to the tightest" {
   set_time_limit(240s)
   tab = open_tab("/")
-  tab.click(role(:tab, each("Runner", "Cyclist")))
+  show(tab, each(Scene.runner, Scene.cyclist))
   for (sensor, focal_mm) in [("Medium format", 12), ("APS-C", 70), ("Micro Four Thirds", 200)] {
     tab.type("Sensor", "{sensor} sensor")
     tab.type("Focal length", "{focal_mm}")

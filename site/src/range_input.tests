@@ -1,13 +1,8 @@
 import random
 import test_tabs { BrowserTab, css, open_tab }
-import ./helpers { open_phone, readings, text_of, turn }
+import ./helpers { open_phone, readings, sliders, text_of, turn }
 
 with test_tabs
-
-const sliders: List<Text> = [
-  "Shutter", "Aperture", "ISO", "Dark filter, in stops", "Change of light, in stops", "Distance",
-  "Speed", "Focal length",
-]
 
 // The points that a finger passes through, in pixels right and down from where it landed.
 type Path = List<(F64, F64)>

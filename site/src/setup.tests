@@ -1,5 +1,5 @@
 import test_tabs { BrowserTab, css, open_tab }
-import ./helpers { readings, set_filter, text_of, turn }
+import ./helpers { move_to_real_browser, readings, set_filter, text_of, turn }
 import ./scales { Setting }
 
 with test_tabs
@@ -71,7 +71,7 @@ test "no equipment can be chosen that would move a locked setting" {
 // A browser clamps a slider to its old range if the value is set before the new one.
 test "the sliders and the lists follow a change of equipment" {
   tab = open_tab("/")
-  _ = tab.bounding_box("ISO")  // Asking for layout moves the test to a real browser.
+  move_to_real_browser(tab)
   tab.click("ISO 400 film")
   turn(tab, :shutter, "1/1000")
   tab.click("Lock shutter")

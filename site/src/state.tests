@@ -1,7 +1,7 @@
 import random
-import test_tabs { BrowserTab, css, open_blank_tab, open_tab, role, wait }
+import test_tabs { BrowserTab, css, open_blank_tab, open_tab, wait }
 import ./advice
-import ./helpers { readings, set_filter, text_of, turn }
+import ./helpers { readings, set_filter, show, sliders, text_of, turn }
 import ./plan { Plan }
 import ./scales { PerSetting, Setting }
 import ./scenes { Scene }
@@ -27,16 +27,7 @@ test "a run of moves on one slider is undone and redone as one step" {
 test "after a run on any slider, any button is a step of its own to undo" {
   set_time_limit(240s)
   tab = open_tab("/")
-  slider = each(
-    "Dark filter, in stops",
-    "Change of light, in stops",
-    "Shutter",
-    "Aperture",
-    "ISO",
-    "Distance",
-    "Speed",
-    "Focal length",
-  )
+  slider = sliders[each(0..sliders.size)]
 
   // The picture stays under, so that remedies are on offer.
   set_filter(tab, 48)
@@ -66,7 +57,7 @@ test "a move after an undo, or in another scene, is a step of its own" {
   tab.click("Undo")
   set_filter(tab, 6)
   expect tab.is_disabled("Redo") and not tab.is_disabled("Undo")
-  tab.click(role(:tab, "Waterfall"))
+  show(tab, :waterfall)
   expect tab.is_disabled("Undo")
   set_filter(tab, 9)
   tab.click("Undo")
@@ -91,7 +82,7 @@ test "going back to the start keeps the locks, and resetting the scene frees the
 
 test "a reload keeps the scene, its settings and its locks" {
   tab = open_tab("/")
-  tab.click(role(:tab, "Waterfall"))
+  show(tab, :waterfall)
   set_filter(tab, 30)
   tab.click("Lock shutter")
   tab.reload()
@@ -114,10 +105,10 @@ test "a reload keeps every control, a step that was undone and a scene that was 
   shown = text_of(tab, "main")
   tab.click("Reset scene")
   tab.click("Undo")
-  tab.click(role(:tab, "Cyclist"))
+  show(tab, :cyclist)
   tab.reload()
   expect readings(tab) == ["1/30", "f/2.8", "800"]
-  tab.click(role(:tab, "Runner"))
+  show(tab, :runner)
   expect text_of(tab, "main") == shown and tab.is_disabled("Undo") and tab.is_disabled("Redo")
 }
 
@@ -127,11 +118,11 @@ test "two tabs don't move each other's locked settings, or erase each other's sc
   turn(first, :aperture, "f/4")
   expect readings(second) == ["1/60", "f/4", "100"] and first.is_disabled("Shutter")
   first.click("Lock shutter")
-  second.click(role(:tab, "Waterfall"))
+  show(second, :waterfall)
   set_filter(second, 30)
   first.reload()
   expect readings(first) == ["4 s", "f/4", "100"]
-  first.click(role(:tab, "Runner"))
+  show(first, :runner)
   expect readings(first) == ["1/250", "f/4", "100"]
 }
 
@@ -190,14 +181,14 @@ test "the next save puts back a scene that the storage has lost, whether worked 
   set_time_limit(120s)
   tab = open_tab("/")
   tab.click("Kit lens")
-  tab.click(role(:tab, "Waterfall"))
+  show(tab, :waterfall)
   if each(false, true) { tab.reload() }
   tab.store(:local, "notebook", each(none, some("junk")), is_heard: each(true, false))
   tab.click("Lock ISO")
   expect tab.count(css(".toast")) == 0
   tab.reload()
   expect tab.is_disabled("ISO") and tab.count(css(".toast")) == 0
-  tab.click(role(:tab, "Runner"))
+  show(tab, :runner)
   expect kit_in(tab) == "Kit lens"
 }
 
@@ -205,14 +196,14 @@ test "putting lost scenes back doesn't overwrite what another tab has saved sinc
   set_time_limit(120s)
   (first, second) = (open_tab("/"), open_tab("/", browser: "other"))
   first.click("Kit lens")
-  first.click(role(:tab, "Cyclist"))
+  show(first, :cyclist)
   first.click("Bulb timer")
   second.click("Fast prime")
   first.store(:local, "notebook", second.stored(:local, "notebook"), is_heard: false)
-  first.click(role(:tab, "Waterfall"))
+  show(first, :waterfall)
   first.reload()
-  for (title, kit) in [("Runner", "Fast prime"), ("Cyclist", "Bulb timer")] {
-    first.click(role(:tab, title))
+  for (shown, kit) in [(Scene.runner, "Fast prime"), (:cyclist, "Bulb timer")] {
+    show(first, shown)
     expect kit_in(first) == kit
   }
 }
@@ -244,7 +235,7 @@ test "a saved plan that's off the scales, or locked beyond its limits, is set as
 test "damage to one saved scene starts the others afresh too" {
   tab = open_tab("/")
   set_filter(tab, 3)
-  tab.click(role(:tab, "Waterfall"))
+  show(tab, :waterfall)
   set_filter(tab, 6)
   text = tab.stored(:local, "notebook") else panic("nothing was saved")
   tab.store(:local, "notebook", text.replace(`"filter":6`, `"filter":99`))
@@ -368,7 +359,7 @@ fn use_a_control(tab: BrowserTab, edit rng: random.Rng, locks: PerSetting<Bool>)
     }
     7..=8 => {
       shown = Scene.all[rng.below(Scene.all.size)]
-      tab.click(role(:tab, shown.title))
+      show(tab, shown)
       :act(:show(shown))
     }
     9..=12 => {
