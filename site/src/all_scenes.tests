@@ -1,8 +1,8 @@
 import test_tabs { BrowserTab, css, open_tab, role, wait }
 import ./filters { RealFilter }
 import ./helpers {
-  fitted, move_to_real_browser, open_phone, press_filters, readings, set_filter, set_light, show,
-  text_of, tick, ticked, turn,
+  chosen_kit, exposure, fitted, move_to_real_browser, open_phone, press_filters, read_save,
+  readings, roles, set_filter, set_light, show, text_of, tick, ticked, turn, write_save,
 }
 
 with test_tabs
@@ -20,10 +20,6 @@ fn use_in_all(tab: BrowserTab) -> Text {
   said
 }
 
-fn exposure_and_kit(tab: BrowserTab) -> Text {
-  text_of(tab, ".summary, .verdict, .kits [aria-pressed=true]")
-}
-
 test "the other scenes get the limits and the bag, and keep them after a reload" {
   set_time_limit(120s)
   tab = open_tab("/")
@@ -31,13 +27,13 @@ test "the other scenes get the limits and the bag, and keep them after a reload"
   tick(tab, [:nd8, :nd64])
   expect use_in_all(tab) == "Equipment copied to Waterfall and Cyclist."
   for _ in 0..2 {
-    for (scene, exposure) in [
+    for (scene, settings) in [
       (Scene.waterfall, "1/125 · f/5.6 · ISO 100"),
       (:cyclist, "1/8 · f/5.6 · ISO 800"),
       (:runner, "1/60 · f/8 · ISO 100"),
     ] {
       show(tab, scene)
-      expect exposure_and_kit(tab) == "{exposure} | Correct exposure | Kit lens"
+      expect exposure(tab) == "{settings} | Correct exposure" and chosen_kit(tab) == "Kit lens"
       expect ticked(tab) == "ND8 (3) | ND64 (6)" and fitted(tab) == ""
     }
 
@@ -106,13 +102,13 @@ test "new limits move a held dial and keep it held, and a scene keeps its own li
   tab.click("ISO 400 film")
   expect use_in_all(tab) == "Equipment copied to Runner and Cyclist."
   show(tab, :runner)
-  expect exposure_and_kit(tab) == "1/1000 · f/4 · ISO 400 | Correct exposure | ISO 400 film"
+  expect exposure(tab) == "1/1000 · f/4 · ISO 400 | Correct exposure"
+  expect chosen_kit(tab) == "ISO 400 film"
   expect text_of(tab, "#shutter .role") == "Held"
   show(tab, :cyclist)
-  expect exposure_and_kit(tab) == "1 s · f/2 · ISO 400 | 3 stops under | ISO 400 film"
+  expect exposure(tab) == "1 s · f/2 · ISO 400 | 3 stops under"
+  expect chosen_kit(tab) == "ISO 400 film"
 }
-
-fn exposure_and_roles(tab: BrowserTab) -> Text { text_of(tab, ".summary, .verdict, .role") }
 
 test "a copy that clears the slider keeps a held shutter, which a tick by hand would free" {
   set_time_limit(120s)
@@ -124,13 +120,13 @@ test "a copy that clears the slider keeps a held shutter, which a tick by hand w
   tick(tab, [:nd8])
   tab.click(button)
   show(tab, :cyclist)
-  expect exposure_and_roles(tab)
-    == "1/2500 · f/2.8 · ISO 6400 | 3⅓ stops under | Held | Free | Free"
+  expect exposure(tab) == "1/2500 · f/2.8 · ISO 6400 | 3⅓ stops under"
+  expect roles(tab) == "Held | Free | Free"
   expect text_of(tab, ".met b, #filter .reading") == "Frozen | None" and fitted(tab) == ""
   tab.click("Undo")
   tick(tab, [:nd8])
-  expect exposure_and_roles(tab)
-    == "1/250 · f/2.8 · ISO 6400 | Correct exposure | Free | Free | Free"
+  expect exposure(tab) == "1/250 · f/2.8 · ISO 6400 | Correct exposure"
+  expect roles(tab) == "Free | Free | Free"
 }
 
 test "a scene that a copy leaves over gives its usual advice, and one Undo there puts it back" {
@@ -143,10 +139,12 @@ test "a scene that a copy leaves over gives its usual advice, and one Undo there
   tick(tab, [:nd64])
   tab.click(button)
   show(tab, :waterfall)
-  expect exposure_and_roles(tab) == "1 s · f/22 · ISO 100 | 3 stops over | Held | Free | Free"
+  expect exposure(tab) == "1 s · f/22 · ISO 100 | 3 stops over"
+  expect roles(tab) == "Held | Free | Free"
   expect tab.is_visible("Use ND64, at f/8")
   tab.click("Undo")
-  expect exposure_and_roles(tab) == "1 s · f/8 · ISO 100 | Correct exposure | Held | Free | Free"
+  expect exposure(tab) == "1 s · f/8 · ISO 100 | Correct exposure"
+  expect roles(tab) == "Held | Free | Free"
   expect ticked(tab) == "" and tab.value("Dark filter, in stops") == "18"
 }
 
@@ -162,8 +160,8 @@ test "a held ISO stays raised through new limits and a new bag, and the shutter 
   tick(tab, [:nd8])
   tab.click(button)
   show(tab, :runner)
-  expect exposure_and_roles(tab)
-    == "1/250 · f/16 · ISO 1600 | Correct exposure | Free | Free | Held"
+  expect exposure(tab) == "1/250 · f/16 · ISO 1600 | Correct exposure"
+  expect roles(tab) == "Free | Free | Held"
 }
 
 test "a key presses the button and stays on it, and only a scene that changes gains a step" {
@@ -191,7 +189,8 @@ test "another tab gets the copy, and stays at its own scene" {
   first.click("Bulb timer")
   first.click(button)
   expect text_of(second, "[role=tab][aria-selected=true]") == "Cyclist"
-  expect exposure_and_kit(second) == "1/15 · f/4 · ISO 800 | Correct exposure | Bulb timer"
+  expect exposure(second) == "1/15 · f/4 · ISO 800 | Correct exposure"
+  expect chosen_kit(second) == "Bulb timer"
 }
 
 test "a scene whose lock is out of reach is left as it was, and the other gets its copy" {
@@ -237,7 +236,7 @@ test "the same filters are the same equipment, whichever are on and however they
   set_time_limit(120s)
   tab = open_tab("/")
   expect use_in_all(tab) == "The other scenes already have this equipment."
-  expect tab.stored(:local, "notebook") is none
+  expect read_save(tab) is none
   tick(tab, [:nd64, :nd2])
   press_filters(tab, [:nd2])
   show(tab, :waterfall)
@@ -258,7 +257,7 @@ test "a tab that slept through another's lock doesn't move it, or erase the othe
   second.type("Speed", "40")
   show(second, :cyclist)
   second.click("Lock aperture")
-  first.store(:local, "notebook", second.stored(:local, "notebook"), is_heard: false)
+  write_save(first, read_save(second), is_heard: false)
   expect use_in_all(first)
     == "This equipment can't reach f/2.8 in Cyclist. Unlock the aperture there first. | "
       + "Equipment copied to Waterfall."

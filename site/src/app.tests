@@ -1,5 +1,5 @@
 import test_tabs { css, open_tab }
-import ./helpers { open_phone, readings, set_filter, show, sliders, text_of, turn }
+import ./helpers { exposure, open_phone, readings, set_filter, show, sliders, text_of, turn }
 
 with test_tabs
 
@@ -79,7 +79,7 @@ test "a small phone shows the whole verdict" {
   turn(tab, :shutter, "1/8000")
   tab.click("Lock shutter")
   set_filter(tab, 47)
-  expect text_of(tab, ".summary, .verdict") == "1/8000 · f/1.4 · ISO 25600 | 9⅔ stops under"
+  expect exposure(tab) == "1/8000 · f/1.4 · ISO 25600 | 9⅔ stops under"
   expect not tab.overflows_horizontally(css(".meter"))
 }
 

@@ -1,7 +1,7 @@
 import test_tabs { BrowserTab, css, open_tab }
 import ./helpers {
-  fitted, move_to_real_browser, open_phone, press_filters, readings, set_filter, set_light, show,
-  text_of, tick, ticked, turn,
+  altered_save, fitted, move_to_real_browser, open_phone, press_filters, readings, set_filter,
+  set_light, show, text_of, tick, ticked, turn, write_save,
 }
 
 with test_tabs
@@ -103,7 +103,7 @@ test "a plan that was saved before there were bags opens as it was" {
       + `"iso":{"darkest":0,"brightest":21}},"locks":{"shutter":false,"aperture":true,"iso":false},`
       + `"filter":48,"light":0,"chosen":{"shutter":27,"aperture":12,"iso":3},"run":"filter"},`
       + `"camera":{"sensor":"full_frame","focal_mm":135,"focus_dm":140},"km_per_hour":18}]]}`
-  tab.store(:local, "notebook", text)
+  write_save(tab, text)
   tab.reload()
   expect readings(tab) == ["8 min", "f/8", "200"] and tab.is_disabled("Aperture")
   expect ticked(tab) == "" and tab.value("Dark filter, in stops") == "48"
@@ -113,8 +113,7 @@ test "a saved total that isn't its stack's is set aside" {
   tab = open_tab("/")
   tick(tab, [:nd8])
   press_filters(tab, [:nd8])
-  text = tab.stored(:local, "notebook") else panic("nothing was saved")
-  tab.store(:local, "notebook", text.replace(`"filter":9`, `"filter":6`))
+  write_save(tab, altered_save(tab, `"filter":9`, `"filter":6`))
   tab.reload()
   expect readings(tab) == ["1/60", "f/8", "100"] and ticked(tab) == ""
 }

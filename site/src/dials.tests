@@ -1,5 +1,7 @@
 import test_tabs { BrowserTab, css, open_tab }
-import ./helpers { open_phone, readings, set_filter, set_light, show, style_of, text_of, turn }
+import ./helpers {
+  exposure, open_phone, readings, roles, set_filter, set_light, show, style_of, text_of, turn,
+}
 
 with test_tabs
 
@@ -9,7 +11,7 @@ test "turning one setting moves the free ones" {
   turn(tab, :shutter, "1/1600")
   expect readings(tab) == ["1/1600", "f/2.8", "320"]
   expect text_of(tab, ".gain") == "−4⅔ | +3 | +1⅔"
-  expect text_of(tab, ".role") == "Held | Free | Free"
+  expect roles(tab) == "Held | Free | Free"
   expect tab.attribute("Aperture", "aria-valuetext") == "f/2.8"
 }
 
@@ -17,7 +19,7 @@ test "a locked setting can't be turned, and is passed over until it's freed" {
   tab = open_tab("/")
   tab.click("Lock shutter")
   expect ["Shutter", "Faster shutter", "Slower shutter"].all(name => tab.is_disabled(name))
-  expect text_of(tab, ".role") == "Locked | Free | Free"
+  expect roles(tab) == "Locked | Free | Free"
   set_filter(tab, 6)
   expect readings(tab) == ["1/60", "f/4", "100"]
   tab.click("Lock shutter")
@@ -90,7 +92,7 @@ test "an ISO that a fast shutter raised comes back down with a slow one" {
   expect readings(tab) == ["1/8000", "f/2.8", "1600"]
   for _ in 0..2 { tab.click("Lock shutter") }
   turn(tab, :shutter, "1/60")
-  expect text_of(tab, ".summary, .verdict") == "1/60 · f/8 · ISO 100 | Correct exposure"
+  expect exposure(tab) == "1/60 · f/8 · ISO 100 | Correct exposure"
 }
 
 test "brighter light brings a raised ISO down first, and dimming it again retraces that" {
@@ -100,7 +102,7 @@ test "brighter light brings a raised ISO down first, and dimming it again retrac
   expect readings(tab) == ["1/1600", "f/2.8", "320"]
   for (thirds, shown) in [(3, "f/2.8 · ISO 160"), (9, "f/4.5 · ISO 100"), (0, "f/2.8 · ISO 320")] {
     set_light(tab, thirds)
-    expect text_of(tab, ".summary, .verdict") == "1/1600 · {shown} | Correct exposure"
+    expect exposure(tab) == "1/1600 · {shown} | Correct exposure"
   }
 }
 

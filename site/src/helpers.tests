@@ -53,6 +53,14 @@ pub fn readings(tab: BrowserTab) -> List<Text> {
   tab.texts(css("#shutter .reading, #aperture .reading, #iso .reading"))
 }
 
+// The three settings and the verdict, as the meter shows them.
+pub fn exposure(tab: BrowserTab) -> Text { text_of(tab, ".summary, .verdict") }
+
+// Whether the shutter, the aperture and the ISO are each free, held or locked.
+pub fn roles(tab: BrowserTab) -> Text { text_of(tab, ".role") }
+
+pub fn chosen_kit(tab: BrowserTab) -> Text { text_of(tab, ".kits [aria-pressed=true]") }
+
 pub fn text_of(tab: BrowserTab, selector: Str) -> Text { tab.texts(css(selector)).join(" | ") }
 
 pub fn attribute_of(tab: BrowserTab, selector: Str, name: Str) -> Text {
@@ -67,4 +75,20 @@ pub fn number_of(tab: BrowserTab, selector: Str, name: Str) -> F64 {
 pub fn style_of(tab: BrowserTab, selector: Str) -> Text {
   rules = attribute_of(tab, selector, "style").split(';').list().map(rule => "{rule.trim()};")
   rules.filter(rule => rule != ";").sorted().join(" ")
+}
+
+const save_key = "notebook"
+
+pub fn read_save(tab: BrowserTab) -> Text? { tab.stored(:local, save_key) }
+
+// The page takes this for another tab's save. If it isn't heard, the tab has slept through it.
+pub fn write_save(tab: BrowserTab, save: Str?, is_heard: Bool = true) {
+  tab.store(:local, save_key, save, is_heard: is_heard)
+}
+
+// What's saved now, with a piece of its text replaced.
+pub fn altered_save(tab: BrowserTab, piece: Str, replacement: Str) -> Text {
+  save = read_save(tab) else panic("nothing was saved")
+  if not save.contains(piece) { panic("that piece isn't in the save") }
+  save.replace(piece, replacement)
 }

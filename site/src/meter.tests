@@ -1,8 +1,8 @@
 import test_tabs { BrowserTab, css, open_tab }
 import ./filters { RealFilter }
 import ./helpers {
-  fitted, move_to_real_browser, open_phone, press_filters, readings, set_filter, set_light, show,
-  text_of, tick, turn,
+  altered_save, exposure, fitted, move_to_real_browser, open_phone, press_filters, readings, roles,
+  set_filter, set_light, show, text_of, tick, turn, write_save,
 }
 
 with test_tabs
@@ -17,7 +17,7 @@ fn lit_thirds(tab: BrowserTab) -> List<Int> {
 test "a correct exposure needs no advice" {
   tab = open_tab("/")
   turn(tab, :shutter, "1/1000")
-  expect text_of(tab, ".summary, .verdict") == "1/1000 · f/2.8 · ISO 200 | Correct exposure"
+  expect exposure(tab) == "1/1000 · f/2.8 · ISO 200 | Correct exposure"
   expect lit_thirds(tab) == [0] and tab.count(css(".advice")) == 0
 }
 
@@ -89,9 +89,9 @@ fn freeze_cyclist_through_filter(tab: BrowserTab) {
 test "taking the filter off keeps the shutter that freezes the cyclist" {
   tab = open_tab("/")
   freeze_cyclist_through_filter(tab)
-  expect text_of(tab, ".summary, .verdict") == "1/2500 · f/2.8 · ISO 6400 | 4⅓ stops under"
+  expect exposure(tab) == "1/2500 · f/2.8 · ISO 6400 | 4⅓ stops under"
   tab.click("Take the filter off")
-  expect text_of(tab, ".summary, .verdict") == "1/2500 · f/2.8 · ISO 6400 | 3⅓ stops under"
+  expect exposure(tab) == "1/2500 · f/2.8 · ISO 6400 | 3⅓ stops under"
   expect text_of(tab, ".motion strong, .role") == "Frozen. | Held | Free | Free"
   expect text_of(tab, ".advice button") == "Let the shutter compensate"
   tab.click("Undo")
@@ -102,12 +102,14 @@ test "an offered filter leaves the shutter held, and the filter's slider frees i
   tab = open_tab("/")
   show(tab, :waterfall)
   turn(tab, :shutter, "1 s")
-  shown = ".summary, .verdict, #shutter .role"
-  expect text_of(tab, shown) == "1 s · f/22 · ISO 100 | 3 stops over | Held"
+  expect exposure(tab) == "1 s · f/22 · ISO 100 | 3 stops over"
+  expect roles(tab) == "Held | Free | Free"
   tab.click("Use 3 stops of filter")
-  expect text_of(tab, shown) == "1 s · f/22 · ISO 100 | Correct exposure | Held"
+  expect exposure(tab) == "1 s · f/22 · ISO 100 | Correct exposure"
+  expect roles(tab) == "Held | Free | Free"
   set_filter(tab, 12)
-  expect text_of(tab, shown) == "2 s · f/22 · ISO 100 | Correct exposure | Free"
+  expect exposure(tab) == "2 s · f/22 · ISO 100 | Correct exposure"
+  expect roles(tab) == "Free | Free | Free"
 }
 
 test "the keyboard goes from a remedy to the next one, and from the last to its slider" {
@@ -116,7 +118,7 @@ test "the keyboard goes from a remedy to the next one, and from the last to its 
   tab.press_in("Take the filter off", "enter")
   expect tab.is_focused("Let the shutter compensate")
   tab.press("enter")
-  expect text_of(tab, ".summary, .verdict") == "1/250 · f/2.8 · ISO 6400 | Correct exposure"
+  expect exposure(tab) == "1/250 · f/2.8 · ISO 6400 | Correct exposure"
   expect tab.is_focused("Shutter")
 }
 
@@ -195,15 +197,14 @@ fn waterfall_with(bag: [RealFilter]) -> BrowserTab {
   tab
 }
 
-fn exposure_shown(tab: BrowserTab) -> Text { text_of(tab, ".summary, .verdict, #shutter .role") }
-
 test "an offered stack may overshoot, and names the dial that makes up for it" {
   tab = waterfall_with([:nd8, :nd64, :nd1000])
   turn(tab, :shutter, "2 s")
-  expect exposure_shown(tab) == "2 s · f/22 · ISO 100 | 4 stops over | Held"
+  expect exposure(tab) == "2 s · f/22 · ISO 100 | 4 stops over"
+  expect roles(tab) == "Held | Free | Free"
   tab.click("Use ND64, at f/11")
-  expect exposure_shown(tab) == "2 s · f/11 · ISO 100 | Correct exposure | Held"
-    and fitted(tab) == "ND64"
+  expect exposure(tab) == "2 s · f/11 · ISO 100 | Correct exposure"
+  expect roles(tab) == "Held | Free | Free" and fitted(tab) == "ND64"
 }
 
 test "an offered stack of two names both, and is one step to undo" {
@@ -211,21 +212,25 @@ test "an offered stack of two names both, and is one step to undo" {
   tab.click("Lock aperture")
   turn(tab, :shutter, "2 s")
   tab.click("Use ND64 + ND8")
-  expect exposure_shown(tab) == "2 s · f/4 · ISO 100 | Correct exposure | Held"
+  expect exposure(tab) == "2 s · f/4 · ISO 100 | Correct exposure"
+  expect roles(tab) == "Held | Locked | Free"
   expect fitted(tab) == "ND8 | ND64"
   tab.click("Undo")
-  expect exposure_shown(tab) == "2 s · f/4 · ISO 100 | 9 stops over | Held" and fitted(tab) == ""
+  expect exposure(tab) == "2 s · f/4 · ISO 100 | 9 stops over"
+  expect roles(tab) == "Held | Locked | Free" and fitted(tab) == ""
 }
 
 test "a stack that's taken by keyboard leaves the focus on its button, and outlasts a reload" {
   tab = waterfall_with([:nd1000])
   turn(tab, :shutter, "1 s")
-  expect exposure_shown(tab) == "1 s · f/22 · ISO 100 | 3 stops over | Held"
+  expect exposure(tab) == "1 s · f/22 · ISO 100 | 3 stops over"
+  expect roles(tab) == "Held | Free | Free"
   tab.press_in("Use ND1000, at f/2.8 · ISO 200", "enter")
-  taken = "1 s · f/2.8 · ISO 200 | Correct exposure | Held"
-  expect exposure_shown(tab) == taken and tab.is_focused("ND1000")
+  taken = "1 s · f/2.8 · ISO 200 | Correct exposure"
+  expect exposure(tab) == taken and roles(tab) == "Held | Free | Free" and tab.is_focused("ND1000")
   tab.reload()
-  expect exposure_shown(tab) == taken and tab.is_checked("ND1000 (10)") and fitted(tab) == "ND1000"
+  expect exposure(tab) == taken and roles(tab) == "Held | Free | Free"
+  expect tab.is_checked("ND1000 (10)") and fitted(tab) == "ND1000"
 }
 
 test "the keyboard goes to the first filter button, and stays there as that's pressed" {
@@ -254,7 +259,8 @@ test "the offer follows the bag as it fills, and the shutter stays held" {
   for (added, offer) in additions {
     tick(tab, added)
     expect text_of(tab, ".advice button") == "{offer} | {others}"
-    expect exposure_shown(tab) == "1/30 · f/4 · ISO 100 | 3 stops over | Held"
+    expect exposure(tab) == "1/30 · f/4 · ISO 100 | 3 stops over"
+    expect roles(tab) == "Held | Locked | Locked"
   }
 
   turn(tab, :shutter, "0.5 s")
@@ -268,10 +274,11 @@ test "taking the filters off keeps the shutter that freezes the cyclist" {
   press_filters(tab, [:nd2, :polarizer])
   expect readings(tab) == ["1/5", "f/2.8", "800"]
   turn(tab, :shutter, "1/2500")
-  expect exposure_shown(tab) == "1/2500 · f/2.8 · ISO 6400 | 6 stops under | Held"
+  expect exposure(tab) == "1/2500 · f/2.8 · ISO 6400 | 6 stops under"
+  expect roles(tab) == "Held | Free | Free"
   tab.click("Take the filters off")
-  expect exposure_shown(tab) == "1/2500 · f/2.8 · ISO 6400 | 3⅓ stops under | Held"
-    and fitted(tab) == ""
+  expect exposure(tab) == "1/2500 · f/2.8 · ISO 6400 | 3⅓ stops under"
+  expect roles(tab) == "Held | Free | Free" and fitted(tab) == ""
 }
 
 test "a stack that's too dark for even the bulb timer is offered a lighter one" {
@@ -295,8 +302,7 @@ test "a stack that's too dark for even the bulb timer is offered a lighter one" 
 test "a tab that slept through another's save doesn't take a stack whose button has gone stale" {
   tab = waterfall_with([:nd64])
   turn(tab, :shutter, "2 s")
-  text = tab.stored(:local, "notebook") else panic("nothing was saved")
-  tab.store(:local, "notebook", text.replace(`"light":0`, `"light":-3`), is_heard: false)
+  write_save(tab, altered_save(tab, `"light":0`, `"light":-3`), is_heard: false)
   tab.click("Use ND64, at f/11")
   expect readings(tab) == ["2 s", "f/22", "100"] and fitted(tab) == ""
   tab.click("Use ND64, at f/8")

@@ -1,6 +1,6 @@
 import random
 import test_tabs { BrowserTab, css, open_tab }
-import ./helpers { open_phone, readings, sliders, text_of, turn }
+import ./helpers { exposure, open_phone, read_save, readings, roles, sliders, text_of, turn }
 
 with test_tabs
 
@@ -44,13 +44,13 @@ test "a swipe that drifts as it sets off leaves a held shutter alone, and a tap 
   expect swipe(tab, css(shutter_ruler), one_second(tab), each(hook, curve))
   for _ in 0..2 {
     expect readings(tab) == ["1/2000", "f/2.8", "400"]
-    expect text_of(tab, ".role") == "Held | Free | Free"
+    expect roles(tab) == "Held | Free | Free"
     tab.reload()
   }
 
   bring_into_view(tab, "Shutter")
   expect not swipe(tab, css(shutter_ruler), one_second(tab), [])
-  expect text_of(tab, ".summary, .verdict") == "1 s · f/22 · ISO 100 | 3 stops over"
+  expect exposure(tab) == "1 s · f/22 · ISO 100 | 3 stops over"
 }
 
 test "a swipe that drifts as it sets off scrolls the page from every slider, and moves none" {
@@ -58,13 +58,13 @@ test "a swipe that drifts as it sets off scrolls the page from every slider, and
   tab = open_phone(width: 390, height: 844)
   expect sliders.size == tab.count(css("[type=range]"))
   turn(tab, :shutter, "1/2000")
-  saved = tab.stored(:local, "notebook")
+  saved = read_save(tab)
   path = each(hook, curve)
   for slider in sliders {
     at_first = tab.value(slider)
     bring_into_view(tab, slider)
     expect swipe(tab, slider, 0.8 * tab.bounding_box(slider).width, path)
-    expect tab.value(slider) == at_first and tab.stored(:local, "notebook") == saved
+    expect tab.value(slider) == at_first and read_save(tab) == saved
   }
 }
 
@@ -103,11 +103,11 @@ test "a tap on the mark that's set changes nothing, even on a ruler that has no 
   tab = open_phone(width: 390, height: 844)
   tab.click("ISO 400 film")
   turn(tab, :shutter, "1/1000")
-  saved = tab.stored(:local, "notebook")
+  saved = read_save(tab)
   for slider in ["Dark filter, in stops", "ISO"] {
     bring_into_view(tab, slider)
     expect not swipe(tab, slider, 8.0, [])
-    expect text_of(tab, ".role") == "Held | Free | Free" and tab.stored(:local, "notebook") == saved
+    expect roles(tab) == "Held | Free | Free" and read_save(tab) == saved
   }
 }
 
@@ -139,7 +139,7 @@ test "a pinch from a ruler leaves it alone, whichever finger lands first" {
   }
 
   for (finger, _, _) in fingers { tab.finger_up(finger: finger) }
-  expect readings(tab) == ["1/60", "f/8", "100"] and text_of(tab, ".role") == "Free | Free | Free"
+  expect readings(tab) == ["1/60", "f/8", "100"] and roles(tab) == "Free | Free | Free"
   expect tab.is_disabled("Undo")
 }
 
@@ -160,7 +160,7 @@ fn Finger.wander(edit self, tab: BrowserTab, edit rng: random.Rng) {
 
 // Touches a slider at random. Returns whether a second finger landed before anything had changed.
 fn touch_at_random(tab: BrowserTab, slider: Str, edit rng: random.Rng) -> Bool {
-  (box, saved) = (tab.bounding_box(slider), tab.stored(:local, "notebook"))
+  (box, saved) = (tab.bounding_box(slider), read_save(tab))
   var first = Finger { number: 1, x: box.x + box.width * rng.float(), y: box.y + 12.0 }
   first.land(tab)
   if rng.below(3) > 0 {
@@ -170,7 +170,7 @@ fn touch_at_random(tab: BrowserTab, slider: Str, edit rng: random.Rng) -> Bool {
   }
 
   if rng.below(2) == 0 { first.wander(tab, edit rng) }
-  is_early = tab.stored(:local, "notebook") == saved
+  is_early = read_save(tab) == saved
   y = box.y + [12.0, -28.0][rng.below(2)]
   var second = Finger { number: 2, x: box.x + box.width * rng.float(), y }
   second.land(tab)
@@ -191,7 +191,7 @@ test "no touch changes a scene if it scrolls the page, or if a second finger lan
   turn(tab, :shutter, "1/2000")
   tab.type("Speed", "30")
   tab.press("ctrl+z")
-  saved = tab.stored(:local, "notebook")
+  saved = read_save(tab)
   var rng = random.new(each(1, 2)), scrolls = 0, pinches = 0, slides = 0
   for round in 0..32 {
     slider = sliders[round % sliders.size]
@@ -200,14 +200,14 @@ test "no touch changes a scene if it scrolls the page, or if a second finger lan
     is_pinch = touch_at_random(tab, slider, edit rng)
     if is_pinch or page_top(tab) != top {
       if is_pinch { pinches += 1 } else { scrolls += 1 }
-      expect tab.stored(:local, "notebook") == saved and tab.is_enabled("Redo")
+      expect read_save(tab) == saved and tab.is_enabled("Redo")
     } else if tab.is_disabled("Redo") {
       slides += 1
       tab.press("ctrl+z")
     }
 
     expect text_of(tab, ".reading") == "1/2000 | f/2.8 | 400 | None | As metered"
-    expect text_of(tab, ".role") == "Held | Free | Free"
+    expect roles(tab) == "Held | Free | Free"
   }
 
   expect scrolls >= 4 and pinches >= 4 and slides >= 4

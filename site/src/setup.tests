@@ -1,5 +1,5 @@
 import test_tabs { BrowserTab, css, open_tab }
-import ./helpers { move_to_real_browser, readings, set_filter, text_of, turn }
+import ./helpers { chosen_kit, exposure, move_to_real_browser, readings, set_filter, text_of, turn }
 import ./scales { Setting }
 
 with test_tabs
@@ -27,12 +27,12 @@ test "the equipment's limits decide how far under the picture is" {
   turn(tab, :shutter, "1/1000")
   tab.click("Kit lens")
   expect readings(tab) == ["1/1000", "f/5.6", "800"]
-  expect text_of(tab, ".kits [aria-pressed=true]") == "Kit lens"
+  expect chosen_kit(tab) == "Kit lens"
   tab.type("ISO, highest", "ISO 500")
   expect text_of(tab, ".verdict") == "⅔ stop under"
   expect tab.count(css(".kits [aria-pressed=true]")) == 0
   tab.type("Shutter, fastest", "1/800")
-  expect text_of(tab, ".summary, .verdict") == "1/800 · f/5.6 · ISO 500 | ⅓ stop under"
+  expect exposure(tab) == "1/800 · f/5.6 · ISO 500 | ⅓ stop under"
 }
 
 fn limits_shown(tab: BrowserTab, setting: Setting) -> Text {

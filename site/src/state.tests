@@ -1,7 +1,10 @@
 import random
 import test_tabs { BrowserTab, css, open_blank_tab, open_tab, wait }
 import ./advice
-import ./helpers { readings, set_filter, show, sliders, text_of, turn }
+import ./helpers {
+  altered_save, chosen_kit, read_save, readings, set_filter, show, sliders, text_of, turn,
+  write_save,
+}
 import ./plan { Plan }
 import ./scales { PerSetting, Setting }
 import ./scenes { Scene }
@@ -33,7 +36,7 @@ test "after a run on any slider, any button is a step of its own to undo" {
   set_filter(tab, 48)
   tab.type("Change of light, in stops", "3")
   tab.type("Sensor", "APS-C sensor")
-  at_first = tab.stored(:local, "notebook")
+  at_first = read_save(tab)
   for button in [
     "Lock ISO",
     "Kit lens",
@@ -42,12 +45,12 @@ test "after a run on any slider, any button is a step of its own to undo" {
     css(".advice button:first-child"),
   ] {
     for _ in 0..2 { tab.press_in(slider, "left") }
-    after_run = tab.stored(:local, "notebook")
+    after_run = read_save(tab)
     tab.click(button)
     tab.press("ctrl+z")
-    expect tab.stored(:local, "notebook") == after_run and after_run != at_first
+    expect read_save(tab) == after_run and after_run != at_first
     tab.press("ctrl+z")
-    expect tab.stored(:local, "notebook") == at_first
+    expect read_save(tab) == at_first
   }
 }
 
@@ -158,9 +161,9 @@ test "another tab's change ends a scene's steps to undo, and the next move begin
 test "a tab that slept through another's save still builds on it" {
   tab = open_tab("/")
   set_filter(tab, 3)
-  text = tab.stored(:local, "notebook") else panic("nothing was saved")
+  others_save = altered_save(tab, `"filter":3`, `"filter":6`)
   tab.hide()
-  tab.store(:local, "notebook", text.replace(`"filter":3`, `"filter":6`), is_heard: false)
+  write_save(tab, others_save, is_heard: false)
   tab.show()
   tab.click("Lock ISO")
   expect readings(tab) == ["1/15", "f/8", "100"] and tab.is_disabled("ISO")
@@ -171,11 +174,9 @@ test "a tab that slept through another's save still builds on it" {
 test "an open tab keeps its work when what's saved is cleared or damaged" {
   tab = open_tab("/")
   set_filter(tab, 3)
-  tab.store(:local, "notebook", each(none, some("junk")))
+  write_save(tab, each(none, some("junk")))
   expect readings(tab) == ["1/30", "f/8", "100"] and not tab.is_disabled("Undo")
 }
-
-fn kit_in(tab: BrowserTab) -> Text { text_of(tab, ".kits [aria-pressed=true]") }
 
 test "the next save puts back a scene that the storage has lost, whether worked on or loaded" {
   set_time_limit(120s)
@@ -183,13 +184,13 @@ test "the next save puts back a scene that the storage has lost, whether worked 
   tab.click("Kit lens")
   show(tab, :waterfall)
   if each(false, true) { tab.reload() }
-  tab.store(:local, "notebook", each(none, some("junk")), is_heard: each(true, false))
+  write_save(tab, each(none, some("junk")), is_heard: each(true, false))
   tab.click("Lock ISO")
   expect tab.count(css(".toast")) == 0
   tab.reload()
   expect tab.is_disabled("ISO") and tab.count(css(".toast")) == 0
   show(tab, :runner)
-  expect kit_in(tab) == "Kit lens"
+  expect chosen_kit(tab) == "Kit lens"
 }
 
 test "putting lost scenes back doesn't overwrite what another tab has saved since" {
@@ -199,23 +200,23 @@ test "putting lost scenes back doesn't overwrite what another tab has saved sinc
   show(first, :cyclist)
   first.click("Bulb timer")
   second.click("Fast prime")
-  first.store(:local, "notebook", second.stored(:local, "notebook"), is_heard: false)
+  write_save(first, read_save(second), is_heard: false)
   show(first, :waterfall)
   first.reload()
   for (shown, kit) in [(Scene.runner, "Fast prime"), (:cyclist, "Bulb timer")] {
     show(first, shown)
-    expect kit_in(first) == kit
+    expect chosen_kit(first) == kit
   }
 }
 
 test "a tab that couldn't save keeps its work when another tab saves" {
   tab = open_tab("/")
   set_filter(tab, 3)
-  text = tab.stored(:local, "notebook") else panic("nothing was saved")
+  others_save = altered_save(tab, `"filter":3`, `"filter":6`)
   tab.set_storage_full(true)
   set_filter(tab, 9)
   tab.set_storage_full(false)
-  tab.store(:local, "notebook", text.replace(`"filter":3`, `"filter":6`))
+  write_save(tab, others_save)
   tab.click("Lock ISO")
   expect readings(tab) == ["1/8", "f/8", "100"] and tab.is_disabled("ISO")
   expect tab.is_visible("Your changes couldn't be saved on this device.")
@@ -226,8 +227,7 @@ test "a saved plan that's off the scales, or locked beyond its limits, is set as
   set_filter(tab, 3)
   tab.click("Lock aperture")
   damage = each(`"brightest":70`, `"brightest":5`)
-  text = tab.stored(:local, "notebook") else panic("nothing was saved")
-  tab.store(:local, "notebook", text.replace(`"brightest":21`, damage))
+  write_save(tab, altered_save(tab, `"brightest":21`, damage))
   tab.reload()
   expect readings(tab) == ["1/60", "f/8", "100"]
 }
@@ -237,8 +237,7 @@ test "damage to one saved scene starts the others afresh too" {
   set_filter(tab, 3)
   show(tab, :waterfall)
   set_filter(tab, 6)
-  text = tab.stored(:local, "notebook") else panic("nothing was saved")
-  tab.store(:local, "notebook", text.replace(`"filter":6`, `"filter":99`))
+  write_save(tab, altered_save(tab, `"filter":6`, `"filter":99`))
   tab.reload()
   expect readings(tab) == ["1/60", "f/8", "100"]
 }
@@ -247,7 +246,7 @@ const warning = "Your saved work couldn't be read, so all three scenes start afr
 
 fn open_on(save: Str?) -> BrowserTab {
   tab = open_blank_tab()
-  tab.store(:local, "notebook", save)
+  write_save(tab, save)
   tab.visit("/")
   tab
 }
@@ -268,7 +267,7 @@ test "any kind of damage is warned of, but not a first visit or a whole save" {
   tab = open_on(none)
   expect tab.count(css(".toast")) == 0
   set_filter(tab, 3)
-  whole = tab.stored(:local, "notebook") else panic("nothing was saved")
+  whole = read_save(tab) else panic("nothing was saved")
   for save in [
     "",
     "null",
@@ -278,7 +277,7 @@ test "any kind of damage is warned of, but not a first visit or a whole save" {
     whole.replace(`"filter":3`, `"filter":99`),
     whole,
   ] {
-    tab.store(:local, "notebook", save)
+    write_save(tab, save)
     tab.reload()
     expect tab.is_visible(warning) == (save != whole)
     expect readings(tab)[0] == if save == whole { "1/30" } else { "1/60" }
@@ -293,7 +292,7 @@ test "a plan that was saved with no run still opens, with its locks" {
       + `"iso":{"darkest":3,"brightest":21}},"locks":{"shutter":true,"aperture":false,"iso":false},`
       + `"filter":0,"light":0,"chosen":{"shutter":27,"aperture":3,"iso":12}},`
       + `"camera":{"sensor":"full_frame","focal_mm":135,"focus_dm":140},"km_per_hour":18}]]}`
-  tab.store(:local, "notebook", text)
+  write_save(tab, text)
   tab.reload()
   expect readings(tab) == ["1/60", "f/22", "800"] and tab.is_disabled("Shutter")
   expect tab.count(css(".toast")) == 0
