@@ -1,15 +1,7 @@
 import random
 import ./filters { RealFilter }
 import ./kits { Kit }
-import ./scales
-
-fn daylight(changes: [Change]) -> Plan {
-  var plan = Plan(scales.exposure("1/60", "f/8", "100"), Kit.zoom.limits())
-  for change in changes { plan.apply(change) }
-  plan
-}
-
-fn turn(setting: Setting, label: Str) -> Change { :turn(setting, setting.mark(label)) }
+import ./plan_helpers { daylight, fit, take_off, tick, turn, untick }
 
 fn offers(changes: [Change]) -> Text {
   remedies(daylight(changes)).map(remedy => remedy.label).join(" | ")
@@ -39,26 +31,19 @@ test "the darkest filter is offered when even that isn't enough" {
     == "Use 16 stops of filter | Let the shutter compensate | Unlock the ISO"
 }
 
-fn ticks(filters: [RealFilter]) -> List<Change> {
-  filters.map(filter => Change.handle(:tick(filter)))
-}
-
-fn fitting(filters: [RealFilter]) -> List<Change> {
-  ticks(filters) + filters.map(filter => Change.handle(:fit(filter)))
-}
-
 fn stack_offer(changes: [Change]) -> Text? {
   remedies(daylight(changes)).first_where(remedy => remedy.change is :stack(_))?.label
 }
 
 // No dial can move, and the picture is this many thirds over.
 fn offer_when_over(thirds: Int, bag: [RealFilter]) -> Text? {
-  stack_offer(ticks(bag) + [Change.lock(:shutter), :lock(:aperture), :lock(:iso), :light(thirds)])
+  locks = Setting.all.map(setting => Change.lock(setting))
+  stack_offer(bag.map(tick) + locks + [Change.light(thirds)])
 }
 
 test "a stack is offered only if it brings the picture closer" {
   expect offer_when_over(9, [:nd64]) is none and offer_when_over(10, [:nd64]) == "Use ND64"
-  expect offers(fitting([:nd32000])) == ""
+  expect offers([tick(:nd32000), fit(:nd32000)]) == ""
 }
 
 test "the closest stack wins, and then the fewest filters, the darker total and the darker filters" {
@@ -69,14 +54,17 @@ test "the closest stack wins, and then the fewest filters, the darker total and 
 }
 
 test "the lowest ISO counts before the least movement, and that before the fewest filters" {
-  expect stack_offer(fitting([:nd32000, :nd1000])) == "Use ND1000, at 15 s · f/8 · ISO 100"
-  expect stack_offer(ticks([:nd2, :nd4, :nd16]) + [turn(:shutter, "1 s")]) == "Use ND4 + ND2"
+  expect stack_offer([tick(:nd32000), tick(:nd1000), fit(:nd32000), fit(:nd1000)])
+    == "Use ND1000, at 15 s · f/8 · ISO 100"
+  expect stack_offer([tick(:nd2), tick(:nd4), tick(:nd16), turn(:shutter, "1 s")])
+    == "Use ND4 + ND2"
 }
 
 test "taking everything off says how many are on, and which dials will move" {
   fast = turn(:shutter, "1/1000")
-  expect stack_offer(fitting([:nd64]) + [fast]) == "Take the filter off, at ISO 200"
-  expect stack_offer(fitting([:nd64, :nd2]) + [fast]) == "Take the filters off, at ISO 200"
+  expect stack_offer([tick(:nd64), fit(:nd64), fast]) == "Take the filter off, at ISO 200"
+  expect stack_offer([tick(:nd64), tick(:nd2), fit(:nd64), fit(:nd2), fast])
+    == "Take the filters off, at ISO 200"
 }
 
 // Generated changes would seldom leave a full bag and a miss, so these are weighted.
@@ -84,10 +72,10 @@ fn draw_change(edit rng: random.Rng) -> Change {
   (setting, filter) = (Setting.all[rng.below(3)], RealFilter.all[rng.below(10)])
   mark = rng.below(setting.last_mark + 1)
   match rng.below(16) {
-    0..=2 => :handle(:tick(filter))
-    3 => :handle(:untick(filter))
-    4..=5 => :handle(:fit(filter))
-    6..=7 => :handle(:take_off(filter))
+    0..=2 => tick(filter)
+    3 => untick(filter)
+    4..=5 => fit(filter)
+    6..=7 => take_off(filter)
     8..=10 => :turn(setting, mark)
     11 => :lock(setting)
     12 => :free(setting)

@@ -1,17 +1,15 @@
-import ./filters { Handling }
-import ./kits { Kit }
-import ./scales
+import ./plan { Change }
+import ./plan_helpers { daylight, fit, tick }
 
-fn rows_after(handlings: [Handling]) -> Text {
-  var plan = Plan(scales.exposure("1/60", "f/8", "100"), Kit.zoom.limits())
-  for handling in handlings { plan.apply(:handle(handling)) }
-  entries(plan).map(entry => "{entry.source} {stops.signed(entry.thirds)}").join(", ")
+fn rows_after(changes: [Change]) -> Text {
+  rows = entries(daylight(changes)).map(entry => "{entry.source} {stops.signed(entry.thirds)}")
+  rows.join(", ")
 }
 
 test "fitted filters take the place of the dark filter's row, darkest first" {
-  ticks: List<Handling> = [:tick(:polarizer), :tick(:nd8), :tick(:nd64)]
+  ticks: List<Change> = [tick(:polarizer), tick(:nd8), tick(:nd64)]
   expect rows_after(ticks) == "Shutter 0, Aperture 0, ISO 0, Dark filter 0, Scene light 0"
-  expect rows_after(ticks + [Handling.fit(:polarizer), :fit(:nd64)])
+  expect rows_after(ticks + [fit(:polarizer), fit(:nd64)])
     == "Shutter +7⅔, Aperture 0, ISO 0, ND64 −6, Polarizer −1⅔, Scene light 0"
 }
 

@@ -1,17 +1,6 @@
 import ./filters { RealFilter }
 import ./kits { Kit }
-
-fn daylight(changes: [Change]) -> Plan {
-  var plan = Plan(scales.exposure("1/60", "f/8", "100"), Kit.zoom.limits())
-  for change in changes { plan.apply(change) }
-  plan
-}
-
-fn turn(setting: Setting, label: Str) -> Change { :turn(setting, setting.mark(label)) }
-
-fn tick(filter: RealFilter) -> Change { :handle(:tick(filter)) }
-
-fn fit(filter: RealFilter) -> Change { :handle(:fit(filter)) }
+import ./plan_helpers { daylight, fit, take_off, tick, turn, untick }
 
 // The three settings as a camera prints them, and then the miss in thirds.
 fn outcome(changes: [Change]) -> Text {
@@ -136,8 +125,8 @@ test "the first tick clears the slider's filter, which can't be set again until 
   expect outcome([:filter(6), tick(:nd8)]) == "1/60 f/8 100, 0"
   bagged = daylight([tick(:nd8), fit(:nd8)])
   expect bagged.after(:filter(6)) == bagged and bagged.after(:filter_only(6)) == bagged
-  expect outcome([tick(:nd8), :handle(:untick(:nd8)), :filter(6)]) == "1/15 f/8 100, 0"
-  expect outcome([:filter(6), fit(:nd8), :handle(:untick(:nd8))]) == "1/15 f/8 100, 0"
+  expect outcome([tick(:nd8), untick(:nd8), :filter(6)]) == "1/15 f/8 100, 0"
+  expect outcome([:filter(6), fit(:nd8), untick(:nd8)]) == "1/15 f/8 100, 0"
 }
 
 test "a tick or a press frees the held dial just when it changes the total" {
@@ -145,19 +134,17 @@ test "a tick or a press frees the held dial just when it changes the total" {
   expect daylight([held, tick(:nd8)]).held == :shutter
   expect daylight([:filter(1), held, tick(:nd8)]).held is none
   plan = daylight([tick(:nd2), tick(:nd8), fit(:nd8), held])
-  for handling in [Handling.tick(:nd4), :untick(:nd2), :fit(:nd4), :take_off(:nd2)] {
-    expect plan.after(:handle(handling)).held == :shutter
+  for change in [tick(:nd4), untick(:nd2), fit(:nd4), take_off(:nd2)] {
+    expect plan.after(change).held == :shutter
   }
 
-  for handling in [Handling.fit(:nd2), :take_off(:nd8), :untick(:nd8)] {
-    expect plan.after(:handle(handling)).held is none
-  }
+  for change in [fit(:nd2), take_off(:nd8), untick(:nd8)] { expect plan.after(change).held is none }
 }
 
 test "presses retrace as one run, which a tick between them doesn't end" {
   raised: List<Change> = [tick(:nd8), turn(:iso, "1600"), fit(:nd8), tick(:nd2)]
   expect outcome(raised) == "1/125 f/8 1600, 0"
-  expect outcome(raised + [Change.handle(:take_off(:nd8))]) == "1/1000 f/8 1600, 0"
+  expect outcome(raised + [take_off(:nd8)]) == "1/1000 f/8 1600, 0"
   expect outcome([turn(:iso, "1600"), :filter(9), tick(:nd8)]) == "1/1000 f/8 1600, 0"
   expect outcome([turn(:iso, "1600"), :light(-9), tick(:nd8), :light(0)]) == "1/1000 f/8 1600, 0"
 }
@@ -213,11 +200,11 @@ test "whatever she does with her bag, the dials go as if she'd moved the slider"
     change: Change = match step {
       :toggle_tick(drawn) => {
         filter = light_filters[drawn % 4]
-        :handle(if bagged.bag.has(filter) { :untick(filter) } else { :tick(filter) })
+        if bagged.bag.has(filter) { untick(filter) } else { tick(filter) }
       }
       :press(drawn) => {
         filter = light_filters[drawn % 4]
-        :handle(if bagged.bag.fitted.has(filter) { :take_off(filter) } else { :fit(filter) })
+        if bagged.bag.fitted.has(filter) { take_off(filter) } else { fit(filter) }
       }
       :other(:filter(_) | :filter_only(_) | :handle(_) | :stack(_)) => continue
       :other(other) => other
