@@ -1,9 +1,6 @@
 import test_tabs { BrowserTab, css, open_tab, role, wait }
 import ./filters { RealFilter }
-import ./helpers {
-  chosen_kit, exposure, fitted, move_to_real_browser, open_phone, press_filters, read_save,
-  readings, roles, set_filter, set_light, show, text_of, tick, ticked, turn, write_save,
-}
+import ./helpers { chosen_kit, exposure, fitted, move_to_real_browser, open_phone, press_filters, read_save, readings, roles, set_filter, set_light, show, text_of, tick, ticked, turn, write_save }
 
 with test_tabs
 

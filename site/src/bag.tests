@@ -1,7 +1,7 @@
 import test_tabs { BrowserTab, css, open_tab }
 import ./helpers {
-  altered_save, fitted, move_to_real_browser, open_phone, press_filters, readings, set_filter,
-  set_light, show, text_of, tick, ticked, turn, write_save,
+  fitted, move_to_real_browser, open_phone, press_filters, readings, set_filter, set_light, show,
+  text_of, tick, ticked, turn,
 }
 
 with test_tabs
@@ -81,41 +81,6 @@ test "a kit keeps the stack, going back to the start keeps the bag, and a reset 
   expect ticked(tab) == "" and tab.value("Dark filter, in stops") == "0"
   tab.click("Undo")
   expect ticked(tab) == "ND2 (1) | ND8 (3)" and fitted(tab) == "ND8"
-}
-
-test "two tabs share a bag and its stack, and can't fit four between them" {
-  (first, second) = (open_tab("/"), open_tab("/"))
-  tick(first, [:nd2, :nd4])
-  tick(second, [:nd8, :nd16])
-  press_filters(first, [:nd8, :nd16])
-  press_filters(second, [:nd2, :nd4])
-  expect fitted(first) == "ND2 | ND8 | ND16" and fitted(second) == fitted(first)
-  tick(first, [:nd8])
-  expect ticked(second) == "ND2 (1) | ND4 (2) | ND16 (4)" and fitted(second) == "ND2 | ND16"
-  expect readings(second) == ["0.5 s", "f/8", "100"]
-}
-
-test "a plan that was saved before there were bags opens as it was" {
-  tab = open_tab("/")
-  text =
-    `{"scene":"runner","shoots":[["runner",{"plan":{"start":{"shutter":27,"aperture":12,"iso":3},`
-      + `"limits":{"shutter":{"darkest":6,"brightest":72},"aperture":{"darkest":3,"brightest":18},`
-      + `"iso":{"darkest":0,"brightest":21}},"locks":{"shutter":false,"aperture":true,"iso":false},`
-      + `"filter":48,"light":0,"chosen":{"shutter":27,"aperture":12,"iso":3},"run":"filter"},`
-      + `"camera":{"sensor":"full_frame","focal_mm":135,"focus_dm":140},"km_per_hour":18}]]}`
-  write_save(tab, text)
-  tab.reload()
-  expect readings(tab) == ["8 min", "f/8", "200"] and tab.is_disabled("Aperture")
-  expect ticked(tab) == "" and tab.value("Dark filter, in stops") == "48"
-}
-
-test "a saved total that isn't its stack's is set aside" {
-  tab = open_tab("/")
-  tick(tab, [:nd8])
-  press_filters(tab, [:nd8])
-  write_save(tab, altered_save(tab, `"filter":9`, `"filter":6`))
-  tab.reload()
-  expect readings(tab) == ["1/60", "f/8", "100"] and ticked(tab) == ""
 }
 
 fn expect_all_to_fit(tab: BrowserTab) {

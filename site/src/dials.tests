@@ -1,7 +1,5 @@
 import test_tabs { BrowserTab, css, open_tab }
-import ./helpers {
-  exposure, open_phone, readings, roles, set_filter, set_light, show, style_of, text_of, turn,
-}
+import ./helpers { exposure, open_phone, readings, roles, set_filter, set_light, show, style_of, text_of, turn }
 
 with test_tabs
 

@@ -1,9 +1,6 @@
 import test_tabs { BrowserTab, css, open_tab }
 import ./filters { RealFilter }
-import ./helpers {
-  altered_save, exposure, fitted, move_to_real_browser, open_phone, press_filters, readings, roles,
-  set_filter, set_light, show, text_of, tick, turn, write_save,
-}
+import ./helpers { altered_save, exposure, fitted, move_to_real_browser, open_phone, press_filters, readings, roles, set_filter, set_light, show, text_of, tick, turn, write_save }
 
 with test_tabs
 
