@@ -1,5 +1,5 @@
 import test_tabs { css, open_tab }
-import ./helpers { exposure, open_phone, readings, set_filter, show, sliders, text_of, turn }
+import ./helpers { exposure, open_phone, readings, set_filter, show, text_of, turn }
 
 with test_tabs
 
@@ -136,28 +136,4 @@ test "no run of clicks and typing breaks the page" {
   set_time_limit(120s)
   tab = open_tab("/")
   tab.run_random_steps(60)
-}
-
-test "a finger moves every slider by a tap or a drag along it, and none by scrolling" {
-  set_time_limit(240s)
-  tab = open_phone()
-  expect sliders.size == tab.count(css("[type=range]"))
-  for slider in sliders {
-    at_first = tab.value(slider)
-    for (across, down, should_move) in [
-      (0.0, -60.0, false), (20.0, 60.0, false), (0.0, 0.0, true), (-50.0, 10.0, true),
-    ] {
-      tab.focus(slider)
-      x = 0.95 * tab.bounding_box(slider).width
-      tab.finger_down(slider, x, 8.0)
-      if down != 0.0 { tab.finger_move(slider, x + across, 8.0 + down) }
-
-      // A drag takes effect before the finger lifts.
-      if down != 0.0 { expect tab.is_enabled("Undo") == should_move }
-      tab.finger_up()
-      expect tab.is_enabled("Undo") == should_move
-      expect (tab.value(slider) != at_first) == should_move
-      tab.press("ctrl+z")
-    }
-  }
 }

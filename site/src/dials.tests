@@ -1,5 +1,7 @@
 import test_tabs { BrowserTab, css, open_tab }
-import ./helpers { exposure, open_phone, readings, roles, set_filter, set_light, show, style_of, text_of, turn }
+import ./helpers {
+  exposure, open_phone, readings, roles, set_filter, set_light, show, style_of, text_of, turn,
+}
 
 with test_tabs
 
@@ -119,27 +121,6 @@ test "an ISO that she raised herself comes down too, unless she locks it" {
   if is_locked { tab.click("Lock ISO") }
   turn(tab, :aperture, "f/4")
   expect readings(tab).join(" ") == if is_locked { "1/4000 f/4 1600" } else { "1/1000 f/4 400" }
-}
-
-test "a swipe that scrolls the page from a ruler leaves its setting alone" {
-  tab = open_phone()
-  tab.focus("Aperture")
-  tab.finger_down("Aperture", 12.0, 20.0)
-  tab.finger_move("Aperture", 13.0, -80.0)
-  tab.finger_up()
-  expect readings(tab) == ["1/60", "f/8", "100"]
-}
-
-test "a finger doesn't move a locked setting, whose keys still work once it's freed" {
-  tab = open_phone()
-  tab.tap("Lock shutter")
-  tab.finger_down(css("#shutter .track"), 40.0, 20.0)
-  tab.finger_move(css("#shutter .track"), each(40.0, 120.0), 20.0)
-  tab.finger_up()
-  tab.tap("Lock shutter")
-  expect readings(tab) == ["1/60", "f/8", "100"]
-  tab.press_in("Shutter", "left")
-  expect readings(tab) == ["1/80", "f/7.1", "100"]
 }
 
 test "a small phone shows the timer past 30 s, and no control shifts as it comes and goes" {

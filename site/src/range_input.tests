@@ -36,6 +36,51 @@ fn swipe(tab: BrowserTab, target: Str, x: F64, path: Path) -> Bool {
   page_top(tab) != top
 }
 
+test "a finger moves every slider by a tap or a drag along it, and none by scrolling" {
+  set_time_limit(240s)
+  tab = open_phone()
+  expect sliders.size == tab.count(css("[type=range]"))
+  for slider in sliders {
+    at_first = tab.value(slider)
+    for (across, down, should_move) in [
+      (0.0, -60.0, false), (20.0, 60.0, false), (0.0, 0.0, true), (-50.0, 10.0, true),
+    ] {
+      tab.focus(slider)
+      x = 0.95 * tab.bounding_box(slider).width
+      tab.finger_down(slider, x, 8.0)
+      if down != 0.0 { tab.finger_move(slider, x + across, 8.0 + down) }
+
+      // A drag takes effect before the finger lifts.
+      if down != 0.0 { expect tab.is_enabled("Undo") == should_move }
+      tab.finger_up()
+      expect tab.is_enabled("Undo") == should_move
+      expect (tab.value(slider) != at_first) == should_move
+      tab.press("ctrl+z")
+    }
+  }
+}
+
+test "a swipe that scrolls the page from a ruler leaves its setting alone" {
+  tab = open_phone()
+  tab.focus("Aperture")
+  tab.finger_down("Aperture", 12.0, 20.0)
+  tab.finger_move("Aperture", 13.0, -80.0)
+  tab.finger_up()
+  expect readings(tab) == ["1/60", "f/8", "100"]
+}
+
+test "a finger doesn't move a locked setting, whose keys still work once it's freed" {
+  tab = open_phone()
+  tab.tap("Lock shutter")
+  tab.finger_down(css("#shutter .track"), 40.0, 20.0)
+  tab.finger_move(css("#shutter .track"), each(40.0, 120.0), 20.0)
+  tab.finger_up()
+  tab.tap("Lock shutter")
+  expect readings(tab) == ["1/60", "f/8", "100"]
+  tab.press_in("Shutter", "left")
+  expect readings(tab) == ["1/80", "f/7.1", "100"]
+}
+
 test "a swipe that drifts as it sets off leaves a held shutter alone, and a tap still sets it" {
   set_time_limit(120s)
   tab = open_phone(width: 390, height: 844)
