@@ -1,6 +1,9 @@
 import test_tabs { BrowserTab, css, open_tab, role, wait }
 import ./filters { RealFilter }
-import ./helpers { chosen_kit, exposure, fitted, move_to_real_browser, open_phone, press_filters, read_save, readings, roles, set_filter, set_light, show, text_of, tick, ticked, turn, write_save }
+import ./helpers {
+  chosen_kit, exposure, fitted, move_to_real_browser, open_phone, press_filters, read_save,
+  readings, roles, set_filter, set_light, show, text_of, tick, ticked, turn, write_save,
+}
 
 with test_tabs
 
@@ -126,6 +129,24 @@ test "a copy that clears the slider keeps a held shutter, which a tick by hand w
   expect roles(tab) == "Free | Free | Free"
 }
 
+test "a copy that takes a filter off keeps a held shutter, which unticking one by hand frees" {
+  set_time_limit(120s)
+  tab = open_tab("/")
+  tick(tab, [:nd8, :nd64])
+  press_filters(tab, [:nd8, :nd64])
+  turn(tab, :shutter, "1 s")
+  expect readings(tab) == ["1 s", "f/2.8", "100"]
+  show(tab, :waterfall)
+  tick(tab, [:nd64])
+  tab.click(button)
+  show(tab, :runner)
+  expect text_of(tab, ".reading") == "1 s | f/8 | 100 | 6 stops | As metered"
+  expect roles(tab) == "Held | Free | Free"
+  tick(tab, [:nd64])
+  expect text_of(tab, ".reading") == "1/60 | f/8 | 100 | None | As metered"
+  expect roles(tab) == "Free | Free | Free"
+}
+
 test "a scene that a copy leaves over gives its usual advice, and one Undo there puts it back" {
   set_time_limit(120s)
   tab = open_tab("/")
@@ -227,6 +248,22 @@ test "each scene that refuses has its own warning, and a lock that's within reac
   expect use_in_all(tab) == "Equipment copied to Runner and Cyclist."
   show(tab, :cyclist)
   expect readings(tab) == ["1/8", "f/5.6", "800"] and tab.is_disabled("ISO")
+}
+
+test "a scene with two locks that are out of reach warns of just the first" {
+  set_time_limit(120s)
+  tab = open_tab("/")
+  turn(tab, :shutter, "1/2000")
+  tab.click("Lock shutter")
+  tab.click("Lock ISO")
+  show(tab, :cyclist)
+  tab.type("Shutter, fastest", "1/1000")
+  tab.type("ISO, highest", "ISO 200")
+  expect use_in_all(tab)
+    == "This equipment can't reach 1/2000 in Runner. Unlock the shutter there first. | "
+      + "Equipment copied to Waterfall."
+  show(tab, :runner)
+  expect readings(tab) == ["1/2000", "f/2.8", "400"] and chosen_kit(tab) == "f/2.8 zoom"
 }
 
 test "the same filters are the same equipment, whichever are on and however they were ticked" {

@@ -3,6 +3,24 @@ import ./helpers { exposure, open_phone, readings, set_filter, show, text_of, tu
 
 with test_tabs
 
+test "README.md's example runs as it's shown" {
+  set_time_limit(120s)
+  tab = open_tab("/")
+  expect exposure(tab) == "1/60 · f/8 · ISO 100 | Correct exposure"
+  turn(tab, :shutter, "1/1600")
+  expect exposure(tab) == "1/1600 · f/2.8 · ISO 320 | Correct exposure"
+  tab.click("Lock shutter")
+  tab.click("Kit lens")
+  expect exposure(tab) == "1/1600 · f/5.6 · ISO 1250 | Correct exposure"
+  expect text_of(tab, ".motion strong") == "Frozen."
+  expect text_of(tab, ".depth") == "Sharp from 12.4 m to 16.1 m, a depth of 3.68 m"
+  set_filter(tab, 9)
+  expect exposure(tab) == "1/1600 · f/5.6 · ISO 3200 | 1⅔ stops under"
+  expect text_of(tab, ".advice button") == "Use 1⅓ stops of filter | Unlock the shutter"
+  tab.click("Use 1⅓ stops of filter")
+  expect exposure(tab) == "1/1600 · f/5.6 · ISO 3200 | Correct exposure"
+}
+
 test "each scene keeps its own settings and locks" {
   tab = open_tab("/")
   turn(tab, :shutter, "1/500")

@@ -1,6 +1,9 @@
 import test_tabs { BrowserTab, css, open_tab }
 import ./filters { RealFilter }
-import ./helpers { altered_save, exposure, fitted, move_to_real_browser, open_phone, press_filters, readings, roles, set_filter, set_light, show, text_of, tick, turn, write_save }
+import ./helpers {
+  altered_save, exposure, fitted, move_to_real_browser, open_phone, press_filters, readings, roles,
+  set_filter, set_light, show, text_of, tick, turn, write_save,
+}
 
 with test_tabs
 
@@ -262,6 +265,20 @@ test "the offer follows the bag as it fills, and the shutter stays held" {
 
   turn(tab, :shutter, "0.5 s")
   expect text_of(tab, ".verdict, .advice button") == "7 stops over | Use ND64 + ND2 | {others}"
+}
+
+test "an offered filter becomes a stack once she has a bag, and leaves a locked shutter alone" {
+  tab = open_tab("/")
+  turn(tab, :shutter, "1 s")
+  tab.click("Lock shutter")
+  expect text_of(tab, ".verdict, .advice button:first-child")
+    == "3 stops over | Use 3 stops of filter"
+  tick(tab, [:nd4, :nd16])
+  expect text_of(tab, ".advice button") == "Use ND16, at f/16 | Unlock the shutter"
+  tab.click("Use ND16, at f/16")
+  expect exposure(tab) == "1 s · f/16 · ISO 100 | Correct exposure"
+  expect roles(tab) == "Locked | Free | Free"
+  expect text_of(tab, ".count") == "+6 | −2 | 0 | −4 | 0 | 0"
 }
 
 test "taking the filters off keeps the shutter that freezes the cyclist" {

@@ -1,8 +1,8 @@
 // What a reload brings back, from today's saves, older ones, and storage that's lost or damaged.
 import test_tabs { BrowserTab, css, open_blank_tab, open_tab, wait }
 import ./helpers {
-  altered_save, chosen_kit, press_filters, read_save, readings, set_filter, show, text_of, tick,
-  ticked, write_save,
+  altered_save, chosen_kit, exposure, press_filters, read_save, readings, roles, set_filter, show,
+  text_of, tick, ticked, turn, write_save,
 }
 import ./scenes { Scene }
 
@@ -47,6 +47,45 @@ test "a reload keeps every control, a step that was undone and a scene that was 
   expect readings(tab) == ["1/30", "f/2.8", "800"]
   show(tab, :runner)
   expect text_of(tab, "main") == shown and tab.is_disabled("Undo") and tab.is_disabled("Redo")
+}
+
+// She had ticked ND8, turned the ISO to 1600 and fitted ND8, and then turned the waterfall's
+// shutter to 1 s. It's written out so that a change to the way of saving can't change this too.
+const save_with_runs =
+  `{"scene":"waterfall","shoots":[["runner",{"plan":{"start":{"shutter":27,"aperture":12,"iso":3},`
+    + `"limits":{"shutter":{"darkest":6,"brightest":60},"aperture":{"darkest":3,"brightest":21},`
+    + `"iso":{"darkest":3,"brightest":21}},"locks":{"shutter":false,"aperture":false,"iso":false},`
+    + `"bag":{"owned":["nd8"],"fitted":["nd8"]},"filter":9,"light":0,`
+    + `"chosen":{"shutter":15,"aperture":12,"iso":15},"run":"filter"},`
+    + `"camera":{"sensor":"full_frame","focal_mm":135,"focus_dm":140},"km_per_hour":18}],`
+    + `["waterfall",{"plan":{"start":{"shutter":21,"aperture":18,"iso":3},`
+    + `"limits":{"shutter":{"darkest":6,"brightest":60},"aperture":{"darkest":3,"brightest":21},`
+    + `"iso":{"darkest":3,"brightest":21}},"locks":{"shutter":false,"aperture":false,"iso":false},`
+    + `"bag":{"owned":[],"fitted":[]},"filter":0,"light":0,"held":"shutter",`
+    + `"chosen":{"shutter":45,"aperture":18,"iso":3},"run":{"dial":"shutter"}},`
+    + `"camera":{"sensor":"full_frame","focal_mm":50,"focus_dm":90},"km_per_hour":14}]]}`
+
+test "a bag, a held dial and a run are saved as they always have been" {
+  set_time_limit(120s)
+  tab = open_tab("/")
+  tick(tab, [:nd8])
+  turn(tab, :iso, "1600")
+  press_filters(tab, [:nd8])
+  expect readings(tab) == ["1/125", "f/8", "1600"]
+  show(tab, :waterfall)
+  turn(tab, :shutter, "1 s")
+  expect read_save(tab) == save_with_runs
+}
+
+test "a save opens with its dial still held, and its run still under way" {
+  set_time_limit(120s)
+  tab = open_on(save_with_runs)
+  expect tab.count(css(".toast")) == 0
+  expect exposure(tab) == "1 s · f/22 · ISO 100 | 3 stops over"
+  expect roles(tab) == "Held | Free | Free"
+  show(tab, :runner)
+  press_filters(tab, [:nd8])
+  expect readings(tab) == ["1/1000", "f/8", "1600"]
 }
 
 test "a plan that was saved with no run still opens, with its locks" {

@@ -1,5 +1,7 @@
 import test_tabs { BrowserTab, css, open_tab }
-import ./helpers { chosen_kit, exposure, move_to_real_browser, readings, set_filter, text_of, turn }
+import ./helpers {
+  chosen_kit, exposure, move_to_real_browser, readings, roles, set_filter, text_of, turn,
+}
 import ./scales { Setting }
 
 with test_tabs
@@ -82,4 +84,26 @@ test "the sliders and the lists follow a change of equipment" {
   expect [tab.value("ISO, lowest"), tab.value("ISO, highest")] == ["3", "27"]
   tab.press_in("ISO", "right")
   expect readings(tab) == ["1/1000", "f/1.6", "16000"]
+}
+
+test "wider limits send a held dial back to where she turned it, even after a reload" {
+  tab = open_tab("/")
+  turn(tab, :shutter, "1/2000")
+  tab.click("ISO 400 film")
+  expect readings(tab) == ["1/1000", "f/4", "400"] and roles(tab) == "Held | Free | Free"
+  tab.reload()
+  tab.click("Fast prime")
+  expect readings(tab) == ["1/2000", "f/1.4", "100"] and roles(tab) == "Held | Free | Free"
+}
+
+test "the darkest filter needs the bulb's timer, and with the zoom the other dials take over" {
+  tab = open_tab("/")
+  tab.click("Bulb timer")
+  set_filter(tab, 48)
+  expect readings(tab) == ["15 min", "f/8", "100"]
+  expect text_of(tab, ".timer") == "Set the timer to 17 min 4 s."
+  expect text_of(tab, "tr:nth-child(4) :is(td:nth-child(2), .effect)") == "ND 4.8 | ÷ 65,536"
+  tab.click("f/2.8 zoom")
+  expect exposure(tab) == "30 s · f/2.8 · ISO 400 | Correct exposure"
+  expect text_of(tab, ".timer") == ""
 }

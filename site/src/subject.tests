@@ -60,3 +60,16 @@ test "the lens, the distance and the sensor change the zone, and leave the expos
   expect text_of(tab, ".depth") == "Sharp from 1.85 m to 7.89 m, a depth of 6.04 m"
   expect readings(tab) == ["1/60", "f/8", "100"]
 }
+
+test "Home and End take the three sliders to the ends of their ranges" {
+  set_time_limit(120s)
+  tab = open_tab("/")
+  for slider in ["Distance", "Speed", "Focal length"] { tab.press_in(slider, "home") }
+  expect text_of(tab, ".slider b") == "1.50 m | 0 km/h | 12 mm"
+  expect text_of(tab, ".depth") == "Sharp from 43 cm to infinity"
+  for slider in ["Distance", "Speed", "Focal length"] { tab.press_in(slider, "end") }
+  expect text_of(tab, ".slider b") == "30.0 m | 100 km/h | 200 mm"
+  expect text_of(tab, ".depth") == "Sharp from 25.4 m to 36.5 m, a depth of 11.1 m"
+  expect text_of(tab, ".motion").ends_with(", and freezes at 1/6400.")
+  expect readings(tab) == ["1/60", "f/8", "100"]
+}
