@@ -80,7 +80,7 @@ fn draw_change(edit rng: random.Rng) -> Change {
     11 => :lock(setting)
     12 => :free(setting)
     13 => :light(rng.below(49) - 24)
-    14 => :meter(setting, mark)
+    14 => :set_start(setting, mark)
     else => :equip(Kit.all[rng.below(Kit.all.size)].limits())
   }
 }

@@ -16,7 +16,7 @@ pub view Dials() {
       <button
         class="link"
         data-tip="Clears the filter and the light, and keeps the locks"
-        on.click={state.apply(:reset)}
+        on.click={state.apply(:back_to_start)}
       >
         "Back to the start"
       </button>

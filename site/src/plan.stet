@@ -23,9 +23,9 @@ pub type Change =
   | handle(Handling)
   | stack(Stack)  // Fits just these, and leaves a held setting held.
   | light(LightChange)
-  | meter(Setting, Mark)
+  | set_start(Setting, Mark)
   | equip(Spans)
-  | reset
+  | back_to_start
 
 // Something that she can move many times in a row, which makes a run.
 pub type Control = dial(Setting) | filter | light | equipment
@@ -225,7 +225,7 @@ spec fn accepts(plan: Plan, change: Change) -> Bool {
     :turn(setting, _) => not plan.locks.at(setting)
     :filter(_) | :filter_only(_) => plan.bag.is_empty()
     :stack(stack) => not plan.bag.is_empty() and plan.bag.has_all(stack)
-    :meter(setting, mark) => mark <= setting.last_mark
+    :set_start(setting, mark) => mark <= setting.last_mark
     :equip(limits) => every setting: Setting {
       limits.at(setting).brightest <= setting.last_mark and not shuts_out(limits, plan, setting)
     }
@@ -286,7 +286,7 @@ pub fn Plan.apply(edit self, change: Change) {
   claim @bag == match change {
     :handle(handling) => (old @bag).after(handling)
     :stack(stack) if is_taken => (old @bag).with_fitted(stack)
-    :reset => (old @bag).with_fitted([])
+    :back_to_start => (old @bag).with_fitted([])
     else => old @bag
   }
 
@@ -294,19 +294,19 @@ pub fn Plan.apply(edit self, change: Change) {
     :filter(thirds) | :filter_only(thirds) if is_taken => thirds
     :handle(_) if not is_bag_only => darkness(@bag.fitted)
     :stack(stack) if is_taken => darkness(stack)
-    :reset => 0
+    :back_to_start => 0
     else => old @filter
   }
 
   claim @light == match change {
     :light(thirds) => thirds
-    :reset => 0
+    :back_to_start => 0
     else => old @light
   }
 
   claim every setting: Setting {
     @start.at(setting) == match change {
-      :meter(metered, mark) if is_taken and metered == setting => mark
+      :set_start(entered, mark) if is_taken and entered == setting => mark
       else => old @start.at(setting)
     }
   }
@@ -323,7 +323,7 @@ pub fn Plan.apply(edit self, change: Change) {
       :lock(setting) | :free(setting) if old @held == setting => @held is none
       :lock(_) | :free(_) | :filter_only(_) | :stack(_) | :equip(_) => @held == old @held
       :handle(:restock(_)) => @held == old @held
-      :filter(_) | :handle(_) | :light(_) | :meter(_, _) | :reset => @held is none
+      :filter(_) | :handle(_) | :light(_) | :set_start(_, _) | :back_to_start => @held is none
     }
   }
 
@@ -343,19 +343,25 @@ pub fn Plan.apply(edit self, change: Change) {
           shown
         }
         :lock(_) | :free(_) => shown
-        :meter(_, _) | :reset => if @locks.at(setting) { shown } else { @start.at(setting) }
+        :set_start(_, _) | :back_to_start => if @locks.at(setting) {
+          shown
+        } else {
+          @start.at(setting)
+        }
         :equip(_) => kept
       }
     }
   }
 
   // A run lasts until she uses another control, a lock or a remedy, or a new bag meets a held dial.
-  claim if is_trade and change is not :meter(_, _) | :reset {
+  claim if is_trade and change is not :set_start(_, _) | :back_to_start {
     @run == control_for(old self, change)
   }
 
   // Going back to the start, or to a new one, puts the dials there unless something is in the way.
-  claim if is_taken and change is :reset | :meter(_, _) and nothing_keeps_from_start(self) {
+  claim if is_taken
+      and change is :back_to_start | :set_start(_, _)
+      and nothing_keeps_from_start(self) {
     @settings() == @start and @miss() == 0
   }
 
@@ -368,30 +374,30 @@ pub fn Plan.apply(edit self, change: Change) {
     :lock(setting) => @set_lock(setting, true)
     :free(setting) => @set_lock(setting, false)
     :filter(thirds) => if @bag.is_empty() {
-      @take_up(:filter)
-      @let_go()
+      @set_origin(:filter)
+      @held = none
       @filter = thirds
     }
     :filter_only(thirds) => if @bag.is_empty() {
-      @end_run_and_hold()
+      @set_origin(none)
       @filter = thirds
     }
     :handle(handling) => @handle(handling)
     :stack(stack) => if not @bag.is_empty() and @bag.has_all(stack) {
-      @end_run_and_hold()
+      @set_origin(none)
       (@bag, @filter) = (@bag.with_fitted(stack), darkness(stack))
     }
     :light(thirds) => {
-      @take_up(:light)
-      @let_go()
+      @set_origin(:light)
+      @held = none
       @light = thirds
     }
-    :meter(setting, mark) => if mark <= setting.last_mark {
+    :set_start(setting, mark) => if mark <= setting.last_mark {
       @start.at(setting) = mark
       @return_to_start()
     }
     :equip(limits) => @equip(limits)
-    :reset => {
+    :back_to_start => {
       (@bag, @filter, @light) = (@bag.with_fitted([]), 0, 0)
       @return_to_start()
     }
@@ -451,8 +457,7 @@ pub fn Plan.equipped_like(self, source: Plan) -> Plan {
 
 fn Plan.turn(edit self, setting: Setting, mark: Mark) {
   if @locks.at(setting) { return }
-  @take_up(:dial(setting))
-  if @held != setting { @chosen = @settings() }
+  @set_origin(:dial(setting))
   @chosen.at(setting) = @limits.at(setting).nearest(mark)
   @held = setting
 }
@@ -471,10 +476,10 @@ fn Plan.handle(edit self, handling: Handling) {
   if total != @filter {
     // A whole new bag comes from another scene, where she can't see a held dial spring back.
     if handling is :restock(_) and @held is not none {
-      @end_run_and_hold()
+      @set_origin(none)
     } else {
-      @take_up(:filter)
-      @let_go()
+      @set_origin(:filter)
+      @held = none
     }
   }
 
@@ -483,36 +488,33 @@ fn Plan.handle(edit self, handling: Handling) {
 
 fn Plan.equip(edit self, limits: Spans) {
   if limits == @limits or not are_on_scales(limits) or @lock_outside(limits) is not none { return }
-  @take_up(:equipment)
+  @set_origin(:equipment)
   @limits = limits
 }
 
-fn Plan.take_up(edit self, control: Control) {
-  if @run != control { @end_run() }
-  @run = control
-}
-
-// If this run set out with a raised ISO, the next mustn't retrace it, or it could quicken the
-// shutter and leave that ISO up. What compensation has added to the ISO is still the first to go.
-fn Plan.end_run(edit self) {
+// Decides where compensation will set out from, before a control is moved. That begins the
+// control's run or carries it on, and a change that comes from no control ends the run. It moves no
+// dial and frees none.
+fn Plan.set_origin(edit self, control: Control?) {
   claim @settings() == old @settings()
 
-  if @is_free(:iso) and @chosen.iso > @start.iso {
+  starts_from_shown = match control {
+    some(:dial(setting)) => @held != setting
+    some(:filter | :light) | none => @held is not none
+    some(:equipment) => false  // Wider limits can then send a held dial back.
+  }
+
+  is_same_run = control is not none and control == @run
+  if starts_from_shown {
+    @chosen = @settings()
+  } else if not is_same_run and @is_free(:iso) and @chosen.iso > @start.iso {
+    // The last run set out with a raised ISO, so retracing it could quicken the shutter and leave
+    // that ISO up. What compensation has added to the ISO is still the first to go.
     shown = @settings()
     @chosen = Exposure { ..shown, iso: min(shown.iso, @chosen.iso) }
   }
 
-  @run = none
-}
-
-fn Plan.end_run_and_hold(edit self) {
-  @end_run()
-  if @held is not none { @chosen = @settings() }
-}
-
-fn Plan.let_go(edit self) {
-  if @held is not none { @chosen = @settings() }
-  @held = none
+  @run = control
 }
 
 fn Plan.return_to_start(edit self) {

@@ -20,7 +20,7 @@ test "with all three free, the shutter gives way first, then the aperture and th
   expect outcome([:filter(33)]) == "30 s f/8 100, 0"
   expect outcome([:filter(34)]) == "30 s f/7.1 100, 0"
   expect outcome([:filter(43)]) == "30 s f/2.8 125, 0"
-  expect outcome([:meter(:iso, Setting.iso.mark("400")), :light(24)]) == "1/8000 f/11 400, 0"
+  expect outcome([:set_start(:iso, Setting.iso.mark("400")), :light(24)]) == "1/8000 f/11 400, 0"
 }
 
 test "as a filter comes off, the settings go back the way that they came" {
@@ -39,10 +39,10 @@ test "a miss is what's left once the free settings reach their limits" {
   expect outcome([:lock(:shutter), :lock(:aperture), :lock(:iso), :light(2)]) == "1/60 f/8 100, 2"
 }
 
-test "a locked setting ignores a turn, a new start and a reset" {
+test "a locked setting ignores a turn, a new start and going back to the start" {
   expect outcome([:lock(:iso), turn(:iso, "800")]) == "1/60 f/8 100, 0"
-  expect outcome([:lock(:iso), :meter(:iso, Setting.iso.mark("400"))]) == "1/15 f/8 100, 0"
-  expect outcome([turn(:shutter, "1/250"), :lock(:shutter), :filter(9), :reset])
+  expect outcome([:lock(:iso), :set_start(:iso, Setting.iso.mark("400"))]) == "1/15 f/8 100, 0"
+  expect outcome([turn(:shutter, "1/250"), :lock(:shutter), :filter(9), :back_to_start])
     == "1/250 f/4 100, 0"
 }
 
@@ -97,7 +97,7 @@ test "with no raised ISO, the light retraces the filter's steps" {
 
 test "a button that changes nothing leaves nothing to undo, even in the middle of a run" {
   plan = daylight([:filter(3), :filter(0)])
-  expect plan.after(:reset) == plan and plan.after(:equip(Kit.zoom.limits())) == plan
+  expect plan.after(:back_to_start) == plan and plan.after(:equip(Kit.zoom.limits())) == plan
 }
 
 test "after an offered filter, the held setting turns on from what's shown" {
@@ -117,8 +117,8 @@ test "other equipment moves the free settings, and is refused if it can't reach 
 test "other equipment and a new start keep the filter and the light, and so the miss" {
   missed: List<Change> = [:lock(:shutter), :lock(:aperture), :lock(:iso), :filter(3), :light(5)]
   expect outcome(missed + [Change.equip(Kit.prime.limits())]) == "1/60 f/8 100, 2"
-  expect outcome(missed + [Change.meter(:iso, Setting.iso.mark("125"))]) == "1/60 f/8 100, 1"
-  expect outcome(missed + [Change.reset]) == "1/60 f/8 100, 0"
+  expect outcome(missed + [Change.set_start(:iso, Setting.iso.mark("125"))]) == "1/60 f/8 100, 1"
+  expect outcome(missed + [Change.back_to_start]) == "1/60 f/8 100, 0"
 }
 
 test "the first tick clears the slider's filter, which can't be set again until the bag is empty" {

@@ -72,7 +72,7 @@ fn use_a_control(tab: BrowserTab, edit rng: random.Rng, locks: PerSetting<Bool>)
       // A browser sends no event if she picks what a list already shows.
       is_new = tab.value("Starting {setting.noun}") != "{mark}"
       tab.type("Starting {setting.noun}", setting.full_label(mark))
-      if is_new { :act(:make(:exposure(:meter(setting, mark)))) } else { :nothing }
+      if is_new { :act(:make(:exposure(:set_start(setting, mark)))) } else { :nothing }
     }
     else => {
       tab.reload()

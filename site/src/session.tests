@@ -107,11 +107,11 @@ fn draw_action(edit rng: random.Rng, uses_bag: Bool) -> Action {
     12..=14 => :make(:exposure(:lock(setting)))
     15..=16 => :make(:exposure(:free(setting)))
     17..=19 => :slide(:exposure(:turn(setting, mark)))
-    20 => :make(:exposure(:meter(setting, mark)))
+    20 => :make(:exposure(:set_start(setting, mark)))
     21 => :slide(:exposure(:filter(rng.below(49))))
     22 => :slide(:exposure(:light(rng.below(49) - 24)))
     23 => :make(:exposure(:equip(Kit.all[rng.below(Kit.all.size)].limits())))
-    24 => :make(:exposure(:reset))
+    24 => :make(:exposure(:back_to_start))
     25 => :slide(:distance(15 + rng.below(286)))
     26 => :slide(:focal_length(12 + rng.below(189)))
     27 => :make(:sensor(Sensor.all[rng.below(Sensor.all.size)]))

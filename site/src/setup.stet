@@ -17,7 +17,7 @@ pub view Start() {
           setting={setting}
           among={Span { darkest: 0, brightest: setting.last_mark }}
           mark={state.plan.start.at(setting)}
-          on.choose={state.apply(:meter(setting, value))}
+          on.choose={state.apply(:set_start(setting, value))}
         />
       }
     </div>
