@@ -53,7 +53,8 @@ spec fn can_filter_help(plan: Plan) -> Bool {
 spec fn is_best_filter(plan: Plan, thirds: Filter) -> Bool {
   opaque
   every other: Filter {
-    off_after(plan, :filter_only(thirds)) <= off_after(plan, :filter_only(other))
+    off_after(plan, :filter_offered(:slider(thirds)))
+      <= off_after(plan, :filter_offered(:slider(other)))
   }
 }
 
@@ -67,7 +68,7 @@ spec fn is_hers(plan: Plan, stack: Stack) -> Bool {
 }
 
 spec fn movement(plan: Plan, stack: Stack) -> Int {
-  (from, to) = (plan.settings(), plan.after(:stack(stack)).settings())
+  (from, to) = (plan.settings(), plan.after(:filter_offered(:stack(stack))).settings())
   (to.shutter - from.shutter).abs()
     + (to.aperture - from.aperture).abs()
     + (to.iso - from.iso).abs()
@@ -75,7 +76,8 @@ spec fn movement(plan: Plan, stack: Stack) -> Int {
 
 spec fn is_as_good(plan: Plan, a: Stack, b: Stack) -> Bool {
   opaque
-  (with_a, with_b) = (plan.after(:stack(a)), plan.after(:stack(b)))
+  (with_a, with_b) =
+    (plan.after(:filter_offered(:stack(a))), plan.after(:filter_offered(:stack(b))))
   (off_a, off_b) = (with_a.miss().abs(), with_b.miss().abs())
   (iso_a, iso_b) = (with_a.settings().iso, with_b.settings().iso)
   if off_a != off_b { return off_a < off_b }
@@ -133,9 +135,9 @@ spec fn words_for_moves(from: Exposure, to: Exposure) -> Text {
 
 spec fn says_what_it_does(plan: Plan, remedy: Remedy) -> Bool {
   match remedy.change {
-    :filter_only(0) => remedy.label == "Take the filter off"
-    :filter_only(thirds) => remedy.label == "Use {stops.amount(thirds)} of filter"
-    :stack(stack) => remedy.label
+    :filter_offered(:slider(0)) => remedy.label == "Take the filter off"
+    :filter_offered(:slider(thirds)) => remedy.label == "Use {stops.amount(thirds)} of filter"
+    :filter_offered(:stack(stack)) => remedy.label
       == words_for_stack(stack, plan.bag.fitted)
         + words_for_moves(plan.settings(), plan.after(remedy.change).settings())
     :free(setting) if plan.locks.at(setting) => remedy.label == "Unlock the {setting.noun}"
@@ -155,7 +157,7 @@ pub fn remedies(plan: Plan) -> List<Remedy> {
   claim every remedy in result {
     match remedy.change {
       :free(_) => true
-      :stack(_) => moves_only_free_dials(plan, remedy.change)
+      :filter_offered(:stack(_)) => moves_only_free_dials(plan, remedy.change)
       else => leaves_dials_alone(plan, remedy.change)
     }
   }
@@ -165,20 +167,22 @@ pub fn remedies(plan: Plan) -> List<Remedy> {
 
   // With an empty bag, a filter is offered whenever there's a darker one for a picture that's over,
   // or a lighter one for a picture that's under, and no other filter would do better.
-  claim can_filter_help(plan) == any remedy in result { remedy.change is :filter_only(_) }
+  claim can_filter_help(plan)
+    == any remedy in result { remedy.change is :filter_offered(:slider(_)) }
   claim every remedy in result {
-    if remedy.change is :filter_only(thirds) { is_best_filter(plan, thirds) }
+    if remedy.change is :filter_offered(:slider(thirds)) { is_best_filter(plan, thirds) }
   }
 
   // Otherwise a stack is offered whenever one of hers would come closer, and it's the best of them.
   claim every stack: Stack {
-    if is_hers(plan, stack) and off_after(plan, :stack(stack)) < plan.miss().abs() {
-      any remedy in result { remedy.change is :stack(_) }
+    if is_hers(plan, stack)
+        and off_after(plan, :filter_offered(:stack(stack))) < plan.miss().abs() {
+      any remedy in result { remedy.change is :filter_offered(:stack(_)) }
     }
   }
 
   claim every remedy in result {
-    if remedy.change is :stack(stack) { is_best_stack(plan, stack) }
+    if remedy.change is :filter_offered(:stack(stack)) { is_best_stack(plan, stack) }
   }
 
   claim every remedy in result { says_what_it_does(plan, remedy) }
@@ -189,7 +193,7 @@ pub fn remedies(plan: Plan) -> List<Remedy> {
     if filter != plan.filter { found.push(filtering(filter)) }
   } else {
     stack = best_stack(plan)
-    if plan.after(:stack(stack)).miss().abs() < plan.miss().abs() {
+    if plan.after(:filter_offered(:stack(stack))).miss().abs() < plan.miss().abs() {
       found.push(stacking(plan, stack))
     }
   }
@@ -211,9 +215,12 @@ fn nearest_filter(plan: Plan) -> Filter {
   require plan.bag.is_empty()
 
   // It never overshoots, so the free settings stay at their limits.
-  claim leaves_dials_alone(plan, :filter_only(result))
+  claim leaves_dials_alone(plan, :filter_offered(:slider(result)))
   claim (result != plan.filter) == can_filter_help(plan)
-  claim if result != plan.filter { off_after(plan, :filter_only(result)) < plan.miss().abs() }
+  claim if result != plan.filter {
+    off_after(plan, :filter_offered(:slider(result))) < plan.miss().abs()
+  }
+
   claim is_best_filter(plan, result)
 
   (plan.filter + plan.miss()).clamp(0, max_filter)
@@ -221,7 +228,7 @@ fn nearest_filter(plan: Plan) -> Filter {
 
 fn filtering(thirds: Filter) -> Remedy {
   label = if thirds == 0 { "Take the filter off" } else { "Use {stops.amount(thirds)} of filter" }
-  Remedy { label, change: :filter_only(thirds) }
+  Remedy { label, change: :filter_offered(:slider(thirds)) }
 }
 
 fn best_stack(plan: Plan) -> Stack {
@@ -229,7 +236,8 @@ fn best_stack(plan: Plan) -> Stack {
   claim is_best_stack(plan, result)
   claim every other: Stack {
     if is_hers(plan, other) {
-      off_after(plan, :stack(result)) <= off_after(plan, :stack(other))
+      off_after(plan, :filter_offered(:stack(result)))
+        <= off_after(plan, :filter_offered(:stack(other)))
     }
   }
 
@@ -259,7 +267,7 @@ type Rank {
 Rank is Ordered
 
 fn rank(plan: Plan, stack: Stack) -> Rank {
-  after = plan.after(:stack(stack))
+  after = plan.after(:filter_offered(:stack(stack)))
   (from, to) = (plan.settings(), after.settings())
   Rank {
     off: after.miss().abs(),
@@ -284,11 +292,15 @@ proof fn ranks_in_order(plan: Plan, a: Stack, b: Stack) {
 }
 
 fn stacking(plan: Plan, stack: Stack) -> Remedy {
-  claim result.change == :stack(stack) and moves_only_free_dials(plan, :stack(stack))
+  claim result.change == :filter_offered(:stack(stack))
+    and moves_only_free_dials(plan, :filter_offered(:stack(stack)))
   claim says_what_it_does(plan, result)
 
-  moves = name_moves(plan.settings(), plan.after(:stack(stack)).settings())
-  Remedy { label: name_stack(stack, plan.bag.fitted) + moves, change: :stack(stack) }
+  moves = name_moves(plan.settings(), plan.after(:filter_offered(:stack(stack))).settings())
+  Remedy {
+    label: name_stack(stack, plan.bag.fitted) + moves,
+    change: :filter_offered(:stack(stack)),
+  }
 }
 
 fn name_stack(stack: Stack, fitted: Stack) -> Text {
@@ -324,8 +336,9 @@ fn freeing(plan: Plan, setting: Setting) -> Remedy {
 // Any other filter can help only because its slider frees the setting that she has just turned, and
 // then freeing that setting does as well.
 pub proof fn no_helpful_filter_is_missed(plan: Plan, thirds: Filter) {
-  require not can_filter_help(plan) and off_after(plan, :filter(thirds)) < plan.miss().abs()
+  require not can_filter_help(plan)
+    and off_after(plan, :filter_by_hand(:slider(thirds))) < plan.miss().abs()
 
   claim plan.held is some(setting)
-    and off_after(plan, :free(setting)) <= off_after(plan, :filter(thirds))
+    and off_after(plan, :free(setting)) <= off_after(plan, :filter_by_hand(:slider(thirds)))
 }

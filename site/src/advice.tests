@@ -1,7 +1,7 @@
 import random
 import ./filters { RealFilter }
 import ./kits { Kit }
-import ./plan_helpers { daylight, fit, take_off, tick, turn, untick }
+import ./plan_helpers { daylight, fit, slide_filter, take_off, tick, turn, untick }
 
 fn offers(changes: [Change]) -> Text {
   remedies(daylight(changes)).map(remedy => remedy.label).join(" | ")
@@ -16,13 +16,13 @@ test "each setting is offered, whether it's locked or has just been turned" {
     == "Unlock the shutter | Unlock the aperture | Unlock the ISO"
   expect offers([:lock(:shutter), :lock(:aperture), turn(:iso, "200")])
     == "Use 1 stop of filter | Unlock the shutter | Unlock the aperture | Let the ISO compensate"
-  expect offers([:filter(1), :lock(:shutter), :lock(:iso), turn(:aperture, "f/11")])
+  expect offers([slide_filter(1), :lock(:shutter), :lock(:iso), turn(:aperture, "f/11")])
     == "Take the filter off | Unlock the shutter | Let the aperture compensate | Unlock the ISO"
 }
 
 test "a picture that's under isn't offered a darker filter, though its slider frees the shutter" {
   too_fast: List<Change> = [:lock(:iso), turn(:shutter, "1/8000")]
-  expect daylight(too_fast).miss() == -12 and daylight(too_fast).after(:filter(1)).miss() == 0
+  expect daylight(too_fast).miss() == -12 and daylight(too_fast).after(slide_filter(1)).miss() == 0
   expect offers(too_fast) == "Let the shutter compensate | Unlock the ISO"
 }
 
@@ -32,7 +32,8 @@ test "the darkest filter is offered when even that isn't enough" {
 }
 
 fn stack_offer(changes: [Change]) -> Text? {
-  remedies(daylight(changes)).first_where(remedy => remedy.change is :stack(_))?.label
+  remedies(daylight(changes))
+    .first_where(remedy => remedy.change is :filter_offered(:stack(_)))?.label
 }
 
 // No dial can move, and the picture is this many thirds over.
@@ -89,7 +90,8 @@ test "once she has taken an offered stack, no other is offered" {
   var rng = random.new(each(1, 2, 3)), plan = daylight([]), taken = 0
   for _ in 0..400 {
     plan.apply(draw_change(edit rng))
-    offer = remedies(plan).first_where(remedy => remedy.change is :stack(_)) else continue
+    offer = remedies(plan).first_where(remedy => remedy.change is :filter_offered(:stack(_)))
+      else continue
     plan.apply(offer.change)
     expect remedies(plan).all(remedy => remedy.change is :free(_))
     taken += 1
@@ -103,7 +105,7 @@ test "each limit that's in the way is named" {
   expect obstacles([film, :light(24)])
     == "The shutter is at its fastest, 1/1000. The aperture is at its narrowest, f/16. "
       + "The ISO is at its lowest, 400."
-  expect obstacles([film, :filter(48)])
+  expect obstacles([film, slide_filter(48)])
     == "The shutter is at its slowest, 1 s. The aperture is at its widest, f/2. "
       + "The ISO is at its highest, 400."
 }

@@ -1,6 +1,6 @@
 // The filters that she owns: a box to tick for each that's sold, and a button to fit each of hers.
 import widgets/toasts
-import ./filters { RealFilter }
+import ./filters { Handling, RealFilter }
 import ./state
 import ./stops
 
@@ -12,7 +12,7 @@ pub view BagChecklist() {
         <input
           type="checkbox"
           checked={state.plan.bag.has(filter)}
-          on.change={state.apply(:handle(if checked { :tick(filter) } else { :untick(filter) }))}
+          on.change={handle(if checked { :tick(filter) } else { :untick(filter) })}
         />
         "{filter.title} ({stops.number(filter.thirds)})"
       </label>
@@ -28,7 +28,7 @@ pub view FilterButtons() {
       <button
         class="small"
         aria-pressed={is_fitted}
-        on.click={if is_fitted { state.apply(:handle(:take_off(filter))) } else { fit(filter) }}
+        on.click={if is_fitted { handle(:take_off(filter)) } else { fit(filter) }}
       >
         {filter.title}
       </button>
@@ -36,8 +36,10 @@ pub view FilterButtons() {
   </div>
 }
 
+fn handle(handling: Handling) { state.apply(:filter_by_hand(:bag(handling))) }
+
 fn fit(filter: RealFilter) {
-  state.apply(:handle(:fit(filter)))
+  handle(:fit(filter))
 
   // This is asked afterward, since the press may have brought in another tab's changes.
   if state.plan.bag.has(filter) and not state.plan.bag.fitted.has(filter) {

@@ -114,7 +114,7 @@ view FilterDial() {
         reach={Span { darkest: 0, brightest: plan.max_filter }}
         start={0}
         mark={@thirds}
-        on.move={state.slide(:exposure(:filter(value)))}
+        on.move={state.slide(:exposure(:filter_by_hand(:slider(value))))}
       />
     } else {
       <FilterButtons/>

@@ -32,13 +32,8 @@ fn is_darkest_first(stack: [RealFilter]) -> Bool {
 
 pub fn darkness(stack: Stack) -> Darkness { stack.sum(filter => Int(filter.thirds)) }
 
-// What she does with her filters.
-pub type Handling =
-  | tick(RealFilter)
-  | untick(RealFilter)
-  | fit(RealFilter)
-  | take_off(RealFilter)
-  | restock(List<RealFilter>)  // Ticks these and unticks the rest, all at once.
+// What she does with one of her filters.
+pub type Handling = tick(RealFilter) | untick(RealFilter) | fit(RealFilter) | take_off(RealFilter)
 
 pub type Bag { pub readonly owned: List<RealFilter> = [], pub readonly fitted: Stack = [] }
   claim @fitted.all(filter => @owned.has(filter))
@@ -100,10 +95,8 @@ pub fn Bag.with_fitted(take self, stack: Stack) -> Bag {
 
 pub fn Bag.after(self, handling: Handling) -> Bag {
   claim every filter: RealFilter {
-    result.has(filter) == match handling {
-      :restock(stock) => stock.has(filter)
-      else => handling == :tick(filter) or (@has(filter) and handling != :untick(filter))
-    }
+    result.has(filter)
+      == (handling == :tick(filter) or (@has(filter) and handling != :untick(filter)))
   }
 
   // A filter goes on only if she owns it and there's room. It stays until she takes it off or
@@ -121,14 +114,7 @@ pub fn Bag.after(self, handling: Handling) -> Bag {
   claim darkness(result.fitted) - darkness(@fitted) == match handling {
     :fit(filter) if result.fitted.has(filter) and not @fitted.has(filter) => filter.thirds
     :take_off(filter) | :untick(filter) if @fitted.has(filter) => -filter.thirds
-    :restock(stock) => -@fitted.sum(filter => if stock.has(filter) { 0 } else { filter.thirds })
     else => 0
-  }
-
-  // The same filters, in any order, change nothing.
-  claim if handling is :restock(stock)
-      and every filter: RealFilter { stock.has(filter) == @has(filter) } {
-    result == self
   }
 
   var owned = @owned, fitted: List<RealFilter> = @fitted
@@ -142,15 +128,34 @@ pub fn Bag.after(self, handling: Handling) -> Bag {
       fitted.insert(fitted.count(other => other.thirds > filter.thirds), filter)
     }
     :take_off(filter) => fitted = without(@fitted, filter)
-    :restock(stock) => {
-      owned.retain(filter => stock.has(filter))
-      owned += RealFilter.all.filter(filter => stock.has(filter) and not @has(filter))
-      fitted.retain(filter => stock.has(filter))
-
-      // Without this step, the proof that her stack is from her bag needs a long search.
-      prove every filter in fitted { @has(filter) and stock.has(filter) and owned.has(filter) }
-    }
   }
+
+  Bag { owned, fitted }
+}
+
+// The bag with just these filters in it, as if she'd ticked them and unticked the rest all at once.
+pub fn Bag.restocked(self, stock: [RealFilter]) -> Bag {
+  claim every filter: RealFilter { result.has(filter) == stock.has(filter) }
+
+  // No filter goes on, and one stays on just when it's still in the bag.
+  claim every filter: RealFilter {
+    result.fitted.has(filter) == (@fitted.has(filter) and stock.has(filter))
+  }
+
+  // The total falls by just the filters that come off.
+  claim darkness(result.fitted) - darkness(@fitted)
+    == -@fitted.sum(filter => if stock.has(filter) { 0 } else { filter.thirds })
+
+  // The same filters, in any order, change nothing.
+  claim if every filter: RealFilter { stock.has(filter) == @has(filter) } { result == self }
+
+  var owned = @owned, fitted: List<RealFilter> = @fitted
+  owned.retain(filter => stock.has(filter))
+  owned += RealFilter.all.filter(filter => stock.has(filter) and not @has(filter))
+  fitted.retain(filter => stock.has(filter))
+
+  // Without this step, the proof that her stack is from her bag needs a long search.
+  prove every filter in fitted { @has(filter) and stock.has(filter) and owned.has(filter) }
 
   Bag { owned, fitted }
 }

@@ -29,15 +29,15 @@ test "a filter is fitted once, and only while it's in the bag" {
 
 test "a restocked bag has just the new filters, keeps those on that it can, and fits none" {
   hers = bag_after(tick_all[..7] + [Handling.fit(:nd2), :fit(:nd8), :fit(:nd64)])
-  restocked = hers.after(:restock([:nd2, :nd32000, :nd64]))
+  restocked = hers.restocked([:nd2, :nd32000, :nd64])
   expect restocked.owned == [:nd2, :nd64, :nd32000] and restocked.fitted == [:nd64, :nd2]
-  expect hers.after(:restock([])) == Bag()
-  expect Bag().after(:restock([:nd8])) == bag_after([:tick(:nd8)])
+  expect hers.restocked([]) == Bag()
+  expect Bag().restocked([:nd8]) == bag_after([:tick(:nd8)])
 }
 
 test "the same filters, ticked in another order, leave a bag as it was" {
   hers = bag_after([:tick(:nd8), :tick(:nd2), :fit(:nd8)])
-  expect hers.after(:restock([:nd2, :nd8])) == hers
+  expect hers.restocked([:nd2, :nd8]) == hers
 }
 
 test "a saved bag whose stack couldn't have been fitted is refused" {

@@ -35,7 +35,8 @@ pub view Advice() {
   fn take_remedy(remedy: Remedy, press: PointerEvent) {
     // After another tab's change, a stack could move other dials than its button names.
     state.refresh()
-    is_stale = remedy.change is :stack(_) and not advice.remedies(state.plan).has(remedy)
+    is_stale =
+      remedy.change is :filter_offered(:stack(_)) and not advice.remedies(state.plan).has(remedy)
     if not is_stale { state.apply(remedy.change) }
 
     // The button is about to go, so the keyboard needs a new place. A pointer doesn't, and moving

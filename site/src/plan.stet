@@ -14,18 +14,24 @@ pub type Filter = Int where 0 <= it <= max_filter
 // The thirds by which the scene has brightened since it was metered.
 pub type LightChange = Int where -max_light_change <= it <= max_light_change
 
+// A change of filter is named for where it comes from, since that decides what becomes of a held
+// dial. One that she makes by hand frees it. One that's offered as a remedy, or that comes with
+// another scene's bag, keeps it held.
 pub type Change =
   | turn(Setting, Mark)
   | lock(Setting)
   | free(Setting)
-  | filter(Filter)
-  | filter_only(Filter)  // Unlike `filter`, this leaves a held setting held.
-  | handle(Handling)
-  | stack(Stack)  // Fits just these, and leaves a held setting held.
+  | filter_by_hand(ByHand)
+  | filter_offered(Offer)
+  | filter_copied(List<RealFilter>)
   | light(LightChange)
   | set_start(Setting, Mark)
   | equip(Spans)
   | back_to_start
+
+// The filter is set by its slider while her bag is empty, and otherwise from her bag.
+pub type ByHand = slider(Filter) | bag(Handling)
+pub type Offer = slider(Filter) | stack(Stack)
 
 // Something that she can move many times in a row, which makes a run.
 pub type Control = dial(Setting) | filter | light | equipment
@@ -35,26 +41,33 @@ pub Control is Json
 spec fn control_for(plan: Plan, change: Change) -> Control? {
   match change {
     :turn(setting, _) => :dial(setting)
-    :filter(_) if plan.bag.is_empty() => :filter
-    :handle(:restock(_)) if plan.held is not none => none
-    :handle(handling) if changes_total(plan, handling) => :filter
+    :filter_by_hand(:slider(_)) if plan.bag.is_empty() => :filter
+    :filter_by_hand(:bag(_)) if changes_total(plan, change) => :filter
+    :filter_copied(_) if plan.held is none and changes_total(plan, change) => :filter
     :light(_) => :light
     :equip(_) => :equipment
     else => none
   }
 }
 
-spec fn changes_total(plan: Plan, handling: Handling) -> Bool {
+// A tick, a press or a copy names filters and not a total, so it may leave the total as it was.
+spec fn is_to_bag(change: Change) -> Bool { change is :filter_by_hand(:bag(_)) | :filter_copied(_) }
+
+// Whether a change to the bag changes the total.
+spec fn changes_total(plan: Plan, change: Change) -> Bool {
   fitted = plan.bag.fitted
-  match handling {
-    :tick(_) => plan.bag.is_empty() and plan.filter > 0
-    :fit(filter) => plan.bag.has(filter) and not fitted.has(filter) and fitted.size < 3
-    :untick(filter) | :take_off(filter) => fitted.has(filter)
-    :restock(stock) => if plan.bag.is_empty() {
+  match change {
+    :filter_by_hand(:bag(handling)) => match handling {
+      :tick(_) => plan.bag.is_empty() and plan.filter > 0
+      :fit(filter) => plan.bag.has(filter) and not fitted.has(filter) and fitted.size < 3
+      :untick(filter) | :take_off(filter) => fitted.has(filter)
+    }
+    :filter_copied(stock) => if plan.bag.is_empty() {
       plan.filter > 0 and not stock.is_empty()
     } else {
       fitted.any(filter => not stock.has(filter))
     }
+    else => false
   }
 }
 
@@ -223,8 +236,8 @@ pub fn Plan.lock_outside(self, limits: Spans) -> Setting? {
 spec fn accepts(plan: Plan, change: Change) -> Bool {
   match change {
     :turn(setting, _) => not plan.locks.at(setting)
-    :filter(_) | :filter_only(_) => plan.bag.is_empty()
-    :stack(stack) => not plan.bag.is_empty() and plan.bag.has_all(stack)
+    :filter_by_hand(:slider(_)) | :filter_offered(:slider(_)) => plan.bag.is_empty()
+    :filter_offered(:stack(stack)) => not plan.bag.is_empty() and plan.bag.has_all(stack)
     :set_start(setting, mark) => mark <= setting.last_mark
     :equip(limits) => every setting: Setting {
       limits.at(setting).brightest <= setting.last_mark and not shuts_out(limits, plan, setting)
@@ -274,26 +287,27 @@ pub fn Plan.apply(edit self, change: Change) {
   claim if not is_taken or change == :equip(old @limits) { identical(self, old self) }
 
   // A tick or a press that leaves the total alone leaves the dials and the run alone too.
-  spec is_bag_only = change is :handle(handling) and not changes_total(old self, handling)
+  spec is_bag_only = is_to_bag(change) and not changes_total(old self, change)
   claim if is_bag_only {
     differ_only_in_bag(self, old self) and @settings() == old @settings()
   }
 
-  claim if change is :handle(_) { is_bag_only == (@filter == old @filter) }
+  claim if is_to_bag(change) { is_bag_only == (@filter == old @filter) }
 
   // The bag, the filter, the light, the start and the limits each become what's asked for, and
   // otherwise stay as they were. So a miss is never hidden by shifting one of them.
   claim @bag == match change {
-    :handle(handling) => (old @bag).after(handling)
-    :stack(stack) if is_taken => (old @bag).with_fitted(stack)
+    :filter_by_hand(:bag(handling)) => (old @bag).after(handling)
+    :filter_copied(stock) => (old @bag).restocked(stock)
+    :filter_offered(:stack(stack)) if is_taken => (old @bag).with_fitted(stack)
     :back_to_start => (old @bag).with_fitted([])
     else => old @bag
   }
 
   claim @filter == match change {
-    :filter(thirds) | :filter_only(thirds) if is_taken => thirds
-    :handle(_) if not is_bag_only => darkness(@bag.fitted)
-    :stack(stack) if is_taken => darkness(stack)
+    :filter_by_hand(:slider(thirds)) | :filter_offered(:slider(thirds)) if is_taken => thirds
+    :filter_by_hand(:bag(_)) | :filter_copied(_) if not is_bag_only => darkness(@bag.fitted)
+    :filter_offered(:stack(stack)) if is_taken => darkness(stack)
     :back_to_start => 0
     else => old @filter
   }
@@ -321,9 +335,8 @@ pub fn Plan.apply(edit self, change: Change) {
     match change {
       :turn(setting, _) => @held == setting
       :lock(setting) | :free(setting) if old @held == setting => @held is none
-      :lock(_) | :free(_) | :filter_only(_) | :stack(_) | :equip(_) => @held == old @held
-      :handle(:restock(_)) => @held == old @held
-      :filter(_) | :handle(_) | :light(_) | :set_start(_, _) | :back_to_start => @held is none
+      :lock(_) | :free(_) | :filter_offered(_) | :filter_copied(_) | :equip(_) => @held == old @held
+      :filter_by_hand(_) | :light(_) | :set_start(_, _) | :back_to_start => @held is none
     }
   }
 
@@ -337,7 +350,8 @@ pub fn Plan.apply(edit self, change: Change) {
       @chosen.at(setting) == match change {
         :turn(turned, _) if turned == setting => @settings().at(setting)
         :turn(turned, _) => if old @held == turned { kept } else { shown }
-        :filter(_) | :filter_only(_) | :handle(_) | :stack(_) | :light(_) => if old @held is none {
+        :filter_by_hand(_) | :filter_offered(_) | :filter_copied(_) | :light(_) => if old @held
+            is none {
           kept
         } else {
           shown
@@ -373,24 +387,12 @@ pub fn Plan.apply(edit self, change: Change) {
     :turn(setting, mark) => @turn(setting, mark)
     :lock(setting) => @set_lock(setting, true)
     :free(setting) => @set_lock(setting, false)
-    :filter(thirds) => if @bag.is_empty() {
-      @set_origin(:filter)
-      @held = none
-      @filter = thirds
-    }
-    :filter_only(thirds) => if @bag.is_empty() {
-      @set_origin(none)
-      @filter = thirds
-    }
-    :handle(handling) => @handle(handling)
-    :stack(stack) => if not @bag.is_empty() and @bag.has_all(stack) {
-      @set_origin(none)
-      (@bag, @filter) = (@bag.with_fitted(stack), darkness(stack))
-    }
+    :filter_by_hand(move) => @filter_freeing_held(move)
+    :filter_offered(offer) => @filter_keeping_held(offer)
+    :filter_copied(stock) => @restock_keeping_held(stock)
     :light(thirds) => {
       @set_origin(:light)
-      @held = none
-      @light = thirds
+      (@light, @held) = (thirds, none)
     }
     :set_start(setting, mark) => if mark <= setting.last_mark {
       @start.at(setting) = mark
@@ -422,7 +424,7 @@ pub fn Plan.equipped_like(self, source: Plan) -> Plan {
   claim (result == self) == (is_refused or have_same_equipment(self, source))
   claim is_refused or have_same_equipment(result, source)
   claim is_refused
-    or result == @after(:equip(source.limits)).after(:handle(:restock(source.bag.owned)))
+    or result == @after(:equip(source.limits)).after(:filter_copied(source.bag.owned))
 
   // She loses no work of her own, and no filter goes on.
   claim result.start == @start and result.light == @light and result.locks == @locks
@@ -452,7 +454,7 @@ pub fn Plan.equipped_like(self, source: Plan) -> Plan {
   }
 
   if @lock_outside(source.limits) is not none { return self }
-  @after(:equip(source.limits)).after(:handle(:restock(source.bag.owned)))
+  @after(:equip(source.limits)).after(:filter_copied(source.bag.owned))
 }
 
 fn Plan.turn(edit self, setting: Setting, mark: Mark) {
@@ -469,21 +471,55 @@ fn Plan.set_lock(edit self, setting: Setting, is_locked: Bool) {
   if @held == setting { @held = none }
 }
 
-fn Plan.handle(edit self, handling: Handling) {
-  bag = @bag.after(handling)
-  total = if @bag.is_empty() and bag.is_empty() { @filter } else { darkness(bag.fitted) }
-  prove (total != @filter) == changes_total(self, handling)
-  if total != @filter {
-    // A whole new bag comes from another scene, where she can't see a held dial spring back.
-    if handling is :restock(_) and @held is not none {
-      @set_origin(none)
-    } else {
+fn Plan.filter_freeing_held(edit self, move: ByHand) {
+  match move {
+    :slider(thirds) => if @bag.is_empty() {
       @set_origin(:filter)
-      @held = none
+      (@filter, @held) = (thirds, none)
     }
+    :bag(handling) => {
+      bag = @bag.after(handling)
+      total = @total_with(bag)
+      prove (total != @filter) == changes_total(self, :filter_by_hand(move))
+      if total != @filter {
+        @set_origin(:filter)
+        @held = none
+      }
+
+      (@bag, @filter) = (bag, total)
+    }
+  }
+}
+
+fn Plan.filter_keeping_held(edit self, offer: Offer) {
+  match offer {
+    :slider(thirds) => if @bag.is_empty() {
+      @set_origin(none)
+      @filter = thirds
+    }
+    :stack(stack) => if not @bag.is_empty() and @bag.has_all(stack) {
+      @set_origin(none)
+      (@bag, @filter) = (@bag.with_fitted(stack), darkness(stack))
+    }
+  }
+}
+
+// She's in another scene, where she couldn't see a held dial spring back. So the free dials
+// compensate as they do for an offer if one is held, and otherwise as if she'd ticked the boxes.
+fn Plan.restock_keeping_held(edit self, stock: List<RealFilter>) {
+  bag = @bag.restocked(stock)
+  total = @total_with(bag)
+  prove (total != @filter) == changes_total(self, :filter_copied(stock))
+  if total != @filter {
+    @set_origin(if @held is none { :filter } else { none })
   }
 
   (@bag, @filter) = (bag, total)
+}
+
+// What the slider had set lasts only while the bag stays empty.
+fn Plan.total_with(self, bag: Bag) -> Darkness {
+  if @bag.is_empty() and bag.is_empty() { @filter } else { darkness(bag.fitted) }
 }
 
 fn Plan.equip(edit self, limits: Spans) {
@@ -568,7 +604,7 @@ pub proof fn the_iso_is_seen_to_fall_first(
 // press depends on those before it, so `a_run_of_filters_retraces` says this of presses.
 pub proof fn a_run_is_one_move(plan: Plan, earlier: Change, change: Change) {
   require are_one_run(plan, earlier, plan.after(earlier), change) and accepts(plan, change)
-  require earlier is not :handle(_) and change is not :handle(_)
+  require not is_to_bag(earlier) and not is_to_bag(change)
 
   claim plan.after(earlier).after(change).settings() == plan.after(change).settings()
 

@@ -1,7 +1,7 @@
 // Builds plans for the tests that need no page. Those that open one use helpers.tests.
 import ./filters { RealFilter }
 import ./kits { Kit }
-import ./plan { Change, Plan }
+import ./plan { Change, Filter, Plan }
 import ./scales { Setting }
 
 // A plan that starts at 1/60, f/8 and ISO 100 with the zoom, after these changes.
@@ -13,10 +13,12 @@ pub fn daylight(changes: [Change]) -> Plan {
 
 pub fn turn(setting: Setting, label: Str) -> Change { :turn(setting, setting.mark(label)) }
 
-pub fn tick(filter: RealFilter) -> Change { :handle(:tick(filter)) }
+pub fn slide_filter(thirds: Filter) -> Change { :filter_by_hand(:slider(thirds)) }
 
-pub fn untick(filter: RealFilter) -> Change { :handle(:untick(filter)) }
+pub fn tick(filter: RealFilter) -> Change { :filter_by_hand(:bag(:tick(filter))) }
 
-pub fn fit(filter: RealFilter) -> Change { :handle(:fit(filter)) }
+pub fn untick(filter: RealFilter) -> Change { :filter_by_hand(:bag(:untick(filter))) }
 
-pub fn take_off(filter: RealFilter) -> Change { :handle(:take_off(filter)) }
+pub fn fit(filter: RealFilter) -> Change { :filter_by_hand(:bag(:fit(filter))) }
+
+pub fn take_off(filter: RealFilter) -> Change { :filter_by_hand(:bag(:take_off(filter))) }

@@ -165,7 +165,7 @@ fn edited(shoot: Shoot, scene: Scene, wanted: Edit) -> Shoot {
 fn slider_for(wanted: Edit) -> Slider? {
   match wanted {
     :exposure(:turn(setting, _)) => :dial(setting)
-    :exposure(:filter(_)) => :filter
+    :exposure(:filter_by_hand(:slider(_))) => :filter
     :exposure(:light(_)) => :light
     :distance(_) => :distance
     :focal_length(_) => :focal_length

@@ -2,6 +2,7 @@ import json
 import random
 import ./filters { RealFilter }
 import ./kits { Kit }
+import ./plan_helpers { fit, slide_filter, take_off, tick, untick }
 
 // A plain model of one scene: every version that it has had, and which of them is showing.
 type Versions { all: List<Shoot>, at: Int = 0 }
@@ -23,7 +24,7 @@ fn make_plainly(edit shoot: Shoot, scene: Scene, wanted: Edit) -> Text? {
 
   match wanted {
     :exposure(:turn(setting, _)) => "{setting.title}"
-    :exposure(:filter(_)) => "Filter"
+    :exposure(:filter_by_hand(:slider(_))) => "Filter"
     :exposure(:light(_)) => "Light"
     :distance(_) => "Distance"
     :focal_length(_) => "Focal length"
@@ -39,13 +40,13 @@ fn enter_by_hand(edit plan: Plan, source: Plan) {
 
   // To keep a held dial, she first takes off what the boxes would, in the way that an offer does.
   kept = plan.bag.fitted.filter(filter => source.bag.has(filter))
-  if plan.held is not none and kept != plan.bag.fitted { plan.apply(:stack(kept)) }
+  if plan.held is not none and kept != plan.bag.fitted { plan.apply(:filter_offered(:stack(kept))) }
   if plan.held is not none and plan.filter > 0 and not source.bag.is_empty() {
-    plan.apply(:filter_only(0))  // This is refused unless the slider is in use.
+    plan.apply(:filter_offered(:slider(0)))  // This is refused unless the slider is in use.
   }
 
   for filter in RealFilter.all {
-    plan.apply(:handle(if source.bag.has(filter) { :tick(filter) } else { :untick(filter) }))
+    plan.apply(if source.bag.has(filter) { tick(filter) } else { untick(filter) })
   }
 }
 
@@ -108,7 +109,7 @@ fn draw_action(edit rng: random.Rng, uses_bag: Bool) -> Action {
     15..=16 => :make(:exposure(:free(setting)))
     17..=19 => :slide(:exposure(:turn(setting, mark)))
     20 => :make(:exposure(:set_start(setting, mark)))
-    21 => :slide(:exposure(:filter(rng.below(49))))
+    21 => :slide(:exposure(slide_filter(rng.below(49))))
     22 => :slide(:exposure(:light(rng.below(49) - 24)))
     23 => :make(:exposure(:equip(Kit.all[rng.below(Kit.all.size)].limits())))
     24 => :make(:exposure(:back_to_start))
@@ -116,15 +117,15 @@ fn draw_action(edit rng: random.Rng, uses_bag: Bool) -> Action {
     26 => :slide(:focal_length(12 + rng.below(189)))
     27 => :make(:sensor(Sensor.all[rng.below(Sensor.all.size)]))
     28 => :slide(:speed(rng.below(101)))
-    29 => :make(:exposure(:filter(rng.below(49))))
-    30 => :make(:exposure(:filter_only(rng.below(49))))
+    29 => :make(:exposure(slide_filter(rng.below(49))))
+    30 => :make(:exposure(:filter_offered(:slider(rng.below(49)))))
     31 => :make(:reset_scene)
     32..=33 => :copy_equipment
-    34..=38 => :make(:exposure(:handle(:tick(filter))))
-    39..=43 => :make(:exposure(:handle(:fit(filter))))
-    44 => :make(:exposure(:handle(:take_off(filter))))
-    45 => :make(:exposure(:stack([filter])))
-    else => :make(:exposure(:handle(:untick(filter))))
+    34..=38 => :make(:exposure(tick(filter)))
+    39..=43 => :make(:exposure(fit(filter)))
+    44 => :make(:exposure(take_off(filter)))
+    45 => :make(:exposure(:filter_offered(:stack([filter]))))
+    else => :make(:exposure(untick(filter)))
   }
 }
 
