@@ -33,8 +33,8 @@ pub type Plan {
   // The setting that she has just turned, which mustn't spring back to make up for itself.
   pub readonly held: Setting? = none,
 
-  // The settings before any compensation. That's worked out afresh from these each time, so a
-  // control that's moved and moved back leaves everything as it was.
+  // The origin: the settings before any compensation. That's worked out afresh from these each
+  // time, so a control that's moved and moved back leaves everything as it was.
   chosen: Exposure,
 
   // The control whose run is under way.

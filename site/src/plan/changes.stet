@@ -52,39 +52,11 @@ pub fn Plan.apply(edit self, change: Change) {
 
   // The bag, the filter, the light, the start and the limits each become what's asked for, and
   // otherwise stay as they were. So a miss is never hidden by shifting one of them.
-  claim @bag == match change {
-    :filter_by_hand(:bag(handling)) => (old @bag).after(handling)
-    :filter_copied(stock) => (old @bag).restocked(stock)
-    :filter_offered(:stack(stack)) if is_taken => (old @bag).with_fitted(stack)
-    :back_to_start => (old @bag).with_fitted([])
-    else => old @bag
-  }
-
-  claim @filter == match change {
-    :filter_by_hand(:slider(thirds)) | :filter_offered(:slider(thirds)) if is_taken => thirds
-    :filter_by_hand(:bag(_)) | :filter_copied(_) if not is_bag_only => darkness(@bag.fitted)
-    :filter_offered(:stack(stack)) if is_taken => darkness(stack)
-    :back_to_start => 0
-    else => old @filter
-  }
-
-  claim @light == match change {
-    :light(thirds) => thirds
-    :back_to_start => 0
-    else => old @light
-  }
-
-  claim every setting: Setting {
-    @start.at(setting) == match change {
-      :set_start(entered, mark) if is_taken and entered == setting => mark
-      else => old @start.at(setting)
-    }
-  }
-
-  claim @limits == match change {
-    :equip(limits) if is_taken => limits
-    else => old @limits
-  }
+  claim @bag == bag_after(old self, change)
+  claim @filter == filter_after(old self, change)
+  claim @light == light_after(old self, change)
+  claim every setting: Setting { @start.at(setting) == start_after(old self, change, setting) }
+  claim @limits == limits_after(old self, change)
 
   // The setting that she has turned is held until she locks or frees it, or makes another trade.
   claim if is_taken and not is_bag_only {
@@ -100,26 +72,8 @@ pub fn Plan.apply(edit self, change: Change) {
   // there. Through a run of one dial, of the filter or of the light, it keeps the same origin.
   spec is_trade = is_taken and not is_bag_only and change != :equip(old @limits)
   claim every setting: Setting {
-    shown = old @settings().at(setting)
-    kept = origin_for(old self, control_for(old self, change), setting)
     if is_trade {
-      @chosen.at(setting) == match change {
-        :turn(turned, _) if turned == setting => @settings().at(setting)
-        :turn(turned, _) => if old @held == turned { kept } else { shown }
-        :filter_by_hand(_) | :filter_offered(_) | :filter_copied(_) | :light(_) => if old @held
-            is none {
-          kept
-        } else {
-          shown
-        }
-        :lock(_) | :free(_) => shown
-        :set_start(_, _) | :back_to_start => if @locks.at(setting) {
-          shown
-        } else {
-          @start.at(setting)
-        }
-        :equip(_) => kept
-      }
+      @chosen.at(setting) == chosen_after(old self, change, self, setting)
     }
   }
 

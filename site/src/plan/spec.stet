@@ -65,6 +65,46 @@ spec fn changes_total(plan: Plan, change: Change) -> Bool {
   }
 }
 
+spec fn bag_after(plan: Plan, change: Change) -> Bag {
+  match change {
+    :filter_by_hand(:bag(handling)) => plan.bag.after(handling)
+    :filter_copied(stock) => plan.bag.restocked(stock)
+    :filter_offered(:stack(stack)) if accepts(plan, change) => plan.bag.with_fitted(stack)
+    :back_to_start => plan.bag.with_fitted([])
+    else => plan.bag
+  }
+}
+
+spec fn filter_after(plan: Plan, change: Change) -> Int {
+  if not accepts(plan, change) { return plan.filter }
+  if changes_total(plan, change) { return darkness(bag_after(plan, change).fitted) }
+  match change {
+    :filter_by_hand(:slider(thirds)) | :filter_offered(:slider(thirds)) => thirds
+    :filter_offered(:stack(stack)) => darkness(stack)
+    :back_to_start => 0
+    else => plan.filter
+  }
+}
+
+spec fn light_after(plan: Plan, change: Change) -> Int {
+  match change {
+    :light(thirds) => thirds
+    :back_to_start => 0
+    else => plan.light
+  }
+}
+
+spec fn start_after(plan: Plan, change: Change, setting: Setting) -> Int {
+  match change {
+    :set_start(entered, mark) if accepts(plan, change) and entered == setting => mark
+    else => plan.start.at(setting)
+  }
+}
+
+spec fn limits_after(plan: Plan, change: Change) -> Spans {
+  if change is :equip(limits) and accepts(plan, change) { limits } else { plan.limits }
+}
+
 spec fn differ_only_in_bag(a: Plan, b: Plan) -> Bool {
   (a.start, a.limits, a.locks, a.filter) == (b.start, b.limits, b.locks, b.filter)
     and (a.light, a.held, a.chosen, a.run) == (b.light, b.held, b.chosen, b.run)
@@ -88,6 +128,29 @@ spec fn origin_for(plan: Plan, control: Control?, setting: Setting) -> Int {
   if control is not none and control == plan.run { return kept }
   if not plan.is_free(:iso) or plan.chosen.iso <= plan.start.iso { return kept }
   if setting == :iso { min(shown, kept) } else { shown }
+}
+
+// Where a setting's compensation sets out from, once a change has turned `plan` into `next`.
+spec fn chosen_after(plan: Plan, change: Change, next: Plan, setting: Setting) -> Int {
+  shown = plan.settings().at(setting)
+  kept = origin_for(plan, control_for(plan, change), setting)
+  match change {
+    :turn(turned, _) if turned == setting => next.settings().at(setting)
+    :turn(turned, _) => if plan.held == turned { kept } else { shown }
+    :filter_by_hand(_) | :filter_offered(_) | :filter_copied(_) | :light(_) => if plan.held
+        is none {
+      kept
+    } else {
+      shown
+    }
+    :lock(_) | :free(_) => shown
+    :set_start(_, _) | :back_to_start => if next.locks.at(setting) {
+      shown
+    } else {
+      next.start.at(setting)
+    }
+    :equip(_) => kept
+  }
 }
 
 spec fn nothing_keeps_from_start(plan: Plan) -> Bool {
