@@ -137,17 +137,12 @@ spec fn chosen_after(plan: Plan, change: Change, next: Plan, setting: Setting) -
   match change {
     :turn(turned, _) if turned == setting => next.settings().at(setting)
     :turn(turned, _) => if plan.held == turned { kept } else { shown }
-    :filter_by_hand(_) | :filter_offered(_) | :filter_copied(_) | :light(_) => if plan.held
-        is none {
-      kept
-    } else {
-      shown
+    :filter_by_hand(_) | :filter_offered(_) | :filter_copied(_) | :light(_) => {
+      if plan.held is none { kept } else { shown }
     }
     :lock(_) | :free(_) => shown
-    :set_start(_, _) | :back_to_start => if next.locks.at(setting) {
-      shown
-    } else {
-      next.start.at(setting)
+    :set_start(_, _) | :back_to_start => {
+      if next.locks.at(setting) { shown } else { next.start.at(setting) }
     }
     :equip(_) => kept
   }
