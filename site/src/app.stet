@@ -4,10 +4,11 @@ import widgets/shortcuts { Command }
 import widgets/tabs
 import widgets/toasts
 import widgets/tooltips
+import ./advice_panel { AdvicePanel }
 import ./dials { Dials }
 import ./goals
 import ./ledger_table { LedgerTable }
-import ./meter { Advice, Meter }
+import ./meter { Meter }
 import ./picture { Picture }
 import ./scenes { Scene }
 import ./setup { Equipment, Start }
@@ -100,7 +101,7 @@ view Bench() {
   <div class="controls">
     <Start/>
     <Dials/>
-    <Advice/>
+    <AdvicePanel/>
     <div class="details">
       <LedgerTable/>
       <Equipment/>

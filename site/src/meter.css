@@ -9,27 +9,13 @@
   white-space: nowrap;
 }
 
-.meter.off, .advice strong { color: var(--miss) }
+.meter.off { color: var(--miss) }
 .summary { color: #fff }
 .verdict { text-align: right }
 .bars { display: flex; align-items: center; gap: 4px }
 .bars i { width: 3px; height: 7px; border-radius: 1px; background: #44474e }
 .bars .whole { height: 14px }
 .bars .lit { background: currentColor }
-
-.advice { border-color: #7a3f34; background: #281916 }
-.advice p { margin: 0; font-size: 0.9rem }
-.advice .row { --gap: 0.4rem }
-.advice .row:has(button) { margin-top: 0.5rem }
-
-/* A stack's name and its dials can take more than a line. */
-.advice button {
-  max-width: 100%;
-  height: auto;
-  padding-block: 0.2rem;
-  text-align: start;
-  white-space: normal;
-}
 
 @container (width < 540px) {
   .meter { grid-template-columns: 1fr auto; font-size: 0.9rem }
