@@ -1,6 +1,6 @@
 // The three settings, and the two things outside the camera that they have to make up for.
 import icons { Icon }
-import ./bag { FilterButtons }
+import ./bag_controls { FilterButtons }
 import ./compensation { Span }
 import ./plan
 import ./ruler { Ruler, Scale }

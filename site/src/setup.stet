@@ -1,7 +1,7 @@
 // What a plan is built on: the correct exposure that it starts from, and the equipment's limits.
 import widgets/toasts
 import ./all_scenes { UseInAllScenes }
-import ./bag { BagChecklist }
+import ./bag_controls { BagChecklist }
 import ./compensation { Span }
 import ./kits { Kit }
 import ./scales { Mark, Setting }
