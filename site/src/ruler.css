@@ -52,7 +52,8 @@
 .reach { top: 0; bottom: 0 }
 .reach:has(:global(:focus-visible)) + .needle { outline: 2px solid var(--more); outline-offset: 3px }
 
-/* The slider overhangs by half a thumb, so that the thumb's middle is always on the needle. */
+/* The slider overhangs by half a thumb, so that the thumb's middle is always on the needle. A
+   thumb's width is thumb_pixels in range_input.stet. */
 .reach :global(input) {
   left: -8px;
   width: calc(100% + 16px);
