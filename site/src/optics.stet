@@ -12,9 +12,17 @@ pub table Sensor | title: Str          | width_mm: F64 | sharp_mm: F64 {
 
 pub Sensor is Json
 
-pub type FocalLength = Int where 12 <= it <= 200
-pub type Decimeters = Int where 15 <= it <= 300
-pub type Speed = Int where 0 <= it <= 100
+pub const min_focal_mm = 12
+pub const max_focal_mm = 200
+pub type FocalLength = Int where min_focal_mm <= it <= max_focal_mm
+
+pub const min_focus_dm = 15
+pub const max_focus_dm = 300
+pub type Decimeters = Int where min_focus_dm <= it <= max_focus_dm
+
+pub const min_km_per_hour = 0
+pub const max_km_per_hour = 100
+pub type Speed = Int where min_km_per_hour <= it <= max_km_per_hour
 
 // A lens on a camera, focused on the subject.
 pub data Camera { sensor: Sensor, focal_mm: FocalLength, focus_dm: Decimeters }

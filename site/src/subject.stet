@@ -36,24 +36,24 @@ pub view LensAndSubject() {
       <Slider
         name="Distance"
         text={length(@camera.focus())}
-        least={15}
-        most={300}
+        least={optics.min_focus_dm}
+        most={optics.max_focus_dm}
         number={@camera.focus_dm}
         on.slide={state.slide(:distance(value))}
       />
       <Slider
         name="Speed"
         text="{@speed} km/h"
-        least={0}
-        most={100}
+        least={optics.min_km_per_hour}
+        most={optics.max_km_per_hour}
         number={@speed}
         on.slide={state.slide(:speed(value))}
       />
       <Slider
         name="Focal length"
         text="{@camera.focal_mm} mm"
-        least={12}
-        most={200}
+        least={optics.min_focal_mm}
+        most={optics.max_focal_mm}
         number={@camera.focal_mm}
         on.slide={state.slide(:focal_length(value))}
       />
