@@ -1,7 +1,6 @@
 // The three settings, and the two things outside the camera that they have to make up for.
 import icons { Icon }
 import ./bag_controls { FilterButtons }
-import ./compensation { Span }
 import ./plan
 import ./ruler { Ruler, Scale }
 import ./scales { Mark, Setting }
@@ -38,6 +37,7 @@ view SettingDial(setting: Setting) {
   live mark = state.settings.at(setting)
   live gain = state.plan.gain(setting)
   live is_locked = state.plan.locks.at(setting)
+  live limits = state.plan.limits.at(setting)
 
   <div class="dial" id={setting.name} class.more={@gain > 0} class.less={@gain < 0}>
     <div class="heading">
@@ -58,7 +58,8 @@ view SettingDial(setting: Setting) {
     </div>
     <Ruler
       scale={scale_of(setting)}
-      reach={state.plan.limits.at(setting)}
+      least={@limits.darkest}
+      most={@limits.brightest}
       start={state.plan.start.at(setting)}
       mark={@mark}
       is_locked={@is_locked}
@@ -111,7 +112,8 @@ view FilterDial() {
     if state.plan.bag.is_empty() {
       <Ruler
         scale={filter_scale}
-        reach={Span { darkest: 0, brightest: plan.max_filter }}
+        least={0}
+        most={plan.max_filter}
         start={0}
         mark={@thirds}
         on.move={state.slide(:exposure(:filter_by_hand(:slider(value))))}
@@ -151,7 +153,8 @@ view LightDial() {
     </div>
     <Ruler
       scale={light_scale}
-      reach={Span { darkest: 0, brightest: 2 * metered_mark }}
+      least={0}
+      most={2 * metered_mark}
       start={metered_mark}
       mark={metered_mark + @thirds}
       on.move={state.slide(:exposure(:light(value - metered_mark)))}

@@ -1,6 +1,5 @@
 // A slider that's drawn as a scale of thirds, with a bar from where it started to where it is.
 import icons { Icon }
-import ./compensation { Span }
 import ./range_input { RangeInput }
 import ./stops
 
@@ -16,9 +15,11 @@ pub data Scale {
 
 fn Scale.percent(self, marks: Int) -> F64 { 100.0 * F64(marks) / F64(@labels.size - 1) }
 
+// It can be moved from the mark `least` to the mark `most`, and the rest of the scale is hatched.
 pub view Ruler(
   scale: Scale,
-  reach: Span,
+  least: Int,
+  most: Int,
   start: Int,
   mark: Int,
   is_locked: Bool = false,
@@ -31,18 +32,18 @@ pub view Ruler(
       class="ghost icon small"
       aria-label={scale.down}
       data-tip={scale.down}
-      disabled={is_locked or mark == reach.darkest}
+      disabled={is_locked or mark == least}
       on.click={on.move(mark - 1)}
     >
       <Icon name={icons.chevron_left}/>
     </button>
     <div class="track">
-      <Ticks scale={scale} reach={reach}/>
-      <div class="beyond" style.left="0" style.width="{scale.percent(reach.darkest)}%"></div>
+      <Ticks scale={scale} least={least} most={most}/>
+      <div class="beyond" style.left="0" style.width="{scale.percent(least)}%"></div>
       <div
         class="beyond"
         style.right="0"
-        style.width="{scale.percent(@last - reach.brightest)}%"
+        style.width="{scale.percent(@last - most)}%"
       ></div>
       <div
         class="moved"
@@ -54,14 +55,14 @@ pub view Ruler(
       // input.
       <div
         class="reach"
-        style.left="{scale.percent(reach.darkest)}%"
-        style.right="{scale.percent(@last - reach.brightest)}%"
+        style.left="{scale.percent(least)}%"
+        style.right="{scale.percent(@last - most)}%"
       >
         <RangeInput
           aria-label={scale.name}
           aria-valuetext={scale.labels[mark]}
-          least={reach.darkest}
-          most={reach.brightest}
+          least={least}
+          most={most}
           disabled={is_locked}
           number={mark}
           on.slide={on.move(value)}
@@ -73,7 +74,7 @@ pub view Ruler(
       class="ghost icon small"
       aria-label={scale.up}
       data-tip={scale.up}
-      disabled={is_locked or mark == reach.brightest}
+      disabled={is_locked or mark == most}
       on.click={on.move(mark + 1)}
     >
       <Icon name={icons.chevron_right}/>
@@ -81,12 +82,12 @@ pub view Ruler(
   </div>
 }
 
-view Ticks(scale: Scale, reach: Span) {
+view Ticks(scale: Scale, least: Int, most: Int) {
   for mark, label in scale.labels key mark {
     <div
       class="tick"
       class.whole={mark % stops.thirds_per_stop == 0}
-      class.out={not reach.has(mark)}
+      class.out={mark < least or mark > most}
       style.left="{scale.percent(mark)}%"
       aria-hidden="true"
     >
