@@ -40,11 +40,7 @@ pub view Ruler(
     <div class="track">
       <Ticks scale={scale} least={least} most={most}/>
       <div class="beyond" style.left="0" style.width="{scale.percent(least)}%"></div>
-      <div
-        class="beyond"
-        style.right="0"
-        style.width="{scale.percent(@last - most)}%"
-      ></div>
+      <div class="beyond" style.right="0" style.width="{scale.percent(@last - most)}%"></div>
       <div
         class="moved"
         style.left="{scale.percent(min(start, mark))}%"
