@@ -65,6 +65,9 @@ pub fn remedies(plan: Plan) -> List<Remedy> {
     invariant every seen in Setting.all[..at] { offers_if_helpful(found, plan, seen) }
     invariant every remedy in found { off_after(plan, remedy.change) < plan.miss().abs() }
 
+    // Without this step, the proof that no helpful unlock is missed needs a long search.
+    prove if plan.is_free(setting) { off_after(plan, :free(setting)) >= plan.miss().abs() }
+
     if not plan.is_free(setting) and plan.after(:free(setting)).miss().abs() < plan.miss().abs() {
       found.push(freeing(plan, setting))
     }
